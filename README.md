@@ -1,0 +1,3 @@
+# Notification digests
+
+A worker that folds bursts of activity into one readable summary per person.

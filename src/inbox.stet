@@ -1,0 +1,127 @@
+// What's held for one person, and when it's due to be sent.
+import ./activity { Activity, ActivityId, PersonId }
+import ./digest { Digest }
+import ./quiet { QuietHours }
+
+pub type Wait = Duration where it >= 0s, "can't be negative"
+
+// A digest is due `settle` after the latest activity, `longest` after the earliest, or `mention`
+// after the earliest mention, whichever comes first.
+pub data Waits { settle: Wait, longest: Wait, mention: Wait }
+
+// The ids of activities that are not to be sent, each with the time at which that became known.
+pub type Dismissals = Map<Text, Moment>
+
+pub type Verdict = nothing_owed | ask_again_at(Moment) | send(Digest)
+
+data Held { activity: Activity, arrived: Moment }
+
+// A receipt or a retraction may come before its activity. So those are only noted, and they're
+// applied to `held` when it's used.
+pub type Inbox {
+  held: Map<Text, Held> = Map(),
+  seen: Dismissals = Map(),
+  last_arrival: Moment = Moment.epoch(),
+  pub quiet_hours: QuietHours? = none,
+}
+  claim every id, item in @held { item.activity.id == id }
+
+pub fn Inbox.new() -> Inbox { Inbox {} }
+
+pub fn Inbox.holds_any(self) -> Bool { not @held.is_empty() }
+
+pub fn Inbox.is_unused(self) -> Bool {
+  @held.is_empty() and @seen.is_empty() and @quiet_hours is none
+}
+
+pub fn Inbox.has_seen(self, id: Str) -> Bool { @seen.has(id) }
+
+// Whether this person still has to be told of an activity.
+pub spec fn Inbox.owes(self, id: Text, retracted: Dismissals) -> Bool {
+  @held.has(id) and not @seen.has(id) and not retracted.has(id)
+}
+
+// Ignores a repeat, and an activity that's already been seen or retracted.
+pub fn Inbox.hold(edit self, activity: Activity, retracted: Dismissals, now: Moment) {
+  id = activity.id
+  if @held.has(id) or is_dismissed(id, @seen, retracted) { return }
+  @held[id] = Held { activity, arrived: now }
+  @last_arrival = now
+}
+
+pub fn Inbox.mark_seen(edit self, ids: [ActivityId], now: Moment) {
+  claim every id: Text {
+    @seen.has(id) == ((old @seen).has(id) or ids.any(each => each == id))
+  }
+
+  for id in ids { @seen[id] = now }
+}
+
+// Frees the activities that will never be sent.
+pub fn Inbox.drop_dismissed(edit self, retracted: Dismissals) {
+  claim every id: Text { @held.has(id) == (old self).owes(id, retracted) }
+
+  @held.retain((id, _) => not is_dismissed(id, @seen, retracted))
+}
+
+// Forgets what was seen before `cutoff`, without bringing it back.
+pub fn Inbox.forget(edit self, cutoff: Moment, retracted: Dismissals) {
+  @drop_dismissed(retracted)
+  @seen.retain((_, at) => at >= cutoff)
+}
+
+pub fn Inbox.decide(
+  self,
+  to: PersonId,
+  retracted: Dismissals,
+  waits: Waits,
+  now: Moment,
+) -> Verdict {
+  spec is_quiet = @quiet_hours is some(hours) and hours.covers(now)
+
+  // A digest is sent exactly when it isn't quiet, and something that's owed has waited enough.
+  claim (result is :send(_))
+    == (not is_quiet and any id, item in @held {
+      @owes(id, retracted)
+        and (now >= @last_arrival + waits.settle
+          or now >= item.arrived + waits.longest
+          or (item.activity.kind is :mention and now >= item.arrived + waits.mention))
+    })
+
+  claim if result is :send(sent) { sent.to == to and not sent.lines.is_empty() }
+  claim if result is :send(sent) {
+    every id in sent.ids { @owes(id, retracted) }
+  }
+
+  claim if result is :send(sent) {
+    every id, item in @held {
+      if @owes(id, retracted) { sent.ids.has(item.activity.id) }
+    }
+  }
+
+  claim if result is :nothing_owed {
+    every id, _ in @held { not @owes(id, retracted) }
+  }
+
+  if @held.is_empty() { return :nothing_owed }
+
+  // This comes before the search, since a night's activity can be large and is asked about often.
+  if @quiet_hours is some(hours) and hours.covers(now) {
+    return :ask_again_at(hours.next_boundary(now))
+  }
+
+  owed = @held.values().filter(item => not is_dismissed(item.activity.id, @seen, retracted))
+  first_deadline = owed.map(item => item.deadline(waits)).min() else return :nothing_owed
+  due = min(first_deadline, @last_arrival + waits.settle)
+  if now < due { return :ask_again_at(due) }
+  :send(digest.compose(to, owed.map(item => item.activity)))
+}
+
+fn Held.deadline(self, waits: Waits) -> Moment {
+  @arrived
+    + if @activity.kind is :mention { min(waits.mention, waits.longest) } else { waits.longest }
+}
+
+fn is_dismissed(id: Str, seen: Dismissals, retracted: Dismissals) -> Bool {
+  seen.has(id) or retracted.has(id)
+}

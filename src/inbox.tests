@@ -1,0 +1,58 @@
+import ./activity { Kind }
+import ./helpers { hours, utc }
+
+const waits = Waits { settle: 2m, longest: 15m, mention: 30s }
+const noon = utc("2027-01-06T12:00:00")
+
+// Times in these tests count from noon.
+fn Inbox.add(edit self, id: ActivityId, kind: Kind, at: Duration) {
+  @hold(Activity { id, kind, to: "ann", actor: id, post: "Trip" }, Map(), noon + at)
+}
+
+fn Inbox.ask(self, at: Duration, retracted: [Text] = []) -> Verdict {
+  @decide("ann", Map.of(retracted, id => (id, noon)), waits, noon + at)
+}
+
+test "activity is held until it settles, and a repeat doesn't prolong that" {
+  var inbox = Inbox()
+  inbox.add("a", :reaction, 0s)
+  inbox.add("b", :reaction, 1m)
+  inbox.add("a", :reaction, 90s)
+  expect inbox.ask(2m) == :ask_again_at(noon + 3m)
+  expect inbox.ask(3m)
+    == :send(Digest { to: "ann", lines: ["a and 1 other reacted to Trip"], ids: ["a", "b"] })
+}
+
+test "activity that never settles is sent when the longest wait runs out" {
+  var inbox = Inbox()
+  for minute in 0..15 { inbox.add("r{minute}", :reaction, 1m * minute) }
+  expect inbox.ask(14m) == :ask_again_at(noon + 15m)
+  expect inbox.ask(15m) is :send(sent) and sent.ids.size == 15
+}
+
+test "a mention shortens the wait for the whole digest, unless it's retracted" {
+  var inbox = Inbox()
+  inbox.add("a", :reaction, 0s)
+  inbox.add("m", :mention, 10s)
+  expect inbox.ask(10s) == :ask_again_at(noon + 40s)
+  expect inbox.ask(40s) is :send(sent) and sent.ids == ["a", "m"]
+  expect inbox.ask(40s, retracted: ["m"]) == :ask_again_at(noon + 130s)
+}
+
+test "quiet hours outlast both a mention and the longest wait" {
+  var inbox = Inbox { quiet_hours: hours("12:00", "14:00") }
+  inbox.add("m", :mention, 0s)
+  expect inbox.ask(1h) == :ask_again_at(noon + 2h)
+  expect inbox.ask(2h) is :send(_)
+}
+
+test "nothing is sent once everything is read or retracted, even after that's forgotten" {
+  var inbox = Inbox()
+  inbox.mark_seen(["early"], noon)
+  for id in ["early", "read", "undone"] { inbox.add(id, :comment, 0s) }
+  inbox.mark_seen(["read"], noon)
+  expect inbox.ask(1h, retracted: ["undone"]) == :nothing_owed
+
+  inbox.forget(noon + 1h, Map.of_pairs([("undone", noon)]))
+  expect inbox.ask(1h) == :nothing_owed and inbox.is_unused()
+}

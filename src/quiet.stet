@@ -1,4 +1,5 @@
 // The part of each day in which a person wants to be left alone.
+import json { Json }
 import time { TimeOfDay }
 import tzdata
 import zone { Zone }
@@ -8,6 +9,8 @@ pub type ZoneName = Text where tzdata.tzif(it) is not none, "isn't a known time 
 // It's quiet whenever the clocks in `zone` show `from` or later, but don't yet show `until`.
 pub data QuietHours { from: TimeOfDay, until: TimeOfDay, zone: ZoneName }
   where from != until, "quiet hours can't end when they begin"
+
+pub QuietHours is Json
 
 const ms_per_day = 86_400_000
 

@@ -1,0 +1,38 @@
+// The worker's input, which has one JSON object on each line.
+import json { Json }
+import ./activity { Activity, ActivityId, PersonId }
+import ./quiet { QuietHours }
+
+pub type Event =
+  | activity(Activity)
+  | retraction(Retraction)
+  | receipt(Receipt)
+  | preference(Preference)
+
+pub data Retraction { id: ActivityId }
+pub data Receipt { person: PersonId, ids: List<ActivityId> }
+pub data Preference { person: PersonId, hours: QuietHours? }
+
+type EventType = comment | mention | reaction | retraction | read | quiet_hours | no_quiet_hours
+
+data Header { event_type: EventType }
+data Subject { person: PersonId }
+
+Header is Json { event_type as "type" }
+Subject is Json
+Retraction is Json
+Receipt is Json
+
+pub fn parse(line: [u8]) -> Event {
+  match json.decode<Header>(line).event_type {
+    :comment | :mention | :reaction => :activity(json.decode<Activity>(line))
+    :retraction => :retraction(json.decode<Retraction>(line))
+    :read => :receipt(json.decode<Receipt>(line))
+    :quiet_hours => preference(line, json.decode<QuietHours>(line))
+    :no_quiet_hours => preference(line, none)
+  }
+}
+
+fn preference(line: [u8], take hours: QuietHours?) -> Event {
+  :preference(Preference { person: json.decode<Subject>(line).person, hours })
+}

@@ -1,0 +1,37 @@
+import ./activity { Kind }
+import ./helpers { hours }
+
+fn complaint(line: Str) -> Text {
+  _ = parse(line) catch e { return "{e}" }
+  "accepted"
+}
+
+test "an activity is read, and members that aren't known are ignored" {
+  kind = each(Kind.all)
+  rest = `"id":"1","to":"ann","actor":"u7","name":"Bob","post":"p","emoji":"+1"}`
+  expect parse("\{\"type\":\"{kind}\",{rest}")
+    == :activity(Activity { id: "1", kind, to: "ann", actor: "u7", name: "Bob", post: "p" })
+}
+
+test "the other events are read" {
+  expect parse(`{"type":"retraction","id":"1"}`) == :retraction(Retraction { id: "1" })
+  expect parse(`{"type":"read","person":"ann","ids":["1","2"]}`)
+    == :receipt(Receipt { person: "ann", ids: ["1", "2"] })
+  expect parse(`{"type":"quiet_hours","person":"ann","from":"22:00","until":"07:00","zone":"UTC"}`)
+    == :preference(Preference { person: "ann", hours: hours("22:00", "07:00") })
+  expect parse(`{"type":"no_quiet_hours","person":"ann"}`)
+    == :preference(Preference { person: "ann", hours: none })
+}
+
+test "a bad event is refused, with the reason" {
+  expect complaint(`{"type":"poke"}`).starts_with(`"type": must be comment, mention,`)
+  expect complaint(`{"type":"retraction","id":" "}`) == `"id": can't be blank`
+  expect complaint(`{"type":"read","person":"ann"}`) == `"ids": is needed`
+
+  start = `{"type":"quiet_hours","person":"ann","from":"22:00",`
+  expect complaint(start + `"until":"07:00","zone":"Mars"}`) == `"zone": isn't a known time zone`
+  expect complaint(start + `"until":"22:00","zone":"UTC"}`)
+    == "quiet hours can't end when they begin"
+  expect complaint(start + `"until":"25:00","zone":"UTC"}`)
+    == `"until": must be a time of day, such as 09:30`
+}

@@ -1,4 +1,7 @@
 import time { TimeOfDay }
+import ./activity { Activity, ActivityId, PersonId }
+import ./events { Receipt, Retraction }
+import ./mailroom { Change }
 import ./quiet { QuietHours, ZoneName }
 
 pub fn utc(text: Str) -> Moment { time.parse("{text}Z") else panic("not a time") }
@@ -8,3 +11,14 @@ pub fn hours(from: Str, until: Str, zone: ZoneName = "UTC") -> QuietHours {
 }
 
 fn time_of_day(text: Str) -> TimeOfDay { TimeOfDay.parse(text) else panic("not a time of day") }
+
+// A reaction whose actor has the same id as it does.
+pub fn reaction(id: ActivityId, to: PersonId) -> Change {
+  :received(:activity(Activity { id, kind: :reaction, to, actor: id, post: "Trip" }))
+}
+
+pub fn retraction(id: ActivityId) -> Change { :received(:retraction(Retraction { id })) }
+
+pub fn receipt(id: ActivityId, person: PersonId) -> Change {
+  :received(:receipt(Receipt { person, ids: [id] }))
+}

@@ -1,0 +1,108 @@
+// Everyone's inboxes, and every way in which they can change.
+import ./activity { PersonId }
+import ./events { Event, Receipt }
+import ./inbox { Dismissals, Inbox, Verdict, Waits }
+import ./quiet { QuietHours }
+
+pub type Change = received(Event) | delivered(Receipt) | forget(cutoff: Moment)
+
+pub type Mailroom { inboxes: Map<PersonId, Inbox> = Map(), retracted: Dismissals = Map() }
+
+pub fn Mailroom.new() -> Mailroom { Mailroom {} }
+
+// Whether a person still has to be told of an activity.
+pub spec fn Mailroom.owes(self, person: PersonId, id: Text) -> Bool {
+  @inboxes.get(person) is some(inbox) and inbox.owes(id, @retracted)
+}
+
+// Whether an activity is known to be retracted, or to have reached this person.
+pub spec fn Mailroom.has_dismissed(self, person: PersonId, id: Text) -> Bool {
+  @retracted.has(id) or (@inboxes.get(person) is some(inbox) and inbox.has_seen(id))
+}
+
+pub spec fn Change.brings(self, person: PersonId, id: Text) -> Bool {
+  self is :received(:activity(activity)) and activity.to == person and activity.id == id
+}
+
+pub spec fn Change.dismisses(self, person: PersonId, id: Text) -> Bool {
+  match self {
+    :received(:retraction(retraction)) => retraction.id == id
+    :received(:receipt(receipt)) | :delivered(receipt) =>
+      receipt.person == person and receipt.ids.any(each => each == id)
+    :received(:activity(_)) | :received(:preference(_)) | :forget(_) => false
+  }
+}
+
+pub fn Mailroom.apply(edit self, change: Change, now: Moment) {
+  // An activity is owed from when it arrives until it's dismissed, and never if that came first.
+  claim every person: PersonId, id: Text {
+    @owes(person, id)
+      == (((old self).owes(person, id) or change.brings(person, id))
+        and not (old self).has_dismissed(person, id)
+        and not change.dismisses(person, id))
+  }
+
+  claim if change is not :forget(_) {
+    every person: PersonId, id: Text {
+      @has_dismissed(person, id)
+        == ((old self).has_dismissed(person, id) or change.dismisses(person, id))
+    }
+  }
+
+  // Only a person's own preference changes their quiet hours.
+  claim every person: PersonId {
+    @quiet_hours(person)
+      == if change is :received(:preference(chosen)) and chosen.person == person {
+        chosen.hours
+      } else {
+        (old self).quiet_hours(person)
+      }
+  }
+
+  match change {
+    :received(:activity(activity)) =>
+      @inboxes.get_or_insert(activity.to, Inbox()).hold(activity, @retracted, now)
+    :received(:retraction(retraction)) => @retracted[retraction.id] = now
+    :received(:receipt(receipt)) =>
+      @inboxes.get_or_insert(receipt.person, Inbox()).mark_seen(receipt.ids, now)
+    :received(:preference(chosen)) =>
+      @inboxes.get_or_insert(chosen.person, Inbox()).quiet_hours = chosen.hours
+    :delivered(receipt) => {
+      edit inbox = @inboxes.get_or_insert(receipt.person, Inbox())
+      inbox.mark_seen(receipt.ids, now)
+      inbox.drop_dismissed(@retracted)
+    }
+    :forget(cutoff) => @forget(cutoff)
+  }
+}
+
+fn Mailroom.forget(edit self, cutoff: Moment) {
+  // The inboxes go first, or forgetting a retraction would bring its activity back.
+  for _, edit inbox in @inboxes { inbox.forget(cutoff, @retracted) }
+  @retracted.retain((_, at) => at >= cutoff)
+  @inboxes.retain((_, inbox) => not inbox.is_unused())
+}
+
+pub fn Mailroom.decide(self, person: PersonId, waits: Waits, now: Moment) -> Verdict {
+  claim if @is_quiet(person, now) { result is not :send(_) }
+  claim if result is :send(sent) { sent.to == person and not sent.lines.is_empty() }
+  claim if result is :send(sent) {
+    every id in sent.ids { @owes(person, id) and not @has_dismissed(person, id) }
+  }
+
+  inbox = @inboxes.get(person) else return :nothing_owed
+  inbox.decide(person, @retracted, waits, now)
+}
+
+pub fn Mailroom.quiet_hours(self, person: PersonId) -> QuietHours? {
+  (try @inboxes.get(person)).quiet_hours
+}
+
+pub fn Mailroom.is_quiet(self, person: PersonId, now: Moment) -> Bool {
+  @quiet_hours(person) is some(hours) and hours.covers(now)
+}
+
+// Returns everyone who may be owed a digest.
+pub fn Mailroom.recipients(self) -> List<PersonId> {
+  @inboxes.filter_map((person, inbox) => if inbox.holds_any() { copy person } else { none })
+}

@@ -1,0 +1,43 @@
+import ./helpers { reaction, receipt, retraction, utc }
+
+const noon = utc("2027-01-06T12:00:00")
+
+fn after(changes: [Change]) -> Mailroom {
+  var room = Mailroom()
+  for change in changes { room.apply(change, noon) }
+  room
+}
+
+fn Mailroom.ids_for(self, person: PersonId) -> Text {
+  waits = Waits { settle: 0s, longest: 0s, mention: 0s }
+  if @decide(person, waits, noon) is :send(sent) { sent.ids.join(" ") } else { "" }
+}
+
+test "a retraction reaches every recipient, whenever it comes" {
+  var changes: List<Change> = [reaction("a", "ann"), reaction("a", "bob"), reaction("b", "bob")]
+  changes.insert(each(0..=3), retraction("a"))
+  room = after(changes)
+  expect room.ids_for("ann") == "" and room.ids_for("bob") == "b"
+}
+
+test "a receipt affects only its reader, whenever it comes" {
+  var changes: List<Change> = [reaction("a", "ann"), reaction("a", "bob")]
+  changes.insert(each(0..=2), receipt("a", "ann"))
+  room = after(changes)
+  expect room.ids_for("ann") == "" and room.ids_for("bob") == "a"
+}
+
+test "a delivery keeps what arrived meanwhile, and stops a repeat" {
+  delivery: Change = :delivered(Receipt { person: "ann", ids: ["a"] })
+  room = after([reaction("a", "ann"), reaction("b", "ann"), delivery, reaction("a", "ann")])
+  expect room.ids_for("ann") == "b"
+}
+
+test "receipts and retractions are kept until the cutoff passes them, and then nothing is left" {
+  var room = after([reaction("a", "ann"), retraction("a"), receipt("b", "bob"), :forget(noon)])
+  expect room.recipients().is_empty()
+  expect room.retracted.has("a") and room.inboxes.keys() == ["bob"]
+
+  room.apply(:forget(noon + 1s), noon + 1h)
+  expect room.retracted.is_empty() and room.inboxes.is_empty()
+}

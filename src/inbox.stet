@@ -1,5 +1,5 @@
 // What's held for one person, and when it's due to be sent.
-import ./activity { Activity, ActivityId, PersonId }
+import ./activity { Activity, ActivityId, Kind, PersonId }
 import ./digest { Digest }
 import ./quiet { QuietHours }
 
@@ -8,6 +8,10 @@ pub type Wait = Duration where it >= 0s, "can't be negative"
 // A digest is due `settle` after the latest activity, `longest` after the earliest, or `mention`
 // after the earliest mention, whichever comes first.
 pub data Waits { settle: Wait, longest: Wait, mention: Wait }
+
+pub fn Waits.longest_for(self, kind: Kind) -> Duration {
+  if kind is :mention { min(@mention, @longest) } else { @longest }
+}
 
 // The ids of activities that are not to be sent, each with the time at which that became known.
 pub type Dismissals = Map<Text, Moment>
@@ -111,15 +115,11 @@ pub fn Inbox.decide(
   }
 
   owed = @held.values().filter(item => not is_dismissed(item.activity.id, @seen, retracted))
-  first_deadline = owed.map(item => item.deadline(waits)).min() else return :nothing_owed
+  deadlines = owed.map(item => item.arrived + waits.longest_for(item.activity.kind))
+  first_deadline = deadlines.min() else return :nothing_owed
   due = min(first_deadline, @last_arrival + waits.settle)
   if now < due { return :ask_again_at(due) }
   :send(digest.compose(to, owed.map(item => item.activity)))
-}
-
-fn Held.deadline(self, waits: Waits) -> Moment {
-  @arrived
-    + if @activity.kind is :mention { min(waits.mention, waits.longest) } else { waits.longest }
 }
 
 fn is_dismissed(id: Str, seen: Dismissals, retracted: Dismissals) -> Bool {

@@ -1,4 +1,3 @@
-import ./activity { Kind }
 import ./helpers { hours, utc }
 
 const waits = Waits { settle: 2m, longest: 15m, mention: 30s }

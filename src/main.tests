@@ -1,0 +1,131 @@
+// These tests run the real main on a simulated machine, with `fake_sender` as its sender.
+import json
+import tasks
+import server/scenarios { CommandResult, HostProcess, move_clock, run_command, start_command, wait }
+import ./digest { Digest }
+import ./helpers { utc }
+
+shared port Post = Deliveries { add, all }
+
+type Deliveries { entries: List<Text> = [] }
+
+fn Deliveries.add(edit self, entry: Str) { @entries.push(entry) }
+fn Deliveries.all(self) -> List<Text> { @entries }
+
+const noon = utc("2027-01-06T12:00:00")
+
+// "slow" takes 20 s. Until 12:03, "flaky" fails and "stuck" hangs.
+fn fake_sender(name: Str) -> u8 {
+  digest = json.decode<Digest>(io.read_stdin()) catch _ { return 9 }
+  is_early = Clock.now() < noon + 3m
+  if name == "flaky" and is_early { return 7 }
+  delay = if name == "slow" { 20s } else if name == "stuck" and is_early { 1h } else { 1ms }
+  if tasks.sleep(delay) is not :woke { return 8 }
+  clock_time = "{Clock.now()}"
+  Post.add("{clock_time[11..19]} {digest.to}: {digest.lines.join("; ")}")
+  0
+}
+
+fn at_noon(scene: fn()) {
+  scenarios.run(main, autostart: false, other_programs: fake_sender, () => {
+    move_clock(noon - Clock.now())
+    scene()
+  })
+}
+
+// An activity's id is its actor's.
+fn did(actor: Str, kind: Str = "reaction", to: Str = "ann") -> Text {
+  event = json.object().put("type", kind).put("id", actor).put("to", to).put("actor", actor)
+  event.put("post", "Trip").finish() + "\n"
+}
+
+fn retracts(id: Str) -> Text {
+  json.object().put("type", "retraction").put("id", id).finish() + "\n"
+}
+
+fn ann_reads(id: Str) -> Text {
+  `{"type":"read","person":"ann","ids":[` + json.quote(id) + "]}\n"
+}
+
+fn ann_is_quiet(from: Str, until: Str) -> Text {
+  event = json.object().put("type", "quiet_hours").put("person", "ann").put("zone", "UTC")
+  event.put("from", from).put("until", until).finish() + "\n"
+}
+
+test "a burst becomes one digest for each person" with scenarios, Post = Deliveries {} {
+  at_noon(() => {
+    fans = List.filled_by(42, index => did("fan{index}")).join("")
+    input = fans + retracts("fan0") + ann_reads("fan1") + did("cy", "mention", "bob").trim()
+    expect run_command("--sender send", input: input) == CommandResult {}
+    expect Post.all() == [
+      "12:00:30 bob: cy mentioned you in Trip",
+      "12:02:00 ann: fan2 and 39 others reacted to Trip",
+    ]
+  })
+}
+
+test "quiet hours postpone only their owner's digest" with scenarios, Post = Deliveries {} {
+  at_noon(() => {
+    process = start_command("--sender send")
+    process.type_text(
+      ann_is_quiet("22:00", "12:20") + did("cy") + did("dee") + did("cy", to: "bob")
+    )
+    wait(19m)
+    process.type_text(ann_reads("cy"))
+    process.close_input()
+    expect process.wait_for_exit(5m) == 0
+    expect Post.all() == ["12:02:00 bob: cy reacted to Trip", "12:20:00 ann: dee reacted to Trip"]
+  })
+}
+
+test "with nothing left to tell, it ends at once" with scenarios, Post = Deliveries {} {
+  at_noon(() => {
+    input =
+      ann_is_quiet("11:00", "19:00") + did("cy") + did("dee") + retracts("cy") + ann_reads("dee")
+    expect run_command("--sender send", input: input) == CommandResult {}
+    expect Post.all().is_empty() and Clock.now() < noon + 2s
+  })
+}
+
+test "senders run side by side, while input is still read" with scenarios, Post = Deliveries {} {
+  at_noon(() => {
+    process = start_command("--sender slow --jobs 2 --settle 10s")
+    process.type_text(["ann", "bob", "cy", "dee"].map(to => did("fan of {to}", to: to)).join(""))
+    wait(15s)
+    process.type_text(retracts("fan of cy") + did("eve"))
+    process.close_input()
+    expect process.wait_for_exit(5m) == 0
+    expect Post.all().sorted() == [
+      "12:00:30 ann: fan of ann reacted to Trip",
+      "12:00:30 bob: fan of bob reacted to Trip",
+      "12:00:50 ann: eve reacted to Trip",
+      "12:00:50 dee: fan of dee reacted to Trip",
+    ]
+  })
+}
+
+test "a sender that fails or hangs is tried again" with scenarios, Post = Deliveries {} {
+  (sender, reason, at) =
+    each(("flaky", "exited with 7", "12:03:10"), ("stuck", "took too long", "12:03:30"))
+  at_noon(() => {
+    ended = run_command("--sender {sender}", input: did("cy"))
+    expect ended.exit_code == 0
+    expect ended.stderr.starts_with(
+      "the sender for ann {reason}, so the digest waits at least 10s\n"
+    )
+    expect Post.all() == ["{at} ann: cy reacted to Trip"]
+  })
+}
+
+test "each kind of mistake has its exit code" with scenarios, Post = Deliveries {} {
+  at_noon(() => {
+    expect run_command("--sender send", input: "\n" + retracts("") + did("cy"))
+      == CommandResult { exit_code: 1, stderr: "skipped line 2: \"id\": can't be blank\n" }
+    expect Post.all().size == 1
+    expect run_command("--sender send --jobs 0").exit_code == 2
+
+    Exec.only_scripts = true
+    expect run_command("--sender missing", input: did("dee"))
+      == CommandResult { exit_code: 3, stderr: "digests: can't run the sender missing\n" }
+  })
+}

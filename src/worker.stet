@@ -1,0 +1,113 @@
+// The event loop. It owns all the state, and waits for input, alarms and senders at the same time.
+import clock
+import error
+import tasks
+import ./dispatcher { Dispatcher }
+import ./inbox { Waits }
+import ./input { Input }
+import ./mailroom { Change, Mailroom }
+import ./senders { Senders }
+
+pub data Options { waits: Waits, remember: Duration, senders: senders.Options }
+
+const chunk_bytes = 65_536
+const sweep_interval = 1h
+
+type Worker {
+  dispatcher: Dispatcher,
+  senders: Senders,
+  input: Input,
+  remember: Duration,
+  next_sweep: Moment,
+}
+
+// Runs until the input has ended and nothing is owed. Returns false if it skipped a line.
+pub fn run(options: Options) -> Bool {
+  var worker = Worker {
+    dispatcher: Dispatcher(Mailroom(), options.waits, Clock.now()),
+    senders: Senders(options.senders),
+    input: Input(),
+    remember: options.remember,
+    next_sweep: Clock.now() + sweep_interval,
+  }
+
+  while not worker.is_done() {
+    worker.handle_next_events()
+    worker.start_due_digests()
+  }
+
+  not worker.input.had_bad_line
+}
+
+fn Worker.is_done(self) -> Bool {
+  @dispatcher.sending.is_empty() and @input.has_ended and @dispatcher.next_alarm() is none
+}
+
+fn Worker.can_start_sender(self) -> Bool { @dispatcher.sending.size < @senders.options.max_running }
+
+fn Worker.handle_next_events(edit self) {
+  wants_input = not @input.has_ended
+  wake_at = @next_wake()
+  (_, reading, _) =
+    tasks.race(() => @senders.wait(), () => read_if(wants_input), () => clock.sleep_until(wake_at))
+
+  @take_input(reading)
+  @finish_deliveries()
+  if Clock.now() >= @next_sweep { @sweep() }
+}
+
+fn Worker.next_wake(self) -> Moment {
+  var times: List<Moment> = [@next_sweep]
+  if @can_start_sender() and @dispatcher.next_alarm() is some(alarm) { times.push(alarm) }
+  times.min() else panic("there's always a next sweep")
+}
+
+fn read_if(wants_input: Bool) -> Stdin.read {
+  if wants_input { return Stdin.read(chunk_bytes) }
+  _ = tasks.sleep(forever)
+  :canceled
+}
+
+fn Worker.take_input(edit self, take reading: Stdin.read) {
+  events = match take reading {
+    :ok(chunk) => @input.accept(chunk)
+    :closed => @input.accept(none)
+    :timed_out | :canceled => return
+    :failed(cause) => fail error.other("can't read the input: {cause}")
+    :malformed => fail error.other("can't read the input")
+  }
+
+  @commit(events.map(event => Change.received(event)))
+
+  // Otherwise the worker could stay up all night for activity that will never be sent.
+  if @input.has_ended { @sweep() }
+}
+
+fn Worker.start_due_digests(edit self) {
+  // The clock is read for each digest, since starting a sender takes time.
+  while @can_start_sender() and @dispatcher.next_digest(Clock.now()) is some(digest) {
+    @senders.start(digest)
+  }
+}
+
+fn Worker.finish_deliveries(edit self) {
+  while @senders.next_outcome() is some((person, outcome)) {
+    match outcome {
+      :delivered => @commit([:delivered(@dispatcher.sending[person])])
+      :failed(reason) => {
+        delay = @dispatcher.retry_later(person, Clock.now())
+        Log.line("the sender for {person} {reason}, so the digest waits at least {delay}")
+      }
+    }
+  }
+}
+
+fn Worker.sweep(edit self) {
+  @commit([:forget(Clock.now() - @remember)])
+  @next_sweep = Clock.now() + sweep_interval
+}
+
+fn Worker.commit(edit self, changes: [Change]) {
+  now = Clock.now()
+  for change in changes { @dispatcher.apply(change, now) }
+}

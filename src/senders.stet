@@ -50,7 +50,7 @@ pub fn Senders.next_outcome(edit self) -> (PersonId, Outcome)? {
       :killed(signal) => :failed("was killed by signal {signal}")
       :timed_out => :failed("took too long")
       :canceled | :needs_terminal | :too_large => :failed("was stopped")
-      :not_runnable | :failed(:missing | :denied) =>
+      :not_runnable | :failed(:missing | :denied | :not_folder | :invalid | :unsupported) =>
         fail error.other("can't run the sender {@options.program.text()}")
       :failed(cause) => :failed("didn't start ({cause})")
     }

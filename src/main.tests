@@ -129,3 +129,28 @@ test "each kind of mistake has its exit code" with scenarios, Post = Deliveries 
       == CommandResult { exit_code: 3, stderr: "digests: can't run the sender missing\n" }
   })
 }
+
+test "a slow sender is stopped when quiet hours begin" with scenarios, Post = Deliveries {} {
+  from = each("11:00", "12:02:10")
+  at_noon(() => {
+    process = start_command("--sender slow")
+    process.type_text(did("cy"))
+    wait(125s)
+    process.type_text(ann_is_quiet(from, "12:05"))
+    process.close_input()
+    expect process.wait_for_exit(5m) == 0
+    expect process.stderr() == "the sender for ann was stopped, so the digest waits at least 10s\n"
+    expect Post.all() == ["12:05:20 ann: cy reacted to Trip"]
+  })
+}
+
+test "lifting quiet hours releases a digest that's due" with scenarios, Post = Deliveries {} {
+  at_noon(() => {
+    process = start_command("--sender send")
+    process.type_text(ann_is_quiet("11:00", "19:00") + did("cy"))
+    wait(3m)
+    process.type_text(`{"type":"no_quiet_hours","person":"ann"}` + "\n")
+    wait(1s)
+    expect Post.all() == ["12:03:00 ann: cy reacted to Trip"]
+  })
+}

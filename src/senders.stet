@@ -37,6 +37,8 @@ pub fn Senders.start(edit self, digest: Digest) {
   @running.close(digest.to)
 }
 
+pub fn Senders.stop(edit self, person: PersonId) { @running.stop(person) }
+
 // Feeds the senders until one ends. Canceling it loses nothing.
 pub fn Senders.wait(edit self) { @running.wait() }
 

@@ -46,8 +46,12 @@ fn Worker.is_done(self) -> Bool {
 fn Worker.can_start_sender(self) -> Bool { @dispatcher.sending.size < @senders.options.max_running }
 
 fn Worker.handle_next_events(edit self) {
+  // These two share one reading of the clock, so that quiet hours can't begin unseen between them.
+  now = Clock.now()
+  @stop_senders_in_quiet_hours(now)
+  wake_at = @next_wake(now)
+
   wants_input = not @input.has_ended
-  wake_at = @next_wake()
   (_, reading, _) =
     tasks.race(() => @senders.wait(), () => read_if(wants_input), () => clock.sleep_until(wake_at))
 
@@ -56,9 +60,13 @@ fn Worker.handle_next_events(edit self) {
   if Clock.now() >= @next_sweep { @sweep() }
 }
 
-fn Worker.next_wake(self) -> Moment {
+fn Worker.next_wake(self, now: Moment) -> Moment {
   var times: List<Moment> = [@next_sweep]
   if @can_start_sender() and @dispatcher.next_alarm() is some(alarm) { times.push(alarm) }
+  for person, _ in @dispatcher.sending {
+    if @dispatcher.room.quiet_hours(person) is some(hours) { times.push(hours.next_boundary(now)) }
+  }
+
   times.min() else panic("there's always a next sweep")
 }
 
@@ -87,6 +95,12 @@ fn Worker.start_due_digests(edit self) {
   // The clock is read for each digest, since starting a sender takes time.
   while @can_start_sender() and @dispatcher.next_digest(Clock.now()) is some(digest) {
     @senders.start(digest)
+  }
+}
+
+fn Worker.stop_senders_in_quiet_hours(edit self, now: Moment) {
+  for person, _ in @dispatcher.sending {
+    if @dispatcher.room.is_quiet(person, now) { @senders.stop(person) }
   }
 }
 

@@ -1,4 +1,5 @@
 // What's held for one person, and when it's due to be sent.
+import bytes { Bytes }
 import ./activity { Activity, ActivityId, Kind, PersonId }
 import ./digest { Digest }
 import ./quiet { QuietHours }
@@ -29,6 +30,8 @@ pub type Inbox {
   pub quiet_hours: QuietHours? = none,
 }
   claim every id, item in @held { item.activity.id == id }
+
+pub Inbox is Bytes
 
 pub fn Inbox.new() -> Inbox { Inbox {} }
 

@@ -1,4 +1,5 @@
 // Everyone's inboxes, and every way in which they can change.
+import bytes { Bytes }
 import ./activity { PersonId }
 import ./events { Event, Receipt }
 import ./inbox { Dismissals, Inbox, Verdict, Waits }
@@ -7,6 +8,8 @@ import ./quiet { QuietHours }
 pub type Change = received(Event) | delivered(Receipt) | forget(cutoff: Moment)
 
 pub type Mailroom { inboxes: Map<PersonId, Inbox> = Map(), retracted: Dismissals = Map() }
+
+pub Mailroom is Bytes
 
 pub fn Mailroom.new() -> Mailroom { Mailroom {} }
 

@@ -6,6 +6,7 @@ import ./worker
 
 // Reads events as lines of JSON, and hands each person's digest to a sender.
 data Arguments {
+  state: cli.File,         // the folder that keeps what's waiting to be sent
   sender: cli.Setting,     // the program that's given each digest on its standard input
   settle: Wait = 2m,       // send once there's been no activity for this long
   longest: Wait = 15m,     // the longest that any activity waits
@@ -15,22 +16,22 @@ data Arguments {
   timeout: Timeout = 30s,  // the time limit for each sender
 }
 
-Arguments is cli.Cli { sender as "--sender PROGRAM" }
+Arguments is cli.Cli { state as "--state FOLDER", sender as "--sender PROGRAM" }
 
 type Jobs = Int where it >= 1
 type Timeout = Duration where it > 0s, "must be more than 0s"
 
 fn main() -> u8 {
-  Arguments { sender, settle, longest, mention, remember, jobs, timeout } = cli.read<Arguments>(
-    "digests"
-  ) catch e {
-    return cli.report(e)
-  }
-
+  given = cli.read<Arguments>("digests") catch e { return cli.report(e) }
   options = worker.Options {
-    waits: Waits { settle, longest, mention },
-    remember,
-    senders: senders.Options { program: sender, max_running: jobs, time_limit: timeout },
+    state: given.state.path(),
+    waits: Waits { settle: given.settle, longest: given.longest, mention: given.mention },
+    remember: given.remember,
+    senders: senders.Options {
+      program: given.sender,
+      max_running: given.jobs,
+      time_limit: given.timeout,
+    },
   }
 
   accepted_every_line = worker.run(options) catch e { return io.report(3, "digests: {e}") }

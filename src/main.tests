@@ -13,6 +13,7 @@ fn Deliveries.add(edit self, entry: Str) { @entries.push(entry) }
 fn Deliveries.all(self) -> List<Text> { @entries }
 
 const noon = utc("2027-01-06T12:00:00")
+const new_journal = "journal: journal wasn't in s, so a new empty one was created there\n"
 
 // "slow" takes 20 s. Until 12:03, "flaky" fails and "stuck" hangs.
 fn fake_sender(name: Str) -> u8 {
@@ -56,7 +57,8 @@ test "a burst becomes one digest for each person" with scenarios, Post = Deliver
   at_noon(() => {
     fans = List.filled_by(42, index => did("fan{index}")).join("")
     input = fans + retracts("fan0") + ann_reads("fan1") + did("cy", "mention", "bob").trim()
-    expect run_command("--sender send", input: input) == CommandResult {}
+    expect run_command("--state s --sender send", input: input)
+      == CommandResult { stderr: new_journal }
     expect Post.all() == [
       "12:00:30 bob: cy mentioned you in Trip",
       "12:02:00 ann: fan2 and 39 others reacted to Trip",
@@ -66,7 +68,7 @@ test "a burst becomes one digest for each person" with scenarios, Post = Deliver
 
 test "quiet hours postpone only their owner's digest" with scenarios, Post = Deliveries {} {
   at_noon(() => {
-    process = start_command("--sender send")
+    process = start_command("--state s --sender send")
     process.type_text(
       ann_is_quiet("22:00", "12:20") + did("cy") + did("dee") + did("cy", to: "bob")
     )
@@ -82,14 +84,15 @@ test "with nothing left to tell, it ends at once" with scenarios, Post = Deliver
   at_noon(() => {
     input =
       ann_is_quiet("11:00", "19:00") + did("cy") + did("dee") + retracts("cy") + ann_reads("dee")
-    expect run_command("--sender send", input: input) == CommandResult {}
+    expect run_command("--state s --sender send", input: input)
+      == CommandResult { stderr: new_journal }
     expect Post.all().is_empty() and Clock.now() < noon + 2s
   })
 }
 
 test "senders run side by side, while input is still read" with scenarios, Post = Deliveries {} {
   at_noon(() => {
-    process = start_command("--sender slow --jobs 2 --settle 10s")
+    process = start_command("--state s --sender slow --jobs 2 --settle 10s")
     process.type_text(["ann", "bob", "cy", "dee"].map(to => did("fan of {to}", to: to)).join(""))
     wait(15s)
     process.type_text(retracts("fan of cy") + did("eve"))
@@ -108,10 +111,10 @@ test "a sender that fails or hangs is tried again" with scenarios, Post = Delive
   (sender, reason, at) =
     each(("flaky", "exited with 7", "12:03:10"), ("stuck", "took too long", "12:03:30"))
   at_noon(() => {
-    ended = run_command("--sender {sender}", input: did("cy"))
+    ended = run_command("--state s --sender {sender}", input: did("cy"))
     expect ended.exit_code == 0
     expect ended.stderr.starts_with(
-      "the sender for ann {reason}, so the digest waits at least 10s\n"
+      "{new_journal}the sender for ann {reason}, so the digest waits at least 10s\n"
     )
     expect Post.all() == ["{at} ann: cy reacted to Trip"]
   })
@@ -119,13 +122,17 @@ test "a sender that fails or hangs is tried again" with scenarios, Post = Delive
 
 test "each kind of mistake has its exit code" with scenarios, Post = Deliveries {} {
   at_noon(() => {
-    expect run_command("--sender send", input: "\n" + retracts("") + did("cy"))
-      == CommandResult { exit_code: 1, stderr: "skipped line 2: \"id\": can't be blank\n" }
+    expect run_command("--state s --sender send", input: "\n" + retracts("") + did("cy"))
+      == CommandResult {
+        exit_code: 1,
+        stderr: "skipped line 2: \"id\": can't be blank\n{new_journal}",
+      }
+
     expect Post.all().size == 1
-    expect run_command("--sender send --jobs 0").exit_code == 2
+    expect run_command("--state s --sender send --jobs 0").exit_code == 2
 
     Exec.only_scripts = true
-    expect run_command("--sender missing", input: did("dee"))
+    expect run_command("--state s --sender missing", input: did("dee"))
       == CommandResult { exit_code: 3, stderr: "digests: can't run the sender missing\n" }
   })
 }
@@ -133,24 +140,85 @@ test "each kind of mistake has its exit code" with scenarios, Post = Deliveries 
 test "a slow sender is stopped when quiet hours begin" with scenarios, Post = Deliveries {} {
   from = each("11:00", "12:02:10")
   at_noon(() => {
-    process = start_command("--sender slow")
+    process = start_command("--state s --sender slow")
     process.type_text(did("cy"))
     wait(125s)
     process.type_text(ann_is_quiet(from, "12:05"))
     process.close_input()
     expect process.wait_for_exit(5m) == 0
-    expect process.stderr() == "the sender for ann was stopped, so the digest waits at least 10s\n"
+    expect process.stderr()
+      == "{new_journal}the sender for ann was stopped, so the digest waits at least 10s\n"
     expect Post.all() == ["12:05:20 ann: cy reacted to Trip"]
   })
 }
 
 test "lifting quiet hours releases a digest that's due" with scenarios, Post = Deliveries {} {
   at_noon(() => {
-    process = start_command("--sender send")
+    process = start_command("--state s --sender send")
     process.type_text(ann_is_quiet("11:00", "19:00") + did("cy"))
     wait(3m)
     process.type_text(`{"type":"no_quiet_hours","person":"ann"}` + "\n")
     wait(1s)
     expect Post.all() == ["12:03:00 ann: cy reacted to Trip"]
+  })
+}
+
+test "a power cut loses no activity, receipt, quiet hours or time waited"
+    with scenarios, Post = Deliveries {} {
+  at_noon(() => {
+    process = start_command("--state s --sender send")
+    process.type_text(
+      ann_is_quiet("11:00", "12:05") + did("cy") + ann_reads("dee") + retracts("eve")
+    )
+    process.type_text(did("fay", "mention", "bob") + did("gus", to: "hal"))
+    wait(1m)
+    scenarios.power_loss()
+
+    input = did("dee") + did("eve") + did("fay", "mention", "bob")
+    expect run_command("--state s --sender send", input: input).exit_code == 0
+    expect Post.all() == [
+      "12:00:30 bob: fay mentioned you in Trip",
+      "12:02:00 hal: gus reacted to Trip",
+      "12:05:00 ann: cy reacted to Trip",
+    ]
+  })
+}
+
+test "a second worker can't use the same folder" with scenarios, Post = Deliveries {} {
+  at_noon(() => {
+    first = start_command("--state s --sender send", piped_input: did("cy").bytes)
+    wait(1s)
+    expect run_command("--state s --sender send").exit_code == 3
+    expect first.wait_for_exit(5m) == 0 and Post.all().size == 1
+  })
+}
+
+test "whatever fails, feeding the input again delivers what's owed"
+    with scenarios, Post = Deliveries {} {
+  command = "--state s --sender send --settle 1s"
+  input = ann_is_quiet("11:00", "12:00:05") + did("cy") + did("dee") + retracts("dee")
+  at_noon(() => {
+    // A clock that steps back into quiet hours while the sender runs can't be seen in time.
+    first = simulate(except: [:clock_jump], () => run_command(command, input: input))
+    expect run_command(command, input: input).exit_code == 0
+
+    // It may be repeated once for each sender that seemed to fail, and once if the worker did.
+    doubts = first.stderr.count("the sender for ann") + if first.exit_code == 0 { 0 } else { 1 }
+    expect 1 <= Post.all().size <= 1 + doubts
+    expect Post
+      .all()
+      .all(entry => entry > "12:00:05" and entry.ends_with(" ann: cy reacted to Trip"))
+  })
+}
+
+test "a clock that's set while a digest waits is obeyed" with scenarios, Post = Deliveries {} {
+  jump = each(-3m, 3m)
+  at_noon(() => {
+    input = ann_is_quiet("11:00", "12:07") + did("cy")
+    process = start_command("--state s --sender send", piped_input: input.bytes)
+    wait(90s)
+    move_clock(jump)
+    expect process.wait_for_exit(10m) == 0
+    expect Post.all() == ["12:07:00 ann: cy reacted to Trip"]
   })
 }

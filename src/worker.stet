@@ -5,15 +5,17 @@ import tasks
 import ./dispatcher { Dispatcher }
 import ./inbox { Waits }
 import ./input { Input }
-import ./mailroom { Change, Mailroom }
+import ./journal { Journal }
+import ./mailroom { Change }
 import ./senders { Senders }
 
-pub data Options { waits: Waits, remember: Duration, senders: senders.Options }
+pub data Options { state: Path, waits: Waits, remember: Duration, senders: senders.Options }
 
 const chunk_bytes = 65_536
 const sweep_interval = 1h
 
 type Worker {
+  journal: Journal,
   dispatcher: Dispatcher,
   senders: Senders,
   input: Input,
@@ -23,8 +25,10 @@ type Worker {
 
 // Runs until the input has ended and nothing is owed. Returns false if it skipped a line.
 pub fn run(options: Options) -> Bool {
+  (opened, room) = journal.open(options.state)
   var worker = Worker {
-    dispatcher: Dispatcher(Mailroom(), options.waits, Clock.now()),
+    journal: opened,
+    dispatcher: Dispatcher(room, options.waits, Clock.now()),
     senders: Senders(options.senders),
     input: Input(),
     remember: options.remember,
@@ -122,6 +126,9 @@ fn Worker.sweep(edit self) {
 }
 
 fn Worker.commit(edit self, changes: [Change]) {
+  if changes.is_empty() { return }
   now = Clock.now()
+  @journal.append(changes, now)
   for change in changes { @dispatcher.apply(change, now) }
+  @journal.compact_if_due(@dispatcher.room)
 }

@@ -12,6 +12,8 @@ pub type Input {
 
 pub fn Input.new() -> Input { Input { lines: LineReader.new(system.no_limit) } }
 
+pub fn Input.line_number(self) -> Int { @lines.number }
+
 // Returns the events that this chunk completes. None stands for the end of the input.
 pub fn Input.accept(edit self, take chunk: List<u8>?) -> List<Event> {
   @has_ended = chunk is none

@@ -1,5 +1,6 @@
 import cli
 import io
+import sockets
 import ./inbox { Wait, Waits }
 import ./senders
 import ./worker
@@ -34,6 +35,12 @@ fn main() -> u8 {
     },
   }
 
-  accepted_every_line = worker.run(options) catch e { return io.report(3, "digests: {e}") }
+  accepted_every_line = sockets.receive_signals(
+    [:term, :int],
+    signals => worker.run(options, signals),
+  ) catch e {
+    return io.report(3, "digests: {e}")
+  }
+
   if accepted_every_line { 0 } else { 1 }
 }

@@ -222,3 +222,19 @@ test "a clock that's set while a digest waits is obeyed" with scenarios, Post = 
     expect Post.all() == ["12:07:00 ann: cy reacted to Trip"]
   })
 }
+
+test "a signal lets running senders finish, and leaves the rest for the next run"
+    with scenarios, Post = Deliveries {} {
+  at_noon(() => {
+    process = start_command("--state s --sender slow --jobs 1")
+    process.type_text(did("cy") + did("dee", to: "bob"))
+    wait(125s)
+    process.signal(:term)
+    expect process.wait_for_exit(1m) == 0
+    expect process.stderr() == "{new_journal}stopping after line 2\n"
+    expect Post.all() == ["12:02:20 ann: cy reacted to Trip"]
+
+    expect run_command("--state s --sender slow") == CommandResult {}
+    expect Post.all()[1..] == ["12:02:40 bob: dee reacted to Trip"]
+  })
+}

@@ -1,6 +1,7 @@
 // The event loop. It owns all the state, and waits for input, alarms and senders at the same time.
 import clock
 import error
+import sockets { SignalQueue }
 import tasks
 import ./dispatcher { Dispatcher }
 import ./inbox { Waits }
@@ -21,10 +22,12 @@ type Worker {
   input: Input,
   remember: Duration,
   next_sweep: Moment,
+  is_stopping: Bool = false,
 }
 
-// Runs until the input has ended and nothing is owed. Returns false if it skipped a line.
-pub fn run(options: Options) -> Bool {
+// Runs until the input has ended and nothing is owed, or until a signal has come and the running
+// senders have finished. Returns false if it skipped a line.
+pub fn run(options: Options, signals: SignalQueue) -> Bool {
   (opened, room) = journal.open(options.state)
   var worker = Worker {
     journal: opened,
@@ -36,7 +39,7 @@ pub fn run(options: Options) -> Bool {
   }
 
   while not worker.is_done() {
-    worker.handle_next_events()
+    worker.handle_next_events(signals)
     worker.start_due_digests()
   }
 
@@ -44,24 +47,35 @@ pub fn run(options: Options) -> Bool {
 }
 
 fn Worker.is_done(self) -> Bool {
-  @dispatcher.sending.is_empty() and @input.has_ended and @dispatcher.next_alarm() is none
+  is_drained = @input.has_ended and @dispatcher.next_alarm() is none
+  @dispatcher.sending.is_empty() and (@is_stopping or is_drained)
 }
 
-fn Worker.can_start_sender(self) -> Bool { @dispatcher.sending.size < @senders.options.max_running }
+fn Worker.can_start_sender(self) -> Bool {
+  not @is_stopping and @dispatcher.sending.size < @senders.options.max_running
+}
 
-fn Worker.handle_next_events(edit self) {
+fn Worker.handle_next_events(edit self, signals: SignalQueue) {
   // These two share one reading of the clock, so that quiet hours can't begin unseen between them.
   now = Clock.now()
   @stop_senders_in_quiet_hours(now)
   wake_at = @next_wake(now)
 
-  wants_input = not @input.has_ended
-  (_, reading, _) =
-    tasks.race(() => @senders.wait(), () => read_if(wants_input), () => clock.sleep_until(wake_at))
+  wants_input = not @input.has_ended and not @is_stopping
+  (_, _, reading, signal) = tasks.race(
+    () => @senders.wait(),
+    () => clock.sleep_until(wake_at),
+    () => read_if(wants_input),
+    () => signals.next(),
+  )
 
   @take_input(reading)
   @finish_deliveries()
   if Clock.now() >= @next_sweep { @sweep() }
+  if signal is not none {
+    @is_stopping = true
+    Log.line("stopping after line {@input.line_number()}")
+  }
 }
 
 fn Worker.next_wake(self, now: Moment) -> Moment {

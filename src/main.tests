@@ -238,3 +238,17 @@ test "a signal lets running senders finish, and leaves the rest for the next run
     expect Post.all()[1..] == ["12:02:40 bob: dee reacted to Trip"]
   })
 }
+
+test "a flood of input delays a digest by five seconds at most"
+    with scenarios, Post = Deliveries {} {
+  at_noon(() => {
+    process = start_command("--state s --sender send --settle 1s")
+    process.type_text(did("cy"))
+    for _ in 0..16 {
+      process.type_text(retracts("x".repeat(5000)))
+      wait(500ms)
+    }
+
+    expect Post.all() == ["12:00:06 ann: cy reacted to Trip"]
+  })
+}

@@ -15,6 +15,12 @@ pub data Options { state: Path, waits: Waits, remember: Duration, senders: sende
 const chunk_bytes = 65_536
 const sweep_interval = 1h
 
+// Unread input may retract what's due. So at the start, and after a chunk that's large enough to
+// suggest a backlog, digests wait for a pause in the input. A flood can only delay them so much.
+const backlog_bytes = 4096
+const backlog_pause = 1s
+const max_backlog_delay = 5s
+
 type Worker {
   journal: Journal,
   dispatcher: Dispatcher,
@@ -22,6 +28,7 @@ type Worker {
   input: Input,
   remember: Duration,
   next_sweep: Moment,
+  backlog_until: Moment?,
   is_stopping: Bool = false,
 }
 
@@ -36,6 +43,7 @@ pub fn run(options: Options, signals: SignalQueue) -> Bool {
     input: Input(),
     remember: options.remember,
     next_sweep: Clock.now() + sweep_interval,
+    backlog_until: Clock.now() + backlog_pause,
   }
 
   while not worker.is_done() {
@@ -51,8 +59,12 @@ fn Worker.is_done(self) -> Bool {
   @dispatcher.sending.is_empty() and (@is_stopping or is_drained)
 }
 
-fn Worker.can_start_sender(self) -> Bool {
-  not @is_stopping and @dispatcher.sending.size < @senders.options.max_running
+// Returns when a sender may next be started, or none if that has to wait for something else.
+fn Worker.next_start(self) -> Moment? {
+  if @is_stopping or @dispatcher.sending.size >= @senders.options.max_running { return none }
+  alarm = try @dispatcher.next_alarm()
+  caught_up = @backlog_until else return alarm
+  min(max(alarm, caught_up), alarm + max_backlog_delay)
 }
 
 fn Worker.handle_next_events(edit self, signals: SignalQueue) {
@@ -80,7 +92,7 @@ fn Worker.handle_next_events(edit self, signals: SignalQueue) {
 
 fn Worker.next_wake(self, now: Moment) -> Moment {
   var times: List<Moment> = [@next_sweep]
-  if @can_start_sender() and @dispatcher.next_alarm() is some(alarm) { times.push(alarm) }
+  if @next_start() is some(start) { times.push(start) }
   for person, _ in @dispatcher.sending {
     if @dispatcher.room.quiet_hours(person) is some(hours) { times.push(hours.next_boundary(now)) }
   }
@@ -95,15 +107,17 @@ fn read_if(wants_input: Bool) -> Stdin.read {
 }
 
 fn Worker.take_input(edit self, take reading: Stdin.read) {
-  events = match take reading {
-    :ok(chunk) => @input.accept(chunk)
-    :closed => @input.accept(none)
+  chunk: List<u8>? = match take reading {
+    :ok(bytes) => bytes
+    :closed => none
     :timed_out | :canceled => return
     :failed(cause) => fail error.other("can't read the input: {cause}")
     :malformed => fail error.other("can't read the input")
   }
 
-  @commit(events.map(event => Change.received(event)))
+  has_backlog = chunk is some(bytes) and bytes.size >= backlog_bytes
+  @commit(@input.accept(chunk).map(event => Change.received(event)))
+  @backlog_until = if has_backlog { Clock.now() + backlog_pause } else { none }
 
   // Otherwise the worker could stay up all night for activity that will never be sent.
   if @input.has_ended { @sweep() }
@@ -111,8 +125,8 @@ fn Worker.take_input(edit self, take reading: Stdin.read) {
 
 fn Worker.start_due_digests(edit self) {
   // The clock is read for each digest, since starting a sender takes time.
-  while @can_start_sender() and @dispatcher.next_digest(Clock.now()) is some(digest) {
-    @senders.start(digest)
+  while @next_start() is some(start) and start <= Clock.now() {
+    @senders.start(@dispatcher.next_digest(Clock.now()) else return)
   }
 }
 

@@ -252,3 +252,15 @@ test "a flood of input delays a digest by five seconds at most"
     expect Post.all() == ["12:00:06 ann: cy reacted to Trip"]
   })
 }
+
+test "a repeat is ignored for as long as its id is remembered"
+    with scenarios, Post = Deliveries {} {
+  at_noon(() => {
+    process = start_command("--state s --sender send --mention 0s --remember 90m")
+    for expected in [1, 1, 2] {
+      process.type_text(did("cy", "mention"))
+      wait(61m, jumps: 4)
+      expect Post.all().size == expected
+    }
+  })
+}

@@ -1,6 +1,7 @@
 import cli
 import io
 import sockets
+import ./dispatcher
 import ./inbox { Wait, Waits }
 import ./senders
 import ./worker
@@ -21,6 +22,11 @@ Arguments is cli.Cli { state as "--state FOLDER", sender as "--sender PROGRAM" }
 
 type Jobs = Int where it >= 1
 type Timeout = Duration where it > 0s, "must be more than 0s"
+
+// The dispatcher's claims cover all that's sent, since no sender is started with anything else.
+claim before senders.Senders.start(_, digest) {
+  last dispatcher.Dispatcher.next_digest returned chosen and chosen == some(digest)
+}
 
 fn main() -> u8 {
   given = cli.read<Arguments>("digests") catch e { return cli.report(e) }

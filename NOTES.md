@@ -12,3 +12,19 @@
 4. A count is of distinct people, however many times each one acted.
 5. My digest is held while activity goes on, but no longer than the longest wait, or the shorter one if I was mentioned.
 6. I hear of everything else, and only once, unless a sender failed or was cut off.
+
+## Other rules
+- A digest has a line for each kind of activity on each post: mentions, then comments, then reactions, each in order of arrival. A line takes its name and title from its earliest activity.
+- Control characters in names and titles are replaced, so that they can't forge a line.
+- An activity with the same id and recipient as an earlier one is a repeat, and is ignored even if the rest differs. So a comment that mentions its recipient should come as a mention.
+- Whoever writes the events chooses the recipients. The worker doesn't filter out a person's own activity.
+- A receipt or a retraction may come before its activity. Ids older than `--remember` are forgotten each hour and at the end of the input, and an activity that arrives after that counts as new.
+- Waits count from an activity's arrival, by the wall clock, and go on while the worker is down.
+- Activity that's been read or retracted no longer counts toward the longest wait or a mention's, but its arrival still counts toward settling.
+- Quiet hours include `from` but not `until`, and the two must differ. They follow the zone's clocks through daylight saving time.
+- A sender that's still running when its recipient's quiet hours begin is killed, and counts as failed.
+- A person has one sender at a time. What arrives meanwhile goes in their next digest.
+- A failed digest is composed afresh after 10 seconds. That doubles with each failure, up to 15 minutes, and the worker never gives up. A restart tries at once.
+- A digest that's due waits up to 5 more seconds while a backlog of input is being read, since that may retract part of it.
+- Blank lines and unknown members are ignored. A bad line is logged with its number.
+- Only one worker can use a state folder at a time.

@@ -4,6 +4,7 @@
 - **What does a read receipt cover?** Here it names activities by their ids, so its meaning doesn't depend on the order that events arrive in. There's no receipt for a whole post.
 - **Which is worse, a repeated digest or a lost one?** A sender that fails or is cut off may have delivered anyway. Here its activity is sent again.
 - **May a mention interrupt quiet hours?** Here it may not, since the spec says that nothing is sent then.
+- **After a restart, is a setting that I've made before a repeat, or a change of mind?** Settings have no ids, so the worker can't always tell. Here rule 1 comes before rule 5: a digest from before the restart also waits out the quiet hours that I had then. That ends once my earlier settings have come again up to the last, or I get a setting that can't be one of them, or new activity. An id on each setting would remove the doubt.
 
 ## Rules that must always hold
 1. Nothing is sent to me during my quiet hours.
@@ -19,6 +20,7 @@
 - An activity with the same id and recipient as an earlier one is a repeat, and is ignored even if the rest differs. So a comment that mentions its recipient should come as a mention.
 - Whoever writes the events chooses the recipients. The worker doesn't filter out a person's own activity.
 - A receipt or a retraction may come before its activity. Ids older than `--remember` are forgotten each hour and at the end of the input, and an activity that arrives after that counts as new.
+- Past settings are remembered for `--remember` too. An older one that's fed again counts as a change of mind.
 - Waits count from an activity's arrival, by the wall clock, and go on while the worker is down.
 - Activity that's been read or retracted no longer counts toward the longest wait or a mention's, but its arrival still counts toward settling.
 - Quiet hours include `from` but not `until`, and the two must differ. They follow the zone's clocks through daylight saving time.

@@ -45,7 +45,9 @@ Standard input has one JSON object on each line.
 
 A sender that fails is tried again. So after a failure or a crash, it may be given `ids` that it has already delivered.
 
-When the input ends, the worker runs on until everything is sent. At SIGTERM or Ctrl-C it lets running senders finish, and leaves the rest for the next run. It exits with 1 if it skipped a bad line, 2 for a bad option, and 3 if it can't use its input, its folder or its sender. After a crash, feed it the recent events again, in order. It ignores the activity that it already has.
+When the input ends, the worker runs on until everything is sent. At SIGTERM or Ctrl-C it lets running senders finish, and leaves the rest for the next run. It exits with 1 if it skipped a bad line, 2 for a bad option, and 3 if it can't use its input, its folder or its sender.
+
+After a crash, feed it the recent events again, in order. Begin no later than where the last feeding stopped, and go back no further than `--remember`. It ignores the activity that it already has, and an old setting doesn't lift the quiet hours that replaced it.
 
 ## What's proved
 - Every digest that's handed to a sender was composed outside its recipient's quiet hours, and has at least one line. Reading the clock and converting it to local time are only tested.

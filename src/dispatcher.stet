@@ -40,7 +40,7 @@ pub fn Dispatcher.apply(edit self, change: Change, now: Moment) {
       @retries.swap_remove(receipt.person)
       @look_by(receipt.person, now)
     }
-    :forget(_) => @reset_alarms(now)
+    :forget(_) | :restarted => @reset_alarms(now)
   }
 }
 

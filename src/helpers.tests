@@ -1,6 +1,6 @@
 import time { TimeOfDay }
 import ./activity { Activity, ActivityId, PersonId }
-import ./events { Receipt, Retraction }
+import ./events { Preference, Receipt, Retraction }
 import ./mailroom { Change }
 import ./quiet { QuietHours, ZoneName }
 
@@ -21,4 +21,8 @@ pub fn retraction(id: ActivityId) -> Change { :received(:retraction(Retraction {
 
 pub fn receipt(id: ActivityId, person: PersonId) -> Change {
   :received(:receipt(Receipt { person, ids: [id] }))
+}
+
+pub fn setting(person: PersonId, chosen: QuietHours?) -> Change {
+  :received(:preference(Preference { person, hours: chosen }))
 }

@@ -3,6 +3,7 @@ import bytes { Bytes }
 import ./activity { Activity, ActivityId, Kind, PersonId }
 import ./digest { Digest }
 import ./quiet { QuietHours }
+import ./replay { ReplayGuard }
 
 pub type Wait = Duration where it >= 0s, "can't be negative"
 
@@ -27,7 +28,8 @@ pub type Inbox {
   held: Map<Text, Held> = Map(),
   seen: Dismissals = Map(),
   last_arrival: Moment = Moment.epoch(),
-  pub quiet_hours: QuietHours? = none,
+  pub readonly quiet_hours: QuietHours? = none,
+  guard: ReplayGuard = ReplayGuard(),
 }
   claim every id, item in @held { item.activity.id == id }
 
@@ -38,7 +40,7 @@ pub fn Inbox.new() -> Inbox { Inbox {} }
 pub fn Inbox.holds_any(self) -> Bool { not @held.is_empty() }
 
 pub fn Inbox.is_unused(self) -> Bool {
-  @held.is_empty() and @seen.is_empty() and @quiet_hours is none
+  @held.is_empty() and @seen.is_empty() and @quiet_hours is none and @guard.is_unused()
 }
 
 pub fn Inbox.has_seen(self, id: Str) -> Bool { @seen.has(id) }
@@ -54,6 +56,26 @@ pub fn Inbox.hold(edit self, activity: Activity, retracted: Dismissals, now: Mom
   if @held.has(id) or is_dismissed(id, @seen, retracted) { return }
   @held[id] = Held { activity, arrived: now }
   @last_arrival = now
+  @guard.catch_up()  // Whatever is fed again comes before anything new.
+}
+
+pub fn Inbox.set_quiet_hours(edit self, hours: QuietHours?, now: Moment) {
+  @quiet_hours = hours
+  @guard.note_setting(hours, now)
+}
+
+pub fn Inbox.restart(edit self) { @guard.restart(@quiet_hours) }
+
+// Nothing may be sent while any of these covers the time.
+pub fn Inbox.hours_in_force(self) -> List<QuietHours> {
+  var in_force = copy @guard.kept_hours
+  if @quiet_hours is some(hours) { in_force.push_unique(hours) }
+  in_force
+}
+
+pub spec fn Inbox.is_quiet(self, now: Moment) -> Bool {
+  (@quiet_hours is some(hours) and hours.covers(now))
+    or any kept in @guard.kept_hours { kept.covers(now) }
 }
 
 pub fn Inbox.mark_seen(edit self, ids: [ActivityId], now: Moment) {
@@ -75,6 +97,7 @@ pub fn Inbox.drop_dismissed(edit self, retracted: Dismissals) {
 pub fn Inbox.forget(edit self, cutoff: Moment, retracted: Dismissals) {
   @drop_dismissed(retracted)
   @seen.retain((_, at) => at >= cutoff)
+  @guard.forget(cutoff)
 }
 
 pub fn Inbox.decide(
@@ -84,11 +107,9 @@ pub fn Inbox.decide(
   waits: Waits,
   now: Moment,
 ) -> Verdict {
-  spec is_quiet = @quiet_hours is some(hours) and hours.covers(now)
-
   // A digest is sent exactly when it isn't quiet, and something that's owed has waited enough.
   claim (result is :send(_))
-    == (not is_quiet and any id, item in @held {
+    == (not @is_quiet(now) and any id, item in @held {
       @owes(id, retracted)
         and (now >= @last_arrival + waits.settle
           or now >= item.arrived + waits.longest
@@ -113,7 +134,7 @@ pub fn Inbox.decide(
   if @held.is_empty() { return :nothing_owed }
 
   // This comes before the search, since a night's activity can be large and is asked about often.
-  if @quiet_hours is some(hours) and hours.covers(now) {
+  if @hours_in_force().first_where(each => each.covers(now)) is some(hours) {
     return :ask_again_at(hours.next_boundary(now))
   }
 

@@ -16,6 +16,7 @@ test "a snapshot and the changes after it rebuild the same mailroom" {
       retraction("{minute * 3}"),
       :received(:preference(night)),
       :forget(now - 5m),
+      :restarted,
     ]
     journal.append(changes, now)
     for change in changes { room.apply(change, now) }

@@ -5,7 +5,7 @@ import ./events { Event, Receipt }
 import ./inbox { Dismissals, Inbox, Verdict, Waits }
 import ./quiet { QuietHours }
 
-pub type Change = received(Event) | delivered(Receipt) | forget(cutoff: Moment)
+pub type Change = received(Event) | delivered(Receipt) | forget(cutoff: Moment) | restarted
 
 pub type Mailroom { inboxes: Map<PersonId, Inbox> = Map(), retracted: Dismissals = Map() }
 
@@ -32,7 +32,7 @@ pub spec fn Change.dismisses(self, person: PersonId, id: Text) -> Bool {
     :received(:retraction(retraction)) => retraction.id == id
     :received(:receipt(receipt)) | :delivered(receipt) =>
       receipt.person == person and receipt.ids.any(each => each == id)
-    :received(:activity(_)) | :received(:preference(_)) | :forget(_) => false
+    :received(:activity(_)) | :received(:preference(_)) | :forget(_) | :restarted => false
   }
 }
 
@@ -69,13 +69,16 @@ pub fn Mailroom.apply(edit self, change: Change, now: Moment) {
     :received(:receipt(receipt)) =>
       @inboxes.get_or_insert(receipt.person, Inbox()).mark_seen(receipt.ids, now)
     :received(:preference(chosen)) =>
-      @inboxes.get_or_insert(chosen.person, Inbox()).quiet_hours = chosen.hours
+      @inboxes.get_or_insert(chosen.person, Inbox()).set_quiet_hours(chosen.hours, now)
     :delivered(receipt) => {
       edit inbox = @inboxes.get_or_insert(receipt.person, Inbox())
       inbox.mark_seen(receipt.ids, now)
       inbox.drop_dismissed(@retracted)
     }
     :forget(cutoff) => @forget(cutoff)
+    :restarted => for _, edit inbox in @inboxes {
+      if inbox.holds_any() { inbox.restart() }
+    }
   }
 }
 
@@ -97,12 +100,18 @@ pub fn Mailroom.decide(self, person: PersonId, waits: Waits, now: Moment) -> Ver
   inbox.decide(person, @retracted, waits, now)
 }
 
-pub fn Mailroom.quiet_hours(self, person: PersonId) -> QuietHours? {
+// The hours that a person chose last.
+pub spec fn Mailroom.quiet_hours(self, person: PersonId) -> QuietHours? {
   (try @inboxes.get(person)).quiet_hours
 }
 
-pub fn Mailroom.is_quiet(self, person: PersonId, now: Moment) -> Bool {
-  @quiet_hours(person) is some(hours) and hours.covers(now)
+pub fn Mailroom.hours_in_force(self, person: PersonId) -> List<QuietHours> {
+  inbox = @inboxes.get(person) else return []
+  inbox.hours_in_force()
+}
+
+pub spec fn Mailroom.is_quiet(self, person: PersonId, now: Moment) -> Bool {
+  @inboxes.get(person) is some(inbox) and inbox.is_quiet(now)
 }
 
 // Returns everyone who may be owed a digest.

@@ -1,4 +1,5 @@
-import ./helpers { reaction, receipt, retraction, utc }
+import random
+import ./helpers { hours, reaction, receipt, retraction, setting, utc }
 
 const noon = utc("2027-01-06T12:00:00")
 
@@ -40,4 +41,45 @@ test "receipts and retractions are kept until the cutoff passes them, and then n
 
   room.apply(:forget(noon + 1s), noon + 1h)
   expect room.retracted.is_empty() and room.inboxes.is_empty()
+}
+
+test "a setting is remembered until the cutoff passes it" {
+  var room = after([setting("ann", none), :forget(noon)])
+  expect room.inboxes.has("ann")
+  room.apply(:forget(noon + 1s), noon + 1h)
+  expect room.inboxes.is_empty()
+}
+
+test "however events are fed again, the newest setting that has been read is obeyed" (seed: u64) {
+  // The first two cover noon.
+  choices: List<QuietHours?> = [
+    hours("11:00", "13:00"),
+    hours("09:00", "17:00"),
+    hours("22:00", "07:00"),
+    none,
+  ]
+  var rng = random.new(seed), stream: List<Change> = [reaction("first", "ann")]
+  var room = after(stream)
+  var next = 1, is_quiet = false, may_doubt = false
+  for step in 0..60 {
+    if rng.below(5) == 0 {
+      room.apply(:restarted, noon)
+      next = rng.below(next + 1)
+      may_doubt = true
+    } else {
+      if next == stream.size and rng.below(6) == 0 {
+        stream.push(reaction("{step}", "ann"))
+        may_doubt = false
+      } else if next == stream.size {
+        choice = rng.below(choices.size)
+        stream.push(setting("ann", choices[choice]))
+        is_quiet = choice < 2
+      }
+
+      room.apply(stream[next], noon)
+      next += 1
+    }
+
+    if is_quiet or not may_doubt { expect room.ids_for("ann").is_empty() == is_quiet }
+  }
 }

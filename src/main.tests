@@ -53,6 +53,24 @@ fn ann_is_quiet(from: Str, until: Str) -> Text {
   event.put("from", from).put("until", until).finish() + "\n"
 }
 
+const ann_is_never_quiet = `{"type":"no_quiet_hours","person":"ann"}` + "\n"
+
+// Starts a worker, and pauses after giving it each line.
+fn feed_slowly(lines: [Text], pause: Duration) -> HostProcess {
+  process = start_command("--state s --sender send --settle 500ms")
+  for line in lines {
+    process.type_text(line)
+    wait(pause)
+  }
+
+  process
+}
+
+fn crash(process: HostProcess) {
+  process.signal(:kill)
+  wait(1s)
+}
+
 test "a burst becomes one digest for each person" with scenarios, Post = Deliveries {} {
   at_noon(() => {
     fans = List.filled_by(42, index => did("fan{index}")).join("")
@@ -157,7 +175,7 @@ test "lifting quiet hours releases a digest that's due" with scenarios, Post = D
     process = start_command("--state s --sender send")
     process.type_text(ann_is_quiet("11:00", "19:00") + did("cy"))
     wait(3m)
-    process.type_text(`{"type":"no_quiet_hours","person":"ann"}` + "\n")
+    process.type_text(ann_is_never_quiet)
     wait(1s)
     expect Post.all() == ["12:03:00 ann: cy reacted to Trip"]
   })
@@ -208,6 +226,37 @@ test "whatever fails, feeding the input again delivers what's owed"
     expect Post
       .all()
       .all(entry => entry > "12:00:05" and entry.ends_with(" ann: cy reacted to Trip"))
+  })
+}
+
+test "an old setting that's fed again doesn't lift quiet hours"
+    with scenarios, Post = Deliveries {} {
+  earlier = each(ann_is_never_quiet, ann_is_quiet("22:00", "07:00"))
+  pause = each(100ms, 20s)
+  lines: List<Text> = [earlier, ann_is_quiet("11:00", "12:05"), did("cy")]
+  at_noon(() => {
+    crash(feed_slowly(lines, pause))
+    if each(false, true) { crash(feed_slowly(lines[..1], pause)) }
+    process = feed_slowly(lines, pause)
+    process.close_input()
+    expect process.wait_for_exit(6m) == 0
+    expect Post.all() == ["12:05:00 ann: cy reacted to Trip"]
+  })
+}
+
+test "after a restart, a setting that can't be an old one counts at once"
+    with scenarios, Post = Deliveries {} {
+  lines: List<Text> = [ann_is_never_quiet, ann_is_quiet("11:00", "19:00"), did("cy")]
+  feeds: List<List<Text>> = [
+    [ann_is_quiet("22:00", "07:00")],  // She has never chosen this before.
+    lines + [ann_is_never_quiet],      // The old ones have all come again.
+    [ann_is_never_quiet, did("dee")],  // New activity shows that nothing old is left to come.
+  ]
+  feed = feeds[each(0..feeds.size)]
+  at_noon(() => {
+    crash(feed_slowly(lines, 2s))
+    _ = feed_slowly(feed, 2s)
+    expect Post.all().size == 1
   })
 }
 

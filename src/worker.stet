@@ -36,6 +36,7 @@ type Worker {
 // senders have finished. Returns false if it skipped a line.
 pub fn run(options: Options, signals: SignalQueue) -> Bool {
   (opened, room) = journal.open(options.state)
+  has_waiting_digests = not room.recipients().is_empty()
   var worker = Worker {
     journal: opened,
     dispatcher: Dispatcher(room, options.waits, Clock.now()),
@@ -46,6 +47,7 @@ pub fn run(options: Options, signals: SignalQueue) -> Bool {
     backlog_until: Clock.now() + backlog_pause,
   }
 
+  if has_waiting_digests { worker.commit([:restarted]) }
   while not worker.is_done() {
     worker.handle_next_events(signals)
     worker.start_due_digests()
@@ -94,7 +96,7 @@ fn Worker.next_wake(self, now: Moment) -> Moment {
   var times: List<Moment> = [@next_sweep]
   if @next_start() is some(start) { times.push(start) }
   for person, _ in @dispatcher.sending {
-    if @dispatcher.room.quiet_hours(person) is some(hours) { times.push(hours.next_boundary(now)) }
+    for hours in @dispatcher.room.hours_in_force(person) { times.push(hours.next_boundary(now)) }
   }
 
   times.min() else panic("there's always a next sweep")
@@ -132,7 +134,9 @@ fn Worker.start_due_digests(edit self) {
 
 fn Worker.stop_senders_in_quiet_hours(edit self, now: Moment) {
   for person, _ in @dispatcher.sending {
-    if @dispatcher.room.is_quiet(person, now) { @senders.stop(person) }
+    if @dispatcher.room.hours_in_force(person).any(hours => hours.covers(now)) {
+      @senders.stop(person)
+    }
   }
 }
 

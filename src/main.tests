@@ -260,6 +260,26 @@ test "after a restart, a setting that can't be an old one counts at once"
   })
 }
 
+test "an overdue digest doesn't overtake the events that a crash left unread"
+    with scenarios, Post = Deliveries {} {
+  unread = each(retracts("cy"), ann_reads("cy"), ann_is_quiet("11:00", "19:00"))
+  at_noon(() => {
+    crash(feed_slowly([did("cy")], 100ms))
+    process = feed_slowly([did("cy"), unread], 100ms)
+    wait(1m)
+    expect Post.all().is_empty() and process.exit_code() is none
+  })
+}
+
+test "steady input only delays digests just after a restart" with scenarios, Post = Deliveries {} {
+  steady = List.filled(20, retracts("other"))
+  at_noon(() => {
+    crash(feed_slowly([did("cy")], 100ms))
+    _ = feed_slowly(steady + [did("dee")] + steady, 500ms)
+    expect Post.all() == ["12:00:06 ann: cy reacted to Trip", "12:00:11 ann: dee reacted to Trip"]
+  })
+}
+
 test "a clock that's set while a digest waits is obeyed" with scenarios, Post = Deliveries {} {
   jump = each(-3m, 3m)
   at_noon(() => {

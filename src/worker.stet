@@ -15,8 +15,9 @@ pub data Options { state: Path, waits: Waits, remember: Duration, senders: sende
 const chunk_bytes = 65_536
 const sweep_interval = 1h
 
-// Unread input may retract what's due. So at the start, and after a chunk that's large enough to
-// suggest a backlog, digests wait for a pause in the input. A flood can only delay them so much.
+// Unread input may retract what's due. So at the start, and after a chunk that suggests a backlog
+// by its size or by coming just after a restart, digests wait for a pause in the input. A flood can
+// only delay them so much.
 const backlog_bytes = 4096
 const backlog_pause = 1s
 const max_backlog_delay = 5s
@@ -29,6 +30,7 @@ type Worker {
   remember: Duration,
   next_sweep: Moment,
   backlog_until: Moment?,
+  restarted_at: MonotonicTime? = none,
   is_stopping: Bool = false,
 }
 
@@ -47,7 +49,11 @@ pub fn run(options: Options, signals: SignalQueue) -> Bool {
     backlog_until: Clock.now() + backlog_pause,
   }
 
-  if has_waiting_digests { worker.commit([:restarted]) }
+  if has_waiting_digests {
+    worker.commit([:restarted])
+    worker.restarted_at = Clock.monotonic()
+  }
+
   while not worker.is_done() {
     worker.handle_next_events(signals)
     worker.start_due_digests()
@@ -117,7 +123,8 @@ fn Worker.take_input(edit self, take reading: Stdin.read) {
     :malformed => fail error.other("can't read the input")
   }
 
-  has_backlog = chunk is some(bytes) and bytes.size >= backlog_bytes
+  has_just_restarted = @restarted_at is some(at) and Clock.monotonic() - at < max_backlog_delay
+  has_backlog = chunk is some(bytes) and (bytes.size >= backlog_bytes or has_just_restarted)
   @commit(@input.accept(chunk).map(event => Change.received(event)))
   @backlog_until = if has_backlog { Clock.now() + backlog_pause } else { none }
 

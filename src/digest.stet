@@ -15,13 +15,85 @@ data Crowd { first: Activity, people: Set<Text> }
 
 fn topic_of(activity: Activity) -> Topic { Topic { kind: activity.kind, post: activity.post } }
 
+spec fn share_a_line(a: Activity, b: Activity) -> Bool { a.kind == b.kind and a.post == b.post }
+
+// The earliest activity of each kind on each post.
+spec fn openers(activities: [Activity]) -> [Activity] {
+  last = activities.last() else return []
+  earlier = activities[..activities.size - 1]
+  is_known = any each in earlier { share_a_line(each, last) }
+  if is_known { openers(earlier) } else { openers(earlier) + [last] }
+}
+
+// How many people did the same thing to the same post as `first`. Acting again adds nobody.
+spec fn head_count(first: Activity, activities: [Activity]) -> Int {
+  last = activities.last() else return 0
+  earlier = activities[..activities.size - 1]
+  is_known = any each in earlier { share_a_line(each, first) and each.actor == last.actor }
+  head_count(first, earlier) + if share_a_line(last, first) and not is_known { 1 } else { 0 }
+}
+
+spec fn wording(first: Activity, people: Int) -> [u8] {
+  opaque
+  others: [u8] = if people == 1 {
+    []
+  } else if people == 2 {
+    " and 1 other".bytes
+  } else {
+    " and ".bytes + decimal_with_commas(people - 1) + " others".bytes
+  }
+
+  (first.name else first.actor).bytes
+    + others
+    + " ".bytes
+    + first.kind.verb.bytes
+    + " ".bytes
+    + (first.title else first.post).bytes
+}
+
+// Whether a line has these words, with any control characters replaced.
+spec fn reads_as(line: Text, words: [u8]) -> Bool {
+  opaque
+  is_utf8(words) and words.size <= 1 << 48 and line == printf.replace_control_chars(words)
+}
+
+// Whether there's just one line for each kind of activity on each post, with the right count.
+pub spec fn summarizes(lines: [Text], activities: [Activity]) -> Bool {
+  opaque
+  any firsts: List<Activity> {
+    is_permutation(firsts, openers(activities))
+      and lines.size == firsts.size
+      and every at, first in firsts {
+        reads_as(lines[at], wording(first, head_count(first, activities)))
+      }
+  }
+}
+
 // `activities` are in the order that they arrived.
 pub fn compose(to: PersonId, activities: [Activity]) -> Digest {
   claim result.to == to and result.ids == activities.map(activity => activity.id)
   claim result.lines.is_empty() == activities.is_empty()
+  claim summarizes(result.lines, activities)
 
-  crowds = gather(activities).values().sorted_by(crowd => Int(crowd.first.kind))
-  Digest { to, lines: crowds.map(describe), ids: activities.map(activity => activity.id) }
+  var crowds = gather(activities).values()
+  spec gathered = crowds
+  crowds.sort_by(crowd => Int(crowd.first.kind))
+  lines = crowds.map(describe)
+
+  spec firsts = crowds.map(crowd => crowd.first)
+  prove gathered.map(crowd => crowd.first) == openers(activities)
+  prove is_permutation(firsts, openers(activities)) by {
+    permutation_map(crowds, gathered, crowd => crowd.first)
+  }
+
+  prove every crowd in gathered { crowd.people.size == head_count(crowd.first, activities) }
+  prove every crowd in crowds { crowd.people.size == head_count(crowd.first, activities) }
+  prove every at, crowd in crowds { reads_as(lines[at], wording(crowd.first, crowd.people.size)) }
+  prove every at, first in firsts {
+    reads_as(lines[at], wording(first, head_count(first, activities)))
+  }
+
+  Digest { to, lines, ids: activities.map(activity => activity.id) }
 }
 
 fn gather(activities: [Activity]) -> Map<Topic, Crowd> {
@@ -38,8 +110,33 @@ fn gather(activities: [Activity]) -> Map<Topic, Crowd> {
     }
   }
 
+  claim result.entry_list().map(entry => entry.value.first) == openers(activities)
+  claim every topic, crowd in result {
+    topic == topic_of(crowd.first) and crowd.people.size == head_count(crowd.first, activities)
+  }
+
   var crowds = Map<Topic, Crowd>()
-  for activity in activities {
+  for at, activity in activities {
+    invariant every topic, crowd in crowds { topic == topic_of(crowd.first) }
+    invariant every topic: Topic {
+      crowds.has(topic) == any each in activities[..at] { topic_of(each) == topic }
+    }
+
+    invariant every each in activities[..at] {
+      crowds.get(topic_of(each)) is some(crowd) and crowd.people.has(each.actor)
+    }
+
+    invariant every topic, crowd in crowds {
+      every person in crowd.people {
+        any each in activities[..at] { topic_of(each) == topic and each.actor == person }
+      }
+    }
+
+    invariant crowds.entry_list().map(entry => entry.value.first) == openers(activities[..at])
+    invariant every first: Activity {
+      (crowds.get(topic_of(first))?.people.size else 0) == head_count(first, activities[..at])
+    }
+
     edit crowd = crowds.get_or_insert(topic_of(activity), Crowd { first: activity, people: Set() })
     crowd.people.add(activity.actor)
   }
@@ -48,10 +145,15 @@ fn gather(activities: [Activity]) -> Map<Topic, Crowd> {
 }
 
 fn describe(crowd: Crowd) -> Text {
+  claim reads_as(result, wording(crowd.first, crowd.people.size))
+
   first = crowd.first
   others = crowd.people.size - 1
   and_others = if others == 0 { "" } else { " and {others.with_noun("other", "others")}" }
   line = "{first.name else first.actor}{and_others} {first.kind.verb} {first.title else first.post}"
+  prove line.bytes == wording(first, crowd.people.size) by {
+    unfold wording(first, crowd.people.size) 1
+  }
 
   // People choose names and titles, and a line break in one could forge another line.
   printf.replace_control_chars(line)

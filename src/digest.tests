@@ -1,3 +1,5 @@
+import ./helpers { plain_lines }
+
 fn did(actor: PersonId, kind: Kind, post: PostId = "Trip") -> Activity {
   Activity { id: "{actor}-{kind}-{post}", kind, to: "ann", actor, post }
 }
@@ -41,4 +43,18 @@ test "mentions come first, then comments, then reactions, each in order of arriv
 
 test "a name or a title can't forge a line" {
   expect lines([did("a\nb", :comment, "c\rd")]) == ["a�b commented on c�d"]
+}
+
+// With only three of each, drawn activities often share an actor, a post or a name.
+type OneOfThree = a | b | c
+data Act { kind: Kind, actor: OneOfThree, post: OneOfThree, name: OneOfThree?, title: OneOfThree? }
+
+test "the lines are those of a plain model" (acts: List<Act>) {
+  activities = acts.map(act => Activity {
+    ..did("u-{act.actor}", act.kind, "p-{act.post}"),
+    name: act.name.map(name => "Name {name}"),
+    title: act.title.map(title => "Title {title}"),
+  })
+
+  expect lines(activities) == plain_lines(activities)
 }

@@ -26,3 +26,33 @@ pub fn receipt(id: ActivityId, person: PersonId) -> Change {
 pub fn setting(person: PersonId, chosen: QuietHours?) -> Change {
   :received(:preference(Preference { person, hours: chosen }))
 }
+
+// A slow model of a digest's lines, which shares no code with the real one.
+pub fn plain_lines(activities: [Activity]) -> List<Text> {
+  var lines = List<Text>()
+  for (kind, verb) in [
+    ("mention", "mentioned you in"),
+    ("comment", "commented on"),
+    ("reaction", "reacted to"),
+  ] {
+    var left = activities.filter(each => each.kind.name == kind)
+    while not left.is_empty() {
+      first = copy left[0]
+      var actors = List<Text>()
+      for each in left {
+        if each.post == first.post { actors.push_unique(each.actor) }
+      }
+
+      others = match actors.size {
+        1 => ""
+        2 => " and 1 other"
+        else => " and {actors.size - 1} others"
+      }
+
+      lines.push("{first.name else first.actor}{others} {verb} {first.title else first.post}")
+      left.retain(each => each.post != first.post)
+    }
+  }
+
+  lines
+}

@@ -50,6 +50,13 @@ pub spec fn Inbox.owes(self, id: Text, retracted: Dismissals) -> Bool {
   @held.has(id) and not @seen.has(id) and not retracted.has(id)
 }
 
+// All that's owed, in order of arrival.
+pub spec fn Inbox.owed(self, retracted: Dismissals) -> [Activity] {
+  @held.values()
+    .filter(item => not @seen.has(item.activity.id) and not retracted.has(item.activity.id))
+    .map(item => item.activity)
+}
+
 // Ignores a repeat, and an activity that's already been seen or retracted.
 pub fn Inbox.hold(edit self, activity: Activity, retracted: Dismissals, now: Moment) {
   id = activity.id
@@ -127,6 +134,8 @@ pub fn Inbox.decide(
     }
   }
 
+  claim if result is :send(sent) { digest.summarizes(sent.lines, @owed(retracted)) }
+  claim if result is :send(sent) { sent.ids == @owed(retracted).map(activity => activity.id) }
   claim if result is :nothing_owed {
     every id, _ in @held { not @owes(id, retracted) }
   }

@@ -27,9 +27,17 @@ fn QuietHours.covers_time_of_day(self, shown: TimeOfDay) -> Bool {
   if from < until { from <= at < until } else { at >= from or at < until }
 }
 
+// From 1970 until near the end of the year 9999, where local time stops.
+pub spec fn is_in_calendar(at: Moment) -> Bool { 0 <= at.ms() <= time.max_millis - 7 * ms_per_day }
+
 // Returns the next moment at which `covers` may give another answer than it does now. A change of
 // the zone's clocks is one, since it can jump into or out of the quiet hours.
 pub fn QuietHours.next_boundary(self, now: Moment) -> Moment {
+  claim if is_in_calendar(now) { now < result <= now + 24h }
+  claim every later: Moment {
+    if is_in_calendar(now) and now <= later < result { @covers(later) == @covers(now) }
+  }
+
   place = @load_zone()
   shown = place.to_local(now).time
   edge = if @covers_time_of_day(shown) { @until } else { @from }

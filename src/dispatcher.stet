@@ -29,8 +29,12 @@ pub fn Dispatcher.new(take room: Mailroom, waits: Waits, now: Moment) -> Dispatc
 }
 
 pub fn Dispatcher.apply(edit self, change: Change, now: Moment) {
+  had_old_hours = change is :received(:activity(added)) and @room.keeps_old_hours(added.to)
   @room.apply(change, now)
   match change {
+    // Those hours may have been all that held a digest back.
+    :received(:activity(activity)) if had_old_hours and not @room.keeps_old_hours(activity.to) =>
+      @look_by(activity.to, now)
     :received(:activity(activity)) =>
       @look_by(activity.to, now + min(@waits.settle, @waits.longest_for(activity.kind)))
     :received(:preference(chosen)) => @look_by(chosen.person, now)

@@ -1,8 +1,8 @@
 import random
 import time
-import ./activity { Activity, Kind }
-import ./events { Preference }
-import ./helpers { hours, reaction, receipt, retraction, utc }
+import ./activity { Activity, ActivityId, Kind }
+import ./helpers { hours, plain_lines, reaction, receipt, retraction, setting, utc }
+import ./quiet { QuietHours }
 
 const noon = utc("2027-01-06T12:00:00")
 const waits = Waits { settle: 3m, longest: 5m, mention: 1m }
@@ -23,84 +23,167 @@ test "retries back off, aren't hurried by new activity, and leave out what's bee
   expect dispatcher.next_digest(now) is some(sent) and sent.ids == ["b", "c"]
 }
 
-// The model has no alarms. It keeps the whole history, and works everything out again each minute.
-data Model {
+test "new activity releases a digest that only the hours from before a restart held back" {
+  var dispatcher = Dispatcher(Mailroom(), waits, noon)
+  (lift, hush) = (setting("ann", none), setting("ann", hours("11:00", "19:00")))
+  for change in [lift, hush, reaction("a", "ann"), :restarted, lift] {
+    dispatcher.apply(change, noon)
+  }
+
+  expect dispatcher.next_digest(noon + 1h) is none
+
+  dispatcher.apply(reaction("b", "ann"), noon + 1h)
+  expect dispatcher.next_digest(noon + 1h) is some(sent) and sent.ids == ["a", "b"]
+}
+
+// Quiet hours, in minutes from noon.
+data Span { from: Int, until: Int }
+
+// What the model knows of one person. It has no alarms, and works everything out again each minute.
+data History {
   arrivals: List<(Int, Activity)> = [],
-  dismissed: List<(Text, Text)> = [],
-  quiet: Map<Text, (Int, Int)> = Map(),
-  sending: Map<Text, List<Text>> = Map(),
+  dismissed: List<Text> = [],
+  settings: List<Span?> = [],
+  // How many of the settings came before each restart that may still be being fed old events.
+  restarts: List<Int> = [],
+  sending: List<ActivityId>? = none,
+  failures: Int = 0,
+  retry_at: Moment = noon,
 }
 
 const people: List<PersonId> = ["ann", "bob"]
 
-fn Model.add(edit self, minute: Int, added: Activity) {
-  is_repeat = @arrivals.any(((_, known)) => known.to == added.to and known.id == added.id)
-  if not is_repeat and not @dismissed.has((added.to, added.id)) { @arrivals.push((minute, added)) }
+fn History.owed(self) -> List<(Int, Activity)> {
+  @arrivals.filter(((_, each)) => not @dismissed.has(each.id))
 }
 
-fn Model.due(self, person: PersonId, minute: Int) -> List<Text>? {
-  if @sending.has(person) { return none }
-  if @quiet.get(person) is some((from, until)) and from <= minute < until { return none }
-  theirs = @arrivals.filter(((_, each)) => each.to == person)
-  owed = theirs.filter(((_, each)) => not @dismissed.has((person, each.id)))
-  has_settled = theirs.all(((at, _)) => minute - at >= 3)
-  is_overdue = owed.any(((at, each)) => minute - at >= if each.kind is :mention { 1 } else { 5 })
+fn History.add(edit self, minute: Int, added: Activity) {
+  if @dismissed.has(added.id) or @arrivals.any(((_, known)) => known.id == added.id) { return }
+  @arrivals.push((minute, added))
+  @restarts.clear()
+}
+
+fn History.choose(edit self, span: Span?) {
+  @settings.push(span)
+  restart = copy @restarts.last() else return
+
+  // They may be old if they all came before, in this order, and something else followed them.
+  var unmatched = copy @settings[restart..]
+  for earlier in @settings[..restart - 1] {
+    if not unmatched.is_empty() and unmatched[0] == earlier { unmatched.remove(0) }
+  }
+
+  if not unmatched.is_empty() { @restarts.clear() }
+}
+
+fn History.restart(edit self) {
+  if not @settings.is_empty() { @restarts.push(@settings.size) }
+  @end_delivery()
+}
+
+fn History.end_delivery(edit self) { (@sending, @failures, @retry_at) = (none, 0, noon) }
+
+fn History.due(self, person: PersonId, minute: Int) -> Digest? {
+  if @sending is not none or noon + 1m * minute < @retry_at { return none }
+  for at, chosen in @settings {
+    is_in_force = at + 1 == @settings.size or @restarts.has(at + 1)
+    if is_in_force and chosen is some(span) and span.from <= minute < span.until { return none }
+  }
+
+  has_settled = @arrivals.all(((at, _)) => minute - at >= 3)
+  is_overdue = @owed().any(((at, each)) => minute - at >= if each.kind is :mention { 1 } else { 5 })
+  owed = @owed().map(((_, each)) => each)
   if owed.is_empty() or not (has_settled or is_overdue) { return none }
-  owed.map(((_, each)) => "{each.id}")
+  Digest { to: person, lines: plain_lines(owed), ids: owed.map(each => each.id) }
+}
+
+fn Span.hours(self) -> QuietHours {
+  hours("{time.time_of_day(noon + 1m * @from)}", "{time.time_of_day(noon + 1m * @until)}")
 }
 
 // Makes the same random change to both.
-fn change_both(edit rng: random.Rng, edit dispatcher: Dispatcher, edit model: Model, minute: Int) {
-  person = people[rng.below(2)]
+fn change_both(
+  edit rng: random.Rng,
+  edit dispatcher: Dispatcher,
+  edit model: [History],
+  minute: Int,
+) {
+  who = rng.below(people.size)
+  (person, now) = (people[who], noon + 1m * minute)
   id = "{minute / 2 + rng.below(6)}"  // The same ids recur for a while.
-  change: Change = match rng.below(12) {
-    0 => {
-      for each in people { model.dismissed.push((each, id)) }
+  change: Change = match rng.below(24) {
+    0 | 1 => {
+      for edit each in model { each.dismissed.push(id) }
       retraction(id)
     }
-    1 => {
-      model.dismissed.push((person, id))
+    2 | 3 => {
+      model[who].dismissed.push(id)
       receipt(id, person)
     }
-    2 => {
-      from = minute + rng.below(8) - 4
-      model.quiet[person] = (from, from + 7)
-      chosen =
-        hours("{time.time_of_day(noon + 1m * from)}", "{time.time_of_day(noon + 1m * (from + 7))}")
-      :received(:preference(Preference { person, hours: chosen }))
+    4..=7 => {
+      from = (minute / 15 * 3 + rng.below(3)) * 5  // So do the same settings.
+      span: Span? = if rng.below(3) == 0 { none } else { Span { from, until: from + 12 } }
+      model[who].choose(span)
+      setting(person, span.map(each => each.hours()))
     }
-    3 => :forget(noon)
-    4..=6 => {
-      for sent in model.sending.swap_remove(person) else return {
-        model.dismissed.push((person, sent))
+    8 => {
+      for edit each in model {
+        if each.owed().is_empty() { each.retry_at = noon }
       }
 
+      :forget(noon)
+    }
+    9 | 10 => {
+      for edit each in model { each.restart() }
+      dispatcher = Dispatcher(dispatcher.room, waits, now)
+      :restarted
+    }
+    11..=13 => {
+      if model[who].sending.take() is none { return }
+      delay = dispatcher.retry_later(person, now)
+      expect 10s <= delay <= 10s * 2.pow(model[who].failures)
+      model[who].failures += 1
+      model[who].retry_at = now + delay
+      return
+    }
+    14..=17 => {
+      for sent in model[who].sending.take() else return { model[who].dismissed.push(sent) }
+      model[who].end_delivery()
       :delivered(dispatcher.sending[person])
     }
     else => {
-      added = Activity { id, kind: Kind.all[rng.below(3)], to: person, actor: "cy", post: "Trip" }
-      model.add(minute, added)
+      (actor, post) = ("u{rng.below(3)}", "p{rng.below(2)}")
+      added = Activity { id, kind: Kind.all[rng.below(3)], to: person, actor, post }
+      model[who].add(minute, added)
       :received(:activity(added))
     }
   }
 
-  dispatcher.apply(change, noon + 1m * minute)
+  dispatcher.apply(change, now)
 }
 
-test "sends the same activity in the same minute as a plain model" (seed: u64) {
-  var rng = random.new(seed), dispatcher = Dispatcher(Mailroom(), waits, noon), model = Model {}
+test "sends the same digests in the same minute as a plain model, through failures and restarts" (
+  seed: u64,
+) {
+  var rng = random.new(seed), dispatcher = Dispatcher(Mailroom(), waits, noon)
+  var model = people.map(_ => History {})
   for minute in 0..90 {
-    for _ in 0..rng.below(4) { change_both(edit rng, edit dispatcher, edit model, minute) }
+    now = noon + 1m * minute
+    for _ in 0..rng.below(5) { change_both(edit rng, edit dispatcher, edit model, minute) }
 
-    var sent = Map<Text, List<Text>>()
-    while dispatcher.next_digest(noon + 1m * minute) is some(digest) {
-      sent[digest.to] = digest.ids.map(id => "{id}")
+    // Like the worker, this only asks when an alarm rings.
+    var sent = List<Digest>()
+    while dispatcher.next_alarm() is some(alarm) and alarm <= now {
+      if dispatcher.next_digest(now) is some(digest) { sent.push(digest) }
     }
 
-    for person in people {
-      expected = model.due(person, minute)
-      expect sent.get(person) == expected
-      if expected is some(ids) { model.sending[person] = ids }
+    var expected = List<Digest>()
+    for who, person in people {
+      digest = model[who].due(person, minute) else continue
+      model[who].sending = digest.ids
+      expected.push(digest)
     }
+
+    expect sent.sorted_by(digest => digest.to[..]) == expected
   }
 }

@@ -73,6 +73,8 @@ pub fn Inbox.set_quiet_hours(edit self, hours: QuietHours?, now: Moment) {
 
 pub fn Inbox.restart(edit self) { @guard.restart(@quiet_hours) }
 
+pub fn Inbox.keeps_old_hours(self) -> Bool { not @guard.kept_hours.is_empty() }
+
 // Nothing may be sent while any of these covers the time.
 pub fn Inbox.hours_in_force(self) -> List<QuietHours> {
   var in_force = copy @guard.kept_hours

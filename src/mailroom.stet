@@ -105,6 +105,11 @@ pub spec fn Mailroom.quiet_hours(self, person: PersonId) -> QuietHours? {
   (try @inboxes.get(person)).quiet_hours
 }
 
+// Whether the quiet hours that a person had at a restart are still in force.
+pub fn Mailroom.keeps_old_hours(self, person: PersonId) -> Bool {
+  @inboxes.get(person) is some(inbox) and inbox.keeps_old_hours()
+}
+
 pub fn Mailroom.hours_in_force(self, person: PersonId) -> List<QuietHours> {
   inbox = @inboxes.get(person) else return []
   inbox.hours_in_force()

@@ -21,7 +21,7 @@
 - Whoever writes the events chooses the recipients. The worker doesn't filter out a person's own activity.
 - A receipt or a retraction may come before its activity. Ids older than `--remember` are forgotten each hour and at the end of the input, and an activity that arrives after that counts as new.
 - Past settings are remembered for `--remember` too. An older one that's fed again counts as a change of mind.
-- Waits count from an activity's arrival, by the wall clock, and go on while the worker is down.
+- Waits count from an activity's arrival, by the wall clock, and go on while the worker is down. If the clock is set, the worker notices within a minute.
 - Activity that's been read or retracted no longer counts toward the longest wait or a mention's, but its arrival still counts toward settling.
 - Quiet hours include `from` but not `until`, and the two must differ. They follow the zone's clocks through daylight saving time.
 - A sender that's still running when its recipient's quiet hours begin is killed, and counts as failed.

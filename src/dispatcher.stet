@@ -18,17 +18,25 @@ pub type Dispatcher {
   // What each digest that's with a sender covers. A person has one at most.
   pub readonly sending: Map<PersonId, Receipt> = Map(),
   waits: Waits,
+  clock: Moment,
   alarms: Alarms,
   retries: Map<PersonId, Retry> = Map(),
 }
 
 pub fn Dispatcher.new(take room: Mailroom, waits: Waits, now: Moment) -> Dispatcher {
-  var dispatcher = Dispatcher { room, waits, alarms: Alarms() }
+  var dispatcher = Dispatcher { room, waits, clock: now, alarms: Alarms() }
   dispatcher.reset_alarms(now)
   dispatcher
 }
 
+// An alarm only allows for the times that were still to come when it was set.
+pub fn Dispatcher.set_clock(edit self, now: Moment) {
+  if now < @clock { @reset_alarms(now) }
+  @clock = now
+}
+
 pub fn Dispatcher.apply(edit self, change: Change, now: Moment) {
+  @set_clock(now)
   had_old_hours = change is :received(:activity(added)) and @room.keeps_old_hours(added.to)
   @room.apply(change, now)
   match change {
@@ -61,6 +69,7 @@ pub fn Dispatcher.next_digest(edit self, now: Moment) -> Digest? {
 
   claim if result is some(sent) { not (old @sending).has(sent.to) and @sending.has(sent.to) }
 
+  @set_clock(now)
   while @alarms.pop_due(now) is some(person) {
     if @sending.has(person) { continue }  // The end of that delivery sets another alarm.
     match @room.decide(person, @waits, now) {
@@ -78,6 +87,7 @@ pub fn Dispatcher.next_digest(edit self, now: Moment) -> Digest? {
 
 // Returns the delay. The digest is composed afresh after it, without what's been read meanwhile.
 pub fn Dispatcher.retry_later(edit self, person: PersonId, now: Moment) -> Duration {
+  @set_clock(now)
   failures = (@retries.get(person)?.failures else 0) + 1
   delay = backoff.delay_after(failures, first_retry, longest_retry)
   @sending.swap_remove(person)

@@ -292,6 +292,20 @@ test "a clock that's set while a digest waits is obeyed" with scenarios, Post = 
   })
 }
 
+test "a clock that's set back out of quiet hours releases a digest"
+    with scenarios, Post = Deliveries {} {
+  at_noon(() => {
+    input = ann_is_quiet("13:00", "19:00") + did("cy")
+    process = start_command("--state s --sender send", piped_input: input.bytes)
+    wait(30s)
+    move_clock(1h)
+    wait(3m)
+    move_clock(-1h)
+    expect process.wait_for_exit(1m) == 0
+    expect Post.all() == ["12:04:00 ann: cy reacted to Trip"]
+  })
+}
+
 test "a signal lets running senders finish, and leaves the rest for the next run"
     with scenarios, Post = Deliveries {} {
   at_noon(() => {

@@ -1,5 +1,4 @@
 // The event loop. It owns all the state, and waits for input, alarms and senders at the same time.
-import clock
 import error
 import sockets { SignalQueue }
 import tasks
@@ -14,6 +13,7 @@ pub data Options { state: Path, waits: Waits, remember: Duration, senders: sende
 
 const chunk_bytes = 65_536
 const sweep_interval = 1h
+const longest_sleep = 1m  // The clock may be set, in either direction, during a sleep.
 
 // Unread input may retract what's due. So at the start, and after a chunk that suggests a backlog
 // by its size or by coming just after a restart, digests wait for a pause in the input. A flood can
@@ -76,15 +76,16 @@ fn Worker.next_start(self) -> Moment? {
 }
 
 fn Worker.handle_next_events(edit self, signals: SignalQueue) {
-  // These two share one reading of the clock, so that quiet hours can't begin unseen between them.
+  // These share one reading of the clock, so that quiet hours can't begin unseen between them.
   now = Clock.now()
   @stop_senders_in_quiet_hours(now)
-  wake_at = @next_wake(now)
+  @dispatcher.set_clock(now)
+  nap = (@next_wake(now) - Clock.now()).clamp(0s, longest_sleep)
 
   wants_input = not @input.has_ended and not @is_stopping
   (_, _, reading, signal) = tasks.race(
     () => @senders.wait(),
-    () => clock.sleep_until(wake_at),
+    () => tasks.sleep(nap),
     () => read_if(wants_input),
     () => signals.next(),
   )

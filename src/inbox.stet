@@ -109,6 +109,16 @@ pub fn Inbox.forget(edit self, cutoff: Moment, retracted: Dismissals) {
   @guard.forget(cutoff)
 }
 
+// A digest is due when it isn't quiet, and something that's owed has waited enough.
+pub spec fn Inbox.is_due(self, retracted: Dismissals, waits: Waits, now: Moment) -> Bool {
+  not @is_quiet(now) and any id, item in @held {
+    @owes(id, retracted)
+      and (now >= @last_arrival + waits.settle
+        or now >= item.arrived + waits.longest
+        or (item.activity.kind is :mention and now >= item.arrived + waits.mention))
+  }
+}
+
 pub fn Inbox.decide(
   self,
   to: PersonId,
@@ -116,15 +126,16 @@ pub fn Inbox.decide(
   waits: Waits,
   now: Moment,
 ) -> Verdict {
-  // A digest is sent exactly when it isn't quiet, and something that's owed has waited enough.
-  claim (result is :send(_))
-    == (not @is_quiet(now) and any id, item in @held {
-      @owes(id, retracted)
-        and (now >= @last_arrival + waits.settle
-          or now >= item.arrived + waits.longest
-          or (item.activity.kind is :mention and now >= item.arrived + waits.mention))
-    })
+  claim (result is :send(_)) == @is_due(retracted, waits, now)
 
+  // There's no need to ask any sooner than it says.
+  claim if result is :ask_again_at(later) {
+    every at: Moment {
+      if quiet.is_in_calendar(at) and now <= at < later { not @is_due(retracted, waits, at) }
+    }
+  }
+
+  claim if result is :ask_again_at(later) and quiet.is_in_calendar(now) { now < later }
   claim if result is :send(sent) { sent.to == to and not sent.lines.is_empty() }
   claim if result is :send(sent) {
     every id in sent.ids { @owes(id, retracted) }

@@ -1,6 +1,7 @@
 // Everyone's inboxes, and every way in which they can change.
 import bytes { Bytes }
-import ./activity { PersonId }
+import ./activity { Activity, PersonId }
+import ./digest
 import ./events { Event, Receipt }
 import ./inbox { Dismissals, Inbox, Verdict, Waits }
 import ./quiet { QuietHours }
@@ -18,9 +19,19 @@ pub spec fn Mailroom.owes(self, person: PersonId, id: Text) -> Bool {
   @inboxes.get(person) is some(inbox) and inbox.owes(id, @retracted)
 }
 
+pub spec fn Mailroom.owed(self, person: PersonId) -> [Activity] {
+  inbox = @inboxes.get(person) else return []
+  inbox.owed(@retracted)
+}
+
 // Whether an activity is known to be retracted, or to have reached this person.
 pub spec fn Mailroom.has_dismissed(self, person: PersonId, id: Text) -> Bool {
   @retracted.has(id) or (@inboxes.get(person) is some(inbox) and inbox.has_seen(id))
+}
+
+pub spec fn Mailroom.is_due(self, person: PersonId, waits: Waits, now: Moment) -> Bool {
+  opaque
+  @inboxes.get(person) is some(inbox) and inbox.is_due(@retracted, waits, now)
 }
 
 pub spec fn Change.brings(self, person: PersonId, id: Text) -> Bool {
@@ -43,6 +54,8 @@ pub fn Mailroom.apply(edit self, change: Change, now: Moment) {
       == (((old self).owes(person, id) or change.brings(person, id))
         and not (old self).has_dismissed(person, id)
         and not change.dismisses(person, id))
+  } by {
+    cases change
   }
 
   claim if change is not :forget(_) {
@@ -60,6 +73,21 @@ pub fn Mailroom.apply(edit self, change: Change, now: Moment) {
       } else {
         (old self).quiet_hours(person)
       }
+  }
+
+  // Only a person's own activity or preference can bring their digest forward.
+  claim every person: PersonId, waits: Waits, at: Moment {
+    if @is_due(person, waits, at) and not (old self).is_due(person, waits, at) {
+      match change {
+        :received(:activity(activity)) => activity.to == person
+          and (at >= now + min(waits.settle, waits.longest_for(activity.kind))
+            or ((old self).keeps_old_hours(person) and not @keeps_old_hours(person)))
+        :received(:preference(chosen)) => chosen.person == person
+        else => false
+      }
+    }
+  } by {
+    cases change
   }
 
   match change {
@@ -90,10 +118,27 @@ fn Mailroom.forget(edit self, cutoff: Moment) {
 }
 
 pub fn Mailroom.decide(self, person: PersonId, waits: Waits, now: Moment) -> Verdict {
+  claim (result is :send(_)) == @is_due(person, waits, now)
+  claim every at: Moment {
+    if quiet.is_in_calendar(at) and now <= at and @is_due(person, waits, at) {
+      result is :send(_) or (result is :ask_again_at(later) and later <= at)
+    }
+  }
+
+  claim if result is :ask_again_at(later) and quiet.is_in_calendar(now) { now < later }
+  claim if result is :nothing_owed {
+    every id: Text { not @owes(person, id) }
+  }
+
   claim if @is_quiet(person, now) { result is not :send(_) }
   claim if result is :send(sent) { sent.to == person and not sent.lines.is_empty() }
   claim if result is :send(sent) {
     every id in sent.ids { @owes(person, id) and not @has_dismissed(person, id) }
+  }
+
+  claim if result is :send(sent) {
+    sent.ids == @owed(person).map(activity => activity.id)
+      and digest.summarizes(sent.lines, @owed(person))
   }
 
   inbox = @inboxes.get(person) else return :nothing_owed

@@ -33,9 +33,10 @@ pub spec fn is_in_calendar(at: Moment) -> Bool { 0 <= at.ms() <= time.max_millis
 // Returns the next moment at which `covers` may give another answer than it does now. A change of
 // the zone's clocks is one, since it can jump into or out of the quiet hours.
 pub fn QuietHours.next_boundary(self, now: Moment) -> Moment {
-  claim if is_in_calendar(now) { now < result <= now + 24h }
+  claim result <= now + 24h
+  claim if is_in_calendar(now) { now < result }
   claim every later: Moment {
-    if is_in_calendar(now) and now <= later < result { @covers(later) == @covers(now) }
+    if is_in_calendar(later) and now <= later < result { @covers(later) == @covers(now) }
   }
 
   place = @load_zone()

@@ -4,7 +4,7 @@
 - **What does a read receipt cover?** Here it names activities by their ids, so its meaning doesn't depend on the order that events arrive in. There's no receipt for a whole post.
 - **Which is worse, a repeated digest or a lost one?** A sender that fails or is cut off may have delivered anyway. Here its activity is sent again.
 - **May a mention interrupt quiet hours?** Here it may not, since the spec says that nothing is sent then.
-- **After a restart, is a setting that I've made before a repeat, or a change of mind?** Settings have no ids, so the worker can't always tell. Here rule 1 comes before rule 5: a digest from before the restart also waits out the quiet hours that I had then. That ends once my earlier settings have come again up to the last, or I get a setting that can't be one of them, or new activity. An id on each setting would remove the doubt.
+- **After a restart, is a setting that I've made before a repeat, or a change of mind?** Settings have no ids, so the worker can't always tell. Here rule 1 comes before rule 5: a digest from before the restart also waits out the quiet hours that I had then. That ends once my earlier settings have come again up to the last or are forgotten, or I get a setting that can't be one of them, or new activity. An id on each setting would remove the doubt.
 
 ## Rules that must always hold
 1. Nothing is sent to me during my quiet hours.

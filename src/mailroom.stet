@@ -75,7 +75,8 @@ pub fn Mailroom.apply(edit self, change: Change, now: Moment) {
       }
   }
 
-  // Only a person's own activity or preference can bring their digest forward.
+  // A digest is only brought forward by its person's activity or preference, or their old hours
+  // ending.
   claim every person: PersonId, waits: Waits, at: Moment {
     if @is_due(person, waits, at) and not (old self).is_due(person, waits, at) {
       match change {
@@ -83,6 +84,7 @@ pub fn Mailroom.apply(edit self, change: Change, now: Moment) {
           and (at >= now + min(waits.settle, waits.longest_for(activity.kind))
             or ((old self).keeps_old_hours(person) and not @keeps_old_hours(person)))
         :received(:preference(chosen)) => chosen.person == person
+        :forget(_) => (old self).keeps_old_hours(person)
         else => false
       }
     }

@@ -50,6 +50,14 @@ test "a setting is remembered until the cutoff passes it" {
   expect room.inboxes.is_empty()
 }
 
+test "old and new quiet hours that fill the whole day don't hold a digest for ever" {
+  (day, night) = (setting("ann", hours("07:00", "22:00")), setting("ann", hours("22:00", "07:00")))
+  var room = after([night, day, reaction("a", "ann"), :restarted, night, :forget(noon)])
+  expect room.ids_for("ann") == ""
+  room.apply(:forget(noon + 1s), noon + 1h)
+  expect room.ids_for("ann") == "a"
+}
+
 test "however events are fed again, the newest setting that has been read is obeyed" (seed: u64) {
   // The first two cover noon.
   choices: List<QuietHours?> = [

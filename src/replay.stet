@@ -40,4 +40,6 @@ pub fn ReplayGuard.catch_up(edit self) {
 
 pub fn ReplayGuard.forget(edit self, cutoff: Moment) {
   @history.retain(setting => setting.arrived >= cutoff)
+  @expected.retain(setting => setting.arrived >= cutoff)
+  if @expected.is_empty() { @catch_up() }
 }

@@ -3,15 +3,18 @@
 import backoff
 import ./activity { PersonId }
 import ./alarms { Alarms }
-import ./digest { Digest }
+import ./digest { Digest, summarizes }
 import ./events { Receipt }
 import ./inbox { Waits }
 import ./mailroom { Change, Mailroom }
+import ./quiet { is_in_calendar }
 
 const first_retry = 10s
 const longest_retry = 15m
 
 data Retry { failures: Int, at: Moment }
+
+data Agenda { alarms: Alarms, retries: Map<PersonId, Retry> = Map() }
 
 pub type Dispatcher {
   pub readonly room: Mailroom,
@@ -19,62 +22,136 @@ pub type Dispatcher {
   pub readonly sending: Map<PersonId, Receipt> = Map(),
   waits: Waits,
   clock: Moment,
-  alarms: Alarms,
-  retries: Map<PersonId, Retry> = Map(),
+  agenda: Agenda,
+}
+  // An alarm never rings late.
+  claim every person: PersonId, at: Moment {
+    if @clock <= at and is_in_calendar(at) and @is_ready(person, at) {
+      @agenda.alarms.time_for(person) is some(alarm) and alarm <= at
+    }
+  }
+  // Nobody who's owed anything is forgotten.
+  claim every person: PersonId, id: Text {
+    if @room.owes(person, id) {
+      @sending.has(person) or @agenda.alarms.time_for(person) is not none
+    }
+  }
+  // Nor is anyone put off for long by a failure.
+  claim every _, retry in @agenda.retries { retry.at <= @clock + 15m }
+  claim every method { @waits == old @waits }
+
+// Whether a person's digest is due, and is waiting for neither a sender nor a retry.
+spec fn Dispatcher.is_ready(self, person: PersonId, at: Moment) -> Bool {
+  @room.is_due(person, @waits, at)
+    and not @sending.has(person)
+    and not (@agenda.retries.get(person) is some(retry) and at < retry.at)
 }
 
 pub fn Dispatcher.new(take room: Mailroom, waits: Waits, now: Moment) -> Dispatcher {
-  var dispatcher = Dispatcher { room, waits, clock: now, alarms: Alarms() }
-  dispatcher.reset_alarms(now)
-  dispatcher
+  claim identical(result.room, old room) and result.waits == waits
+  claim result.sending.is_empty() and result.agenda.retries.is_empty()
+
+  var agenda = Agenda { alarms: Alarms() }
+  agenda.reset(room, now)
+  Dispatcher { room, waits, clock: now, agenda }
 }
 
 // An alarm only allows for the times that were still to come when it was set.
 pub fn Dispatcher.set_clock(edit self, now: Moment) {
-  if now < @clock { @reset_alarms(now) }
+  claim @clock == now and identical(@room, old @room) and identical(@sending, old @sending)
+
+  if now < @clock { @agenda.reset(@room, now) }
   @clock = now
 }
 
 pub fn Dispatcher.apply(edit self, change: Change, now: Moment) {
+  claim Mailroom.apply.calls.size == 1 and Mailroom.apply(_, change, now) called
+  claim every person: PersonId {
+    @sending.get(person)
+      == if change is :delivered(receipt) and receipt.person == person {
+        none
+      } else {
+        (old @sending).get(person)
+      }
+  }
+
   @set_clock(now)
   had_old_hours = change is :received(:activity(added)) and @room.keeps_old_hours(added.to)
   @room.apply(change, now)
   match change {
     // Those hours may have been all that held a digest back.
     :received(:activity(activity)) if had_old_hours and not @room.keeps_old_hours(activity.to) =>
-      @look_by(activity.to, now)
+      @agenda.look_by(activity.to, now)
     :received(:activity(activity)) =>
-      @look_by(activity.to, now + min(@waits.settle, @waits.longest_for(activity.kind)))
-    :received(:preference(chosen)) => @look_by(chosen.person, now)
+      @agenda.look_by(activity.to, now + min(@waits.settle, @waits.longest_for(activity.kind)))
+    :received(:preference(chosen)) => @agenda.look_by(chosen.person, now)
     :received(:retraction(_)) | :received(:receipt(_)) => {}  // These can only delay a digest.
     :delivered(receipt) => {
       @sending.swap_remove(receipt.person)
-      @retries.swap_remove(receipt.person)
-      @look_by(receipt.person, now)
+      @agenda.retries.swap_remove(receipt.person)
+      @agenda.look_by(receipt.person, now)
     }
-    :forget(_) | :restarted => @reset_alarms(now)
+    :forget(_) | :restarted => @agenda.reset(@room, now)
   }
 }
 
 // Composes a digest that's due. Report how it went with a `:delivered` change or `retry_later`.
 pub fn Dispatcher.next_digest(edit self, now: Moment) -> Digest? {
   claim identical(@room, old @room)
+
+  // There's a digest whenever anyone's is ready, and never before it's due.
+  claim every person: PersonId {
+    if is_in_calendar(now) and (old self).is_ready(person, now) { result is not none }
+  }
+
+  claim if result is some(sent) { @room.is_due(sent.to, @waits, now) }
   claim if result is some(sent) {
     not @room.is_quiet(sent.to, now) and not sent.lines.is_empty()
   }
 
+  // It tells of all that's owed, and of nothing else.
   claim if result is some(sent) {
     every id in sent.ids { @room.owes(sent.to, id) }
   }
 
+  claim if result is some(sent) {
+    sent.ids == @room.owed(sent.to).map(activity => activity.id)
+      and summarizes(sent.lines, @room.owed(sent.to))
+  }
+
+  // Just that is noted as being with a sender.
   claim if result is some(sent) { not (old @sending).has(sent.to) and @sending.has(sent.to) }
+  claim every person: PersonId {
+    if result is some(sent) and sent.to == person {
+      @sending.get(person) is some(receipt) and receipt.person == person and receipt.ids == sent.ids
+    } else {
+      @sending.get(person) == (old @sending).get(person)
+    }
+  }
 
   @set_clock(now)
-  while @alarms.pop_due(now) is some(person) {
+  spec before = self
+  while @agenda.alarms.pop_due(now) is some(person) {
+    invariant every other: PersonId {
+      if before.is_ready(other, now) { @is_ready(other, now) }
+    }
+
+    invariant every other: PersonId, at: Moment {
+      if now <= at and is_in_calendar(at) and @is_ready(other, at) {
+        @agenda.alarms.time_for(other) is some(alarm) and alarm <= at
+      }
+    }
+
+    invariant every other: PersonId, id: Text {
+      if @room.owes(other, id) {
+        @sending.has(other) or @agenda.alarms.time_for(other) is not none
+      }
+    }
+
     if @sending.has(person) { continue }  // The end of that delivery sets another alarm.
     match @room.decide(person, @waits, now) {
-      :nothing_owed => @retries.swap_remove(person)
-      :ask_again_at(later) => @alarms.ring_by(person, later)
+      :nothing_owed => @agenda.retries.swap_remove(person)
+      :ask_again_at(later) => @agenda.alarms.ring_by(person, later)
       :send(digest) => {
         @sending[person] = Receipt { person, ids: digest.ids }
         return digest
@@ -87,25 +164,67 @@ pub fn Dispatcher.next_digest(edit self, now: Moment) -> Digest? {
 
 // Returns the delay. The digest is composed afresh after it, without what's been read meanwhile.
 pub fn Dispatcher.retry_later(edit self, person: PersonId, now: Moment) -> Duration {
+  claim identical(@room, old @room)
+  claim every other: PersonId {
+    @sending.get(other) == if other == person { none } else { (old @sending).get(other) }
+  }
+
   @set_clock(now)
-  failures = (@retries.get(person)?.failures else 0) + 1
+  failures = (@agenda.retries.get(person)?.failures else 0) + 1
   delay = backoff.delay_after(failures, first_retry, longest_retry)
   @sending.swap_remove(person)
-  @retries[person] = Retry { failures, at: now + delay }
-  @alarms.cancel(person)
-  @look_by(person, now)
+  @agenda.retries[person] = Retry { failures, at: now + delay }
+  @agenda.alarms.cancel(person)
+  @agenda.look_by(person, now)
   delay
 }
 
-pub fn Dispatcher.next_alarm(self) -> Moment? { @alarms.earliest() }
+pub fn Dispatcher.next_alarm(self) -> Moment? {
+  // Sleeping until then makes no digest late.
+  claim every person: PersonId, at: Moment {
+    if @clock <= at and is_in_calendar(at) and @is_ready(person, at) {
+      result is some(alarm) and alarm <= at
+    }
+  }
 
-fn Dispatcher.look_by(edit self, person: PersonId, at: Moment) {
+  // With no alarm and no sender, nothing is owed to anyone.
+  claim if result is none and @sending.is_empty() {
+    every person: PersonId, id: Text { not @room.owes(person, id) }
+  }
+
+  @agenda.alarms.earliest()
+}
+
+fn Agenda.look_by(edit self, person: PersonId, at: Moment) {
   @alarms.ring_by(person, if @retries.get(person) is some(retry) { max(at, retry.at) } else { at })
 }
 
-fn Dispatcher.reset_alarms(edit self, now: Moment) {
-  recipients = Set.of(@room.recipients())
+fn Agenda.reset(edit self, room: Mailroom, now: Moment) {
+  claim every person, retry in @retries {
+    (old @retries).get(person) is some(was) and retry.at <= was.at and retry.at <= now + 15m
+  }
+
+  claim every person: PersonId {
+    if room.holds_any(person) {
+      @alarms.time_for(person) == max(now, @retries.get(person)?.at else now)
+    }
+  }
+
+  recipients = Set.of(room.recipients())
   @retries.retain((person, _) => recipients.has(person))
+  for _, edit retry in @retries { retry.at = min(retry.at, now + longest_retry) }
   @alarms = Alarms()
-  for person in recipients { @look_by(person, now) }
+  spec retries = @retries
+  for person in recipients {
+    invariant identical(@retries, retries)
+    invariant every other: PersonId {
+      if recipients.has(other) and not _rest.has(other) {
+        @alarms.time_for(other) == max(now, @retries.get(other)?.at else now)
+      } else {
+        @alarms.time_for(other) is none
+      }
+    }
+
+    @look_by(person, now)
+  }
 }

@@ -23,6 +23,15 @@ test "retries back off, aren't hurried by new activity, and leave out what's bee
   expect dispatcher.next_digest(now) is some(sent) and sent.ids == ["b", "c"]
 }
 
+test "a clock that's set back doesn't put a retry off beyond the longest delay" {
+  var dispatcher = Dispatcher(Mailroom(), waits, noon)
+  dispatcher.apply(reaction("a", "ann"), noon)
+  expect dispatcher.next_digest(noon + 24h) is not none
+  expect dispatcher.retry_later("ann", noon + 24h) == 10s
+  expect dispatcher.next_digest(noon + 1h) is none
+  expect dispatcher.next_digest(noon + 75m) is not none
+}
+
 test "new activity releases a digest that only the hours from before a restart held back" {
   var dispatcher = Dispatcher(Mailroom(), waits, noon)
   (lift, hush) = (setting("ann", none), setting("ann", hours("11:00", "19:00")))

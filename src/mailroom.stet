@@ -166,7 +166,15 @@ pub spec fn Mailroom.is_quiet(self, person: PersonId, now: Moment) -> Bool {
   @inboxes.get(person) is some(inbox) and inbox.is_quiet(now)
 }
 
+pub spec fn Mailroom.holds_any(self, person: PersonId) -> Bool {
+  @inboxes.get(person) is some(inbox) and inbox.holds_any()
+}
+
 // Returns everyone who may be owed a digest.
 pub fn Mailroom.recipients(self) -> List<PersonId> {
+  claim every person: PersonId {
+    if @holds_any(person) { result.has(person) }
+  }
+
   @inboxes.filter_map((person, inbox) => if inbox.holds_any() { copy person } else { none })
 }

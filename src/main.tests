@@ -35,9 +35,9 @@ fn at_noon(scene: fn()) {
 }
 
 // An activity's id is its actor's.
-fn did(actor: Str, kind: Str = "reaction", to: Str = "ann") -> Text {
+fn did(actor: Str, kind: Str = "reaction", to: Str = "ann", post: Str = "Trip") -> Text {
   event = json.object().put("type", kind).put("id", actor).put("to", to).put("actor", actor)
-  event.put("post", "Trip").finish() + "\n"
+  event.put("post", post).finish() + "\n"
 }
 
 fn retracts(id: Str) -> Text {
@@ -345,5 +345,73 @@ test "a repeat is ignored for as long as its id is remembered"
       wait(61m, jumps: 4)
       expect Post.all().size == expected
     }
+  })
+}
+
+type Step = act | retract(u8) | read(u8) | hush | lift | idle | crash(go_back: u8)
+type Steps = List<Step> where it.size <= 16
+
+// What Ann has been fed so far. Each activity has its own post, so it has its own line.
+data Story {
+  lines: List<Text> = [],
+  ids: List<Text> = [],
+  // How often she had been told of each activity when it was read or retracted.
+  dismissed: Map<Text, Int> = Map(),
+  is_quiet: Bool = false,
+}
+
+fn times_told(id: Str) -> Int { Post.all().sum(entry => entry.count("{id} reacted to {id}")) }
+
+fn Story.add(edit self, step: Step) {
+  match step {
+    :act => {
+      id = "<{@ids.size}>"
+      @lines.push(did(id, post: id))
+      @ids.push(id)
+    }
+    :retract(which) | :read(which) => {
+      id = "<{Int(which) % (@ids.size + 1)}>"  // This may be the next to come.
+      _ = @dismissed.get_or_insert(id, times_told(id))
+      @lines.push(if step is :read(_) { ann_reads(id) } else { retracts(id) })
+    }
+    :hush | :lift => {
+      @is_quiet = step is :hush
+      @lines.push(if @is_quiet { ann_is_quiet("11:00", "12:30") } else { ann_is_never_quiet })
+    }
+    :idle | :crash(_) => {}
+  }
+}
+
+test "the rules hold through power cuts, failed senders and events that are fed again" (
+  steps: Steps,
+  is_flaky: Bool,
+) with scenarios, Post = Deliveries {} {
+  command = "--state s --settle 500ms --sender {if is_flaky { "flaky" } else { "send" }}"
+  pause = 301_100us  // It's odd so that no line comes in the millisecond that a sender takes.
+  at_noon(() => {
+    var story = Story {}, process = start_command(command), fed = 0
+    for step in steps {
+      sent_before = Post.all().size
+      story.add(step)
+      if step is :idle { wait(1m) }
+      if step is :crash(go_back) {
+        scenarios.power_loss()
+        wait(2s)
+        process = start_command(command)
+        fed -= min(Int(go_back), fed)
+      }
+
+      for line in story.lines[fed..] {
+        process.type_text(line)
+        wait(pause)
+      }
+
+      fed = story.lines.size
+      if story.is_quiet { expect Post.all().size == sent_before }
+    }
+
+    process.close_input()
+    expect process.wait_for_exit(31m) == 0
+    for id in story.ids { expect times_told(id) == (story.dismissed.get(id) else 1) }
   })
 }

@@ -2,6 +2,7 @@
 import error
 import sockets { SignalQueue }
 import tasks
+import ./activity { PersonId }
 import ./dispatcher { Dispatcher }
 import ./inbox { Waits }
 import ./input { Input }
@@ -63,6 +64,11 @@ pub fn run(options: Options, signals: SignalQueue) -> Bool {
 }
 
 fn Worker.is_done(self) -> Bool {
+  // Only a signal ends the work while anything is owed.
+  claim if result and not @is_stopping {
+    every person: PersonId, id: Text { not @dispatcher.room.owes(person, id) }
+  }
+
   is_drained = @input.has_ended and @dispatcher.next_alarm() is none
   @dispatcher.sending.is_empty() and (@is_stopping or is_drained)
 }
@@ -135,6 +141,8 @@ fn Worker.take_input(edit self, take reading: Stdin.read) {
 
 fn Worker.start_due_digests(edit self) {
   // The clock is read for each digest, since starting a sender takes time.
+  claim before Dispatcher.next_digest(_, now) { last Clock.now returned now }
+
   while @next_start() is some(start) and start <= Clock.now() {
     @senders.start(@dispatcher.next_digest(Clock.now()) else return)
   }

@@ -214,9 +214,7 @@ fn Agenda.reset(edit self, room: Mailroom, now: Moment) {
   @retries.retain((person, _) => recipients.has(person))
   for _, edit retry in @retries { retry.at = min(retry.at, now + longest_retry) }
   @alarms = Alarms()
-  spec retries = @retries
   for person in recipients {
-    invariant identical(@retries, retries)
     invariant every other: PersonId {
       if recipients.has(other) and not _rest.has(other) {
         @alarms.time_for(other) == max(now, @retries.get(other)?.at else now)

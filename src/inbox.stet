@@ -59,6 +59,20 @@ pub spec fn Inbox.owed(self, retracted: Dismissals) -> [Activity] {
 
 // Ignores a repeat, and an activity that's already been seen or retracted.
 pub fn Inbox.hold(edit self, activity: Activity, retracted: Dismissals, now: Moment) {
+  claim every each: Text {
+    @held.has(each)
+      == ((old @held).has(each)
+        or (each == activity.id and not @seen.has(each) and not retracted.has(each)))
+  }
+
+  // The waits count from when an activity first arrives, and a repeat changes nothing.
+  claim every each, item in old @held { @held.get(each) == item }
+  claim if not (old @held).has(activity.id) and @held.get(activity.id) is some(item) {
+    item.activity == activity and item.arrived == now and @last_arrival == now
+  } else {
+    identical(self, old self)
+  }
+
   id = activity.id
   if @held.has(id) or is_dismissed(id, @seen, retracted) { return }
   @held[id] = Held { activity, arrived: now }
@@ -71,7 +85,12 @@ pub fn Inbox.set_quiet_hours(edit self, hours: QuietHours?, now: Moment) {
   @guard.note_setting(hours, now)
 }
 
-pub fn Inbox.restart(edit self) { @guard.restart(@quiet_hours) }
+pub fn Inbox.restart(edit self) {
+  claim identical(self, Inbox { ..old self, guard: @guard })
+  claim every at: Moment { @is_quiet(at) == (old self).is_quiet(at) }
+
+  @guard.restart(@quiet_hours)
+}
 
 pub fn Inbox.keeps_old_hours(self) -> Bool { not @guard.kept_hours.is_empty() }
 
@@ -102,8 +121,18 @@ pub fn Inbox.drop_dismissed(edit self, retracted: Dismissals) {
   @held.retain((id, _) => not is_dismissed(id, @seen, retracted))
 }
 
+// Whether this holds just what `was` owed, with the same times and the same setting.
+pub spec fn Inbox.is_tidied(self, was: Inbox, retracted: Dismissals) -> Bool {
+  @quiet_hours == was.quiet_hours
+    and @last_arrival == was.last_arrival
+    and (every id: Text { @held.has(id) == was.owes(id, retracted) })
+    and (every id, item in @held { was.held.get(id) == item and not @seen.has(id) })
+}
+
 // Forgets what was seen before `cutoff`, without bringing it back.
 pub fn Inbox.forget(edit self, cutoff: Moment, retracted: Dismissals) {
+  claim @is_tidied(old self, retracted)
+
   @drop_dismissed(retracted)
   @seen.retain((_, at) => at >= cutoff)
   @guard.forget(cutoff)

@@ -106,15 +106,39 @@ pub fn Mailroom.apply(edit self, change: Change, now: Moment) {
       inbox.drop_dismissed(@retracted)
     }
     :forget(cutoff) => @forget(cutoff)
-    :restarted => for _, edit inbox in @inboxes {
-      if inbox.holds_any() { inbox.restart() }
-    }
+    :restarted => @restart()
+  }
+}
+
+fn Mailroom.restart(edit self) {
+  claim every person: PersonId, id: Text { @owes(person, id) == (old self).owes(person, id) }
+  claim every person: PersonId { @quiet_hours(person) == (old self).quiet_hours(person) }
+  claim every person: PersonId, waits: Waits, at: Moment {
+    if @is_due(person, waits, at) { (old self).is_due(person, waits, at) }
+  }
+
+  // The others have nothing to send until there's new activity.
+  for _, edit inbox in @inboxes {
+    if inbox.holds_any() { inbox.restart() }
   }
 }
 
 fn Mailroom.forget(edit self, cutoff: Moment) {
+  claim every person: PersonId, id: Text { @owes(person, id) == (old self).owes(person, id) }
+  claim every person: PersonId { @quiet_hours(person) == (old self).quiet_hours(person) }
+  claim every person: PersonId, waits: Waits, at: Moment {
+    if @is_due(person, waits, at) {
+      (old self).is_due(person, waits, at) or (old self).keeps_old_hours(person)
+    }
+  }
+
   // The inboxes go first, or forgetting a retraction would bring its activity back.
   for _, edit inbox in @inboxes { inbox.forget(cutoff, @retracted) }
+  prove every person: PersonId { @inboxes.has(person) == (old @inboxes).has(person) }
+  prove every person, inbox in @inboxes {
+    (old @inboxes).get(person) is some(was) and inbox.is_tidied(was, @retracted)
+  }
+
   @retracted.retain((_, at) => at >= cutoff)
   @inboxes.retain((_, inbox) => not inbox.is_unused())
 }

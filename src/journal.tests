@@ -31,3 +31,13 @@ test "a snapshot and the changes after it rebuild the same mailroom" {
 
   expect rebuilt == room and records < 20
 }
+
+fn append_unreadable_record() {
+  var (journal, _) = open("state")
+  journal.log.append("not a record")
+}
+
+test "a record that can't be read stops the worker, since it may hold a retraction" {
+  append_unreadable_record()
+  expect open("state") fails _
+}

@@ -84,6 +84,21 @@ test "a burst becomes one digest for each person" with scenarios, Post = Deliver
   })
 }
 
+test "activity that never settles goes at the longest wait" with scenarios, Post = Deliveries {} {
+  at_noon(() => {
+    process = start_command("--state s --sender send")
+    for index in 0..10 {
+      process.type_text(did("fan{index}"))
+      wait(110s)
+    }
+
+    process.close_input()
+    expect process.wait_for_exit(1m) == 0
+    expect Post.all()
+      == ["12:15:00 ann: fan0 and 8 others reacted to Trip", "12:18:30 ann: fan9 reacted to Trip"]
+  })
+}
+
 test "quiet hours postpone only their owner's digest" with scenarios, Post = Deliveries {} {
   at_noon(() => {
     process = start_command("--state s --sender send")

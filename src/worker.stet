@@ -174,6 +174,10 @@ fn Worker.sweep(edit self) {
 }
 
 fn Worker.commit(edit self, changes: [Change]) {
+  // A change is saved before it's acted on, and a snapshot leaves none out.
+  claim before Dispatcher.apply(_, _, at) { Journal.append(_, changes, at) returned _ }
+  claim before Journal.compact_if_due(_, _) { Dispatcher.apply.calls.size == changes.size }
+
   if changes.is_empty() { return }
   now = Clock.now()
   @journal.append(changes, now)

@@ -50,9 +50,15 @@ When the input ends, the worker runs on until everything is sent. At SIGTERM or 
 After a crash, feed it the recent events again, in order. Begin no later than where the last feeding stopped, and go back no further than `--remember`. It ignores the activity that it already has, and an old setting doesn't lift the quiet hours that replaced it.
 
 ## What's proved
-- Every digest that's handed to a sender was composed outside its recipient's quiet hours, and has at least one line. Reading the clock and converting it to local time are only tested.
-- A digest covers no activity that's recorded as read, retracted or delivered, whichever event came first. Forgetting old ids never brings back or loses an activity that's held.
-- The set of people that a line counts is exactly those who did that thing to that post. Putting the count into words is only tested.
-- When a person's inbox is checked outside quiet hours, it gives a digest exactly if one of the three waits has run out, and that digest covers all that they're owed. Checking it on time is only tested, against a plain model.
+The numbers are those of the rules in NOTES.md. The proofs are about the events that the worker has read and still remembers.
 
-Also only tested: parsing, retries, stopping a sender when quiet hours begin, signals, and recovery from crashes and failing disks.
+1. Every digest that's handed to a sender was composed outside the quiet hours that its recipient chose last, by the latest reading of the clock. Keeping their earlier hours while events are fed again is only tested. So are converting to local time, and stopping a sender when quiet hours begin.
+2. A digest covers no activity that's recorded as read, retracted or delivered, whichever event came first. Forgetting old ids never brings back or loses an activity that's held. Reading a backlog before composing is only tested.
+3. A digest has at least one line.
+4. A digest has just one line for each kind of activity on each post. That line names the first person, and gives the number of distinct others, down to its text. The order of the lines, the three verbs and the JSON are only tested.
+5. No digest is composed until one of the three waits has run out. Asking for a digest gives one whenever someone's is due, unless they're waiting for a sender or a retry, and the next alarm is never later than that. This covers the years 1970 to 9998, and assumes that working out local time doesn't panic. That the worker wakes for the alarm and asks, once it has a free job, is only tested.
+6. A digest covers all that its recipient is owed. Anyone who's owed anything has an alarm or a running sender, and a retry is never more than 15 minutes away. Only a signal or an error ends the worker while anything is owed. An event or a delivery is added to the journal before it's acted on. Recording how a sender ended is only tested, and so is recovery from crashes and failing disks. "Only once" depends on both.
+
+That a person has one sender process at a time is checked at run time, whenever one starts.
+
+Parsing, options, signals and the doubling of retries are also only tested. The tests compare the lines with a plain model's, and do the same for whole digests and their times, through failed senders and restarts. They also run the whole worker through power cuts and events that are fed again.

@@ -56,7 +56,7 @@ The numbers are those of the rules in NOTES.md. The proofs are about the events 
 2. A digest covers no activity that's recorded as read, retracted or delivered, whichever event came first. Forgetting old ids never brings back or loses an activity that's held. Reading a backlog before composing is only tested.
 3. A digest has at least one line.
 4. A digest has just one line for each kind of activity on each post. That line names the first person, and gives the number of distinct others, down to its text. The order of the lines, the three verbs and the JSON are only tested.
-5. No digest is composed until one of the three waits has run out. Asking for a digest gives one whenever someone's is due, unless they're waiting for a sender or a retry, and the next alarm is never later than that. This covers the years 1970 to 9998, and assumes that working out local time doesn't panic. That the worker wakes for the alarm and asks, once it has a free job, is only tested.
+5. No digest is composed until one of the three waits has run out. Asking for a digest gives one whenever someone's is due, unless they're waiting for a sender or a retry, and the next alarm is never later than that. This covers the years 1970 to 9998, and assumes that working out local time doesn't panic. That the worker wakes for the alarm and asks, once it has a free job, is only tested. So is that other events never push the waits back.
 6. A digest covers all that its recipient is owed. Anyone who's owed anything has an alarm or a running sender, and a retry is never more than 15 minutes away. Only a signal or an error ends the worker while anything is owed. An event or a delivery is added to the journal before it's acted on. Recording how a sender ended is only tested, and so is recovery from crashes and failing disks. "Only once" depends on both.
 
 That a person has one sender process at a time is checked at run time, whenever one starts.

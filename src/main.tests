@@ -84,6 +84,15 @@ test "a burst becomes one digest for each person" with scenarios, Post = Deliver
   })
 }
 
+test "a blank name or title gives way to the id" with scenarios, Post = Deliveries {} {
+  at_noon(() => {
+    input = `{"type":"mention","id":"1","to":"ann","actor":"u7","name":" ","post":"p1","title":""}`
+    expect run_command("--state s --sender send", input: input)
+      == CommandResult { stderr: new_journal }
+    expect Post.all() == ["12:00:30 ann: u7 mentioned you in p1"]
+  })
+}
+
 test "activity that never settles goes at the longest wait" with scenarios, Post = Deliveries {} {
   at_noon(() => {
     process = start_command("--state s --sender send")

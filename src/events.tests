@@ -13,6 +13,19 @@ test "an activity is read, and members that aren't known are ignored" {
     == :activity(Activity { id: "1", kind, to: "ann", actor: "u7", name: "Bob", post: "p" })
 }
 
+// People choose these, so they may be anything.
+test "no name or title gets an activity refused" (name: Text?, title: Text?) {
+  var line = `{"type":"comment","id":"1","to":"ann","actor":"u7","post":"p"`
+  for (member, label) in [("name", name), ("title", title)] {
+    line.add(",\"{member}\":{json.encode(label)}")
+  }
+
+  :activity(found) = parse(line + "}") else panic("a comment is an activity")
+  for (given, kept) in [(name, found.name), (title, found.title)] {
+    expect if kept is some(label) { given == label } else { (given else "").trim().is_empty() }
+  }
+}
+
 test "the other events are read" {
   expect parse(`{"type":"retraction","id":"1"}`) == :retraction(Retraction { id: "1" })
   expect parse(`{"type":"read","person":"ann","ids":["1","2"]}`)

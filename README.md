@@ -25,7 +25,7 @@ Standard input has one JSON object on each line.
 
 | `type` | Other members | Meaning |
 |-|-|-|
-| `comment`, `mention`, `reaction` | `id`, `to`, `actor`, `post`, and optionally `name` and `title` | Something to tell `to` about. A line shows the name and the title, or else the ids |
+| `comment`, `mention`, `reaction` | `id`, `to`, `actor`, `post`, and optionally `name` and `title` | Something to tell `to` about. A line shows the name and the title, or the id in place of one that's missing or blank |
 | `retraction` | `id` | That activity was undone, for all its recipients |
 | `read` | `person`, `ids` | That person has seen those activities |
 | `quiet_hours` | `person`, `from`, `until`, `zone` | Sets daily quiet hours, such as `22:00`, `07:00` and `Europe/Berlin` |

@@ -1,5 +1,4 @@
 // What people do that others are told about.
-import json { Json }
 
 pub type ActivityId = Text where not it.is_blank(), "can't be blank"
 pub type PersonId = Text where not it.is_blank(), "can't be blank"
@@ -24,5 +23,3 @@ pub data Activity {
   name: Label? = none,   // The actor's name.
   title: Label? = none,  // The post's title.
 }
-
-pub Activity is Json { kind as "type" }

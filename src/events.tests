@@ -16,13 +16,13 @@ test "an activity is read, and members that aren't known are ignored" {
 // People choose these, so they may be anything.
 test "no name or title gets an activity refused" (name: Text?, title: Text?) {
   var line = `{"type":"comment","id":"1","to":"ann","actor":"u7","post":"p"`
-  for (member, label) in [("name", name), ("title", title)] {
-    line.add(",\"{member}\":{json.encode(label)}")
+  for (member, text) in [("name", name), ("title", title)] {
+    line.add(",\"{member}\":{json.encode(text)}")
   }
 
   :activity(found) = parse(line + "}") else panic("a comment is an activity")
   for (given, kept) in [(name, found.name), (title, found.title)] {
-    expect if kept is some(label) { given == label } else { (given else "").trim().is_empty() }
+    expect if kept is some(text) { given == text } else { (given else "").trim().is_empty() }
   }
 }
 

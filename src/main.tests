@@ -372,6 +372,23 @@ test "a repeat is ignored for as long as its id is remembered"
   })
 }
 
+test "activity that's fed again within --remember is ignored, however early it was dismissed"
+    with scenarios, Post = Deliveries {} {
+  dismissal = each(retracts("cy"), ann_reads("cy"))
+  command = "--state s --sender send --remember 90m"
+  at_noon(() => {
+    process = start_command(command)
+    for line in [dismissal, did("cy")] {
+      process.type_text(line)
+      wait(61m, jumps: 4)
+    }
+
+    crash(process)
+    expect run_command(command, input: did("cy")) == CommandResult {}
+    expect Post.all() == []
+  })
+}
+
 type Step = act | retract(u8) | read(u8) | hush | lift | idle | crash(go_back: u8)
 type Steps = List<Step> where it.size <= 16
 

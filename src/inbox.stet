@@ -45,6 +45,10 @@ pub fn Inbox.is_unused(self) -> Bool {
 
 pub fn Inbox.has_seen(self, id: Str) -> Bool { @seen.has(id) }
 
+pub spec fn Inbox.has_seen_since(self, id: Text, since: Moment) -> Bool {
+  @seen.get(id) is some(at) and since <= at
+}
+
 // Whether this person still has to be told of an activity.
 pub spec fn Inbox.owes(self, id: Text, retracted: Dismissals) -> Bool {
   @held.has(id) and not @seen.has(id) and not retracted.has(id)

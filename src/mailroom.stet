@@ -29,6 +29,13 @@ pub spec fn Mailroom.has_dismissed(self, person: PersonId, id: Text) -> Bool {
   @retracted.has(id) or (@inboxes.get(person) is some(inbox) and inbox.has_seen(id))
 }
 
+// Whether an activity is owed, or is dismissed for as long as no cutoff passes `since`.
+spec fn Mailroom.remembers(self, person: PersonId, id: Text, since: Moment) -> Bool {
+  @owes(person, id)
+    or (@retracted.get(id) is some(at) and since <= at)
+    or (@inboxes.get(person) is some(inbox) and inbox.has_seen_since(id, since))
+}
+
 pub spec fn Mailroom.is_due(self, person: PersonId, waits: Waits, now: Moment) -> Bool {
   opaque
   @inboxes.get(person) is some(inbox) and inbox.is_due(@retracted, waits, now)
@@ -63,6 +70,15 @@ pub fn Mailroom.apply(edit self, change: Change, now: Moment) {
       @has_dismissed(person, id)
         == ((old self).has_dismissed(person, id) or change.dismisses(person, id))
     }
+  }
+
+  // An activity that's fed again can't pass for new, until a cutoff passes the time that it came.
+  claim every person: PersonId, id: Text, since: Moment {
+    if since <= now and (change.brings(person, id) or (old self).remembers(person, id, since)) {
+      @remembers(person, id, since) or (change is :forget(cutoff) and since < cutoff)
+    }
+  } by {
+    cases change
   }
 
   // Only a person's own preference changes their quiet hours.

@@ -19,7 +19,7 @@
 - Control characters in names and titles are replaced, so that they can't forge a line.
 - An activity with the same id and recipient as an earlier one is a repeat, and is ignored even if the rest differs. So a comment that mentions its recipient should come as a mention.
 - Whoever writes the events chooses the recipients. The worker doesn't filter out a person's own activity.
-- A receipt or a retraction may come before its activity. Ids older than `--remember` are forgotten each hour and at the end of the input, and an activity that arrives after that counts as new.
+- A receipt or a retraction may come before its activity. An id is remembered for `--remember` after it last came in an event or was sent. Older ones are forgotten after each hour of running and at the end of the input, and an activity that arrives after that counts as new.
 - Past settings are remembered for `--remember` too. An older one that's fed again counts as a change of mind.
 - Waits count from an activity's arrival, by the wall clock, and go on while the worker is down. If the clock is set, the worker notices within a minute.
 - Activity that's been read or retracted no longer counts toward the longest wait or a mention's, but its arrival still counts toward settling.

@@ -69,16 +69,31 @@ pub fn Inbox.hold(edit self, activity: Activity, retracted: Dismissals, now: Mom
         or (each == activity.id and not @seen.has(each) and not retracted.has(each)))
   }
 
-  // The waits count from when an activity first arrives, and a repeat changes nothing.
+  // The waits count from when an activity first arrives, and a repeat doesn't change them.
   claim every each, item in old @held { @held.get(each) == item }
   claim if not (old @held).has(activity.id) and @held.get(activity.id) is some(item) {
     item.activity == activity and item.arrived == now and @last_arrival == now
   } else {
-    identical(self, old self)
+    identical(self, Inbox { ..old self, seen: @seen })
+  }
+
+  claim every each: Text {
+    @seen.get(each)
+      == if each == activity.id and ((old @seen).has(each) or retracted.has(each)) {
+        now
+      } else {
+        (old @seen).get(each)
+      }
   }
 
   id = activity.id
-  if @held.has(id) or is_dismissed(id, @seen, retracted) { return }
+  if is_dismissed(id, @seen, retracted) {
+    // This event may be fed again after the earlier one that dismissed it is forgotten.
+    @seen[id] = now
+    return
+  }
+
+  if @held.has(id) { return }
   @held[id] = Held { activity, arrived: now }
   @last_arrival = now
   @guard.catch_up()  // Whatever is fed again comes before anything new.
@@ -112,7 +127,7 @@ pub spec fn Inbox.is_quiet(self, now: Moment) -> Bool {
 
 pub fn Inbox.mark_seen(edit self, ids: [ActivityId], now: Moment) {
   claim every id: Text {
-    @seen.has(id) == ((old @seen).has(id) or ids.any(each => each == id))
+    @seen.get(id) == if ids.any(each => each == id) { now } else { (old @seen).get(id) }
   }
 
   for id in ids { @seen[id] = now }
@@ -136,6 +151,7 @@ pub spec fn Inbox.is_tidied(self, was: Inbox, retracted: Dismissals) -> Bool {
 // Forgets what was seen before `cutoff`, without bringing it back.
 pub fn Inbox.forget(edit self, cutoff: Moment, retracted: Dismissals) {
   claim @is_tidied(old self, retracted)
+  claim every id, at in old @seen { at < cutoff or @seen.get(id) == at }
 
   @drop_dismissed(retracted)
   @seen.retain((_, at) => at >= cutoff)

@@ -148,6 +148,10 @@ fn Mailroom.forget(edit self, cutoff: Moment) {
     }
   }
 
+  claim every person: PersonId, id: Text, since: Moment {
+    if cutoff <= since and (old self).remembers(person, id, since) { @remembers(person, id, since) }
+  }
+
   // The inboxes go first, or forgetting a retraction would bring its activity back.
   for _, edit inbox in @inboxes { inbox.forget(cutoff, @retracted) }
   prove every person: PersonId { @inboxes.has(person) == (old @inboxes).has(person) }

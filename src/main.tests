@@ -364,9 +364,9 @@ test "a repeat is ignored for as long as its id is remembered"
     with scenarios, Post = Deliveries {} {
   at_noon(() => {
     process = start_command("--state s --sender send --mention 0s --remember 90m")
-    for expected in [1, 1, 2] {
+    for (pause, expected) in [(61m, 1), (61m, 1), (122m, 1), (1m, 2)] {
       process.type_text(did("cy", "mention"))
-      wait(61m, jumps: 4)
+      wait(pause, jumps: 4)
       expect Post.all().size == expected
     }
   })

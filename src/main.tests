@@ -295,6 +295,17 @@ test "an overdue digest doesn't overtake the events that a crash left unread"
   })
 }
 
+test "an overdue digest waits for old events that take a long time to feed again"
+    with scenarios, Post = Deliveries {} {
+  old_lines = [did("cy")] + List.filled_by(30, index => did("fan{index}", to: "bob"))
+  at_noon(() => {
+    crash(feed_slowly(old_lines, 10ms))
+    _ = feed_slowly(old_lines + [retracts("cy")], 500ms)
+    wait(2s)
+    expect Post.all() == ["12:00:17 bob: fan0 and 29 others reacted to Trip"]
+  })
+}
+
 test "steady input only delays digests just after a restart" with scenarios, Post = Deliveries {} {
   steady = List.filled(20, retracts("other"))
   at_noon(() => {

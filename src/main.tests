@@ -306,6 +306,38 @@ test "an overdue digest waits for old events that take a long time to feed again
   })
 }
 
+type Repeats = Int where 1 <= it <= 40
+type PauseMs = Int where 1 <= it <= 900
+type Unread = retraction | receipt | quiet_hours
+
+test "however much is fed again without a pause, what follows it is obeyed" (
+  repeats: Repeats,
+  pause: PauseMs,
+  has_receipts: Bool,
+  unread: Unread,
+) with scenarios, Post = Deliveries {} {
+  var old_lines = List<Text>()
+  for index in 0..repeats {
+    old_lines.push(did("fan{index}"))
+    if has_receipts and index > 0 { old_lines.push(ann_reads("fan{index}")) }
+  }
+
+  last = match unread {
+    :retraction => retracts("fan0")
+    :receipt => ann_reads("fan0")
+    :quiet_hours => ann_is_quiet("11:00", "19:00")
+  }
+
+  at_noon(() => {
+    crash(feed_slowly([old_lines.join("")], 100ms))
+    _ = feed_slowly(old_lines + [last], Duration.from_ms(pause))
+    wait(2s)
+    has_others = repeats > 1 and not has_receipts and unread is not :quiet_hours
+    expect Post.all().size == if has_others { 1 } else { 0 }
+    expect not Post.all().any(entry => entry.contains("fan0"))
+  })
+}
+
 test "steady input only delays digests just after a restart" with scenarios, Post = Deliveries {} {
   steady = List.filled(20, retracts("other"))
   at_noon(() => {

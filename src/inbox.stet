@@ -45,6 +45,8 @@ pub fn Inbox.is_unused(self) -> Bool {
 
 pub fn Inbox.has_seen(self, id: Str) -> Bool { @seen.has(id) }
 
+pub fn Inbox.knows(self, id: Str) -> Bool { @held.has(id) or @seen.has(id) }
+
 pub spec fn Inbox.has_seen_since(self, id: Text, since: Moment) -> Bool {
   @seen.get(id) is some(at) and since <= at
 }

@@ -191,6 +191,14 @@ pub fn Mailroom.decide(self, person: PersonId, waits: Waits, now: Moment) -> Ver
   inbox.decide(person, @retracted, waits, now)
 }
 
+// Whether this activity would be ignored, as a repeat or for being dismissed.
+pub fn Mailroom.knows(self, activity: Activity) -> Bool {
+  claim result == (@owes(activity.to, activity.id) or @has_dismissed(activity.to, activity.id))
+
+  @retracted.has(activity.id)
+    or (@inboxes.get(activity.to) is some(inbox) and inbox.knows(activity.id))
+}
+
 // The hours that a person chose last.
 pub spec fn Mailroom.quiet_hours(self, person: PersonId) -> QuietHours? {
   (try @inboxes.get(person)).quiet_hours

@@ -347,6 +347,15 @@ test "steady input only delays digests just after a restart" with scenarios, Pos
   })
 }
 
+test "repeats stop delaying digests once a new activity has come"
+    with scenarios, Post = Deliveries {} {
+  at_noon(() => {
+    crash(feed_slowly([did("cy")], 100ms))
+    _ = feed_slowly([did("cy"), did("dee")] + List.filled(20, did("cy")), 500ms)
+    expect Post.all() == ["12:00:06 ann: cy and 1 other reacted to Trip"]
+  })
+}
+
 test "a clock that's set while a digest waits is obeyed" with scenarios, Post = Deliveries {} {
   jump = each(-3m, 3m)
   at_noon(() => {

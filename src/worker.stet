@@ -4,6 +4,7 @@ import sockets { SignalQueue }
 import tasks
 import ./activity { PersonId }
 import ./dispatcher { Dispatcher }
+import ./events { Event }
 import ./inbox { Waits }
 import ./input { Input }
 import ./journal { Journal }
@@ -17,8 +18,8 @@ const sweep_interval = 1h
 const longest_sleep = 1m  // The clock may be set, in either direction, during a sleep.
 
 // Unread input may retract what's due. So at the start, and after a chunk that suggests a backlog
-// by its size or by coming just after a restart, digests wait for a pause in the input. A flood can
-// only delay them so much.
+// by its size or by coming while the worker catches up, digests wait for a pause in the input. A
+// flood of new events can only delay them so much.
 const backlog_bytes = 4096
 const backlog_pause = 1s
 const max_backlog_delay = 5s
@@ -31,7 +32,10 @@ type Worker {
   remember: Duration,
   next_sweep: Moment,
   backlog_until: Moment?,
-  restarted_at: MonotonicTime? = none,
+  // After a restart, old events are fed again before any that were missed. So the worker catches up
+  // for `max_backlog_delay` from the restart, and from each old activity until a new one comes.
+  catch_up_until: MonotonicTime,
+  expects_repeats: Bool = false,
   is_stopping: Bool = false,
 }
 
@@ -48,11 +52,13 @@ pub fn run(options: Options, signals: SignalQueue) -> Bool {
     remember: options.remember,
     next_sweep: Clock.now() + sweep_interval,
     backlog_until: Clock.now() + backlog_pause,
+    catch_up_until: Clock.monotonic(),
   }
 
   if has_waiting_digests {
     worker.commit([:restarted])
-    worker.restarted_at = Clock.monotonic()
+    worker.catch_up_until = Clock.monotonic() + max_backlog_delay
+    worker.expects_repeats = true
   }
 
   while not worker.is_done() {
@@ -77,8 +83,9 @@ fn Worker.is_done(self) -> Bool {
 fn Worker.next_start(self) -> Moment? {
   if @is_stopping or @dispatcher.sending.size >= @senders.options.max_running { return none }
   alarm = try @dispatcher.next_alarm()
-  caught_up = @backlog_until else return alarm
-  min(max(alarm, caught_up), alarm + max_backlog_delay)
+  pause_ends = @backlog_until else return alarm
+  catch_up_ends = Clock.now() + (@catch_up_until - Clock.monotonic())
+  min(max(alarm, pause_ends), max(alarm + max_backlog_delay, catch_up_ends))
 }
 
 fn Worker.handle_next_events(edit self, signals: SignalQueue) {
@@ -130,13 +137,28 @@ fn Worker.take_input(edit self, take reading: Stdin.read) {
     :malformed => fail error.other("can't read the input")
   }
 
-  has_just_restarted = @restarted_at is some(at) and Clock.monotonic() - at < max_backlog_delay
-  has_backlog = chunk is some(bytes) and (bytes.size >= backlog_bytes or has_just_restarted)
-  @commit(@input.accept(chunk).map(event => Change.received(event)))
+  is_large = chunk is some(bytes) and bytes.size >= backlog_bytes
+  arrived = @input.accept(chunk)
+  is_fed_again = @note_repeats(arrived)
+  @commit(arrived.map(event => Change.received(event)))
+  if is_fed_again { @catch_up_until = Clock.monotonic() + max_backlog_delay }
+  has_backlog = not @input.has_ended and (is_large or Clock.monotonic() < @catch_up_until)
   @backlog_until = if has_backlog { Clock.now() + backlog_pause } else { none }
 
   // Otherwise the worker could stay up all night for activity that will never be sent.
   if @input.has_ended { @sweep() }
+}
+
+// Returns whether any of these is an old activity, with no new one before it since the restart.
+fn Worker.note_repeats(edit self, arrived: [Event]) -> Bool {
+  var has_repeat = false
+  for event in arrived {
+    :activity(activity) = event else continue
+    @expects_repeats = @expects_repeats and @dispatcher.room.knows(activity)
+    if @expects_repeats { has_repeat = true }
+  }
+
+  has_repeat
 }
 
 fn Worker.start_due_digests(edit self) {

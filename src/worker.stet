@@ -42,6 +42,11 @@ type Worker {
 // Runs until the input has ended and nothing is owed, or until a signal has come and the running
 // senders have finished. Returns false if it skipped a line.
 pub fn run(options: Options, signals: SignalQueue) -> Bool {
+  // Starting a sender takes time, so there's a look at the input for each digest that's composed.
+  claim before Dispatcher.next_digest(_, _) {
+    Dispatcher.next_digest.calls.size < Worker.take_input.calls.size
+  }
+
   (opened, room) = journal.open(options.state)
   has_waiting_digests = not room.recipients().is_empty()
   var worker = Worker {

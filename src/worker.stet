@@ -9,6 +9,7 @@ import ./inbox { Waits }
 import ./input { Input }
 import ./journal { Journal }
 import ./mailroom { Change }
+import ./quiet { QuietHours }
 import ./senders { Senders }
 
 pub data Options { state: Path, waits: Waits, remember: Duration, senders: senders.Options }
@@ -68,7 +69,7 @@ pub fn run(options: Options, signals: SignalQueue) -> Bool {
 
   while not worker.is_done() {
     worker.handle_next_events(signals)
-    worker.start_due_digests()
+    worker.start_due_digest()
   }
 
   not worker.input.had_bad_line
@@ -120,10 +121,7 @@ fn Worker.handle_next_events(edit self, signals: SignalQueue) {
 fn Worker.next_wake(self, now: Moment) -> Moment {
   var times: List<Moment> = [@next_sweep]
   if @next_start() is some(start) { times.push(start) }
-  for person, _ in @dispatcher.sending {
-    for hours in @dispatcher.room.hours_in_force(person) { times.push(hours.next_boundary(now)) }
-  }
-
+  for hours, _ in @recipients_by_hours() { times.push(hours.next_boundary(now)) }
   times.min() else panic("there's always a next sweep")
 }
 
@@ -166,21 +164,32 @@ fn Worker.note_repeats(edit self, arrived: [Event]) -> Bool {
   has_repeat
 }
 
-fn Worker.start_due_digests(edit self) {
-  // The clock is read for each digest, since starting a sender takes time.
+fn Worker.start_due_digest(edit self) {
+  // The clock is read afresh, since handling events takes time.
   claim before Dispatcher.next_digest(_, now) { last Clock.now returned now }
 
-  while @next_start() is some(start) and start <= Clock.now() {
+  if @next_start() is some(start) and start <= Clock.now() {
     @senders.start(@dispatcher.next_digest(Clock.now()) else return)
   }
 }
 
 fn Worker.stop_senders_in_quiet_hours(edit self, now: Moment) {
+  for hours, people in @recipients_by_hours() {
+    if not hours.covers(now) { continue }
+    for person in people { @senders.stop(person) }
+  }
+}
+
+// Those who have a sender running. Working out local time is slow, and many share their hours.
+fn Worker.recipients_by_hours(self) -> Map<QuietHours, List<PersonId>> {
+  var groups = Map<QuietHours, List<PersonId>>()
   for person, _ in @dispatcher.sending {
-    if @dispatcher.room.hours_in_force(person).any(hours => hours.covers(now)) {
-      @senders.stop(person)
+    for hours in @dispatcher.room.hours_in_force(person) {
+      groups.get_or_insert(hours, []).push(person)
     }
   }
+
+  groups
 }
 
 fn Worker.finish_deliveries(edit self) {

@@ -149,6 +149,19 @@ test "senders run side by side, while input is still read" with scenarios, Post 
   })
 }
 
+test "those who wait for a free job keep their places when old ids are forgotten"
+    with scenarios, Post = Deliveries {} {
+  at_noon(() => {
+    process = start_command("--state s --sender stuck --jobs 1 --timeout 2h")
+    for to in ["bob", "zoe", "ann"] {
+      process.type_text(did("cy", to: to))
+      wait(21m)
+    }
+
+    expect Post.all().map(entry => copy entry[9..12]) == ["bob", "zoe", "ann"]
+  })
+}
+
 test "a sender that fails or hangs is tried again" with scenarios, Post = Deliveries {} {
   (sender, reason, at) =
     each(("flaky", "exited with 7", "12:03:10"), ("stuck", "took too long", "12:03:30"))

@@ -75,6 +75,13 @@ pub fn Dispatcher.apply(edit self, change: Change, now: Moment) {
       }
   }
 
+  // The earliest alarm gets the next free job, so nobody who's waiting loses their place.
+  claim every person: PersonId {
+    if (old @room).holds_any(person) and @room.holds_any(person) {
+      @agenda.keeps_place(person, old @agenda)
+    }
+  }
+
   @set_clock(now)
   had_old_hours = change is :received(:activity(added)) and @room.keeps_old_hours(added.to)
   @room.apply(change, now)
@@ -193,6 +200,11 @@ pub fn Dispatcher.next_alarm(self) -> Moment? {
   }
 
   @agenda.alarms.earliest()
+}
+
+spec fn Agenda.keeps_place(self, person: PersonId, was: Agenda) -> Bool {
+  earlier = was.alarms.time_for(person) else return true
+  @alarms.time_for(person) is some(alarm) and alarm <= earlier
 }
 
 fn Agenda.look_by(edit self, person: PersonId, at: Moment) {

@@ -25,6 +25,7 @@
 - Activity that's been read or retracted no longer counts toward the longest wait or a mention's, but its arrival still counts toward settling.
 - Quiet hours include `from` but not `until`, and the two must differ. They follow the zone's clocks through daylight saving time.
 - A sender that's still running when its recipient's quiet hours begin is killed, and counts as failed.
+- When every job is busy, people wait their turn, and a mention doesn't jump the queue. A restart begins that queue afresh.
 - A person has one sender at a time. What arrives meanwhile goes in their next digest.
 - A failed digest is composed afresh after 10 seconds. That doubles with each failure, up to 15 minutes, and the worker never gives up. A restart tries at once.
 - A digest that's due waits up to 5 more seconds while a backlog of input is being read, since that may retract part of it. For 5 seconds after a restart with digests waiting, any input counts as a backlog until it pauses for a second. Each old activity that's fed again starts those 5 seconds afresh, until a new one comes.

@@ -15,7 +15,7 @@ pub fn Alarms.new() -> Alarms {
   Alarms { by_person: Map(), by_time: SortedMap.new() }
 }
 
-pub spec fn Alarms.time_for(self, person: PersonId) -> Moment? { @by_person.get(person) }
+pub fn Alarms.time_for(self, person: PersonId) -> Moment? { @by_person.get(person) }
 
 // Sets a person's alarm, unless they have an earlier one.
 pub fn Alarms.ring_by(edit self, person: PersonId, at: Moment) {

@@ -59,6 +59,9 @@ pub fn Dispatcher.new(take room: Mailroom, waits: Waits, now: Moment) -> Dispatc
 // An alarm only allows for the times that were still to come when it was set.
 pub fn Dispatcher.set_clock(edit self, now: Moment) {
   claim @clock == now and identical(@room, old @room) and identical(@sending, old @sending)
+  claim every person: PersonId {
+    if @room.holds_any(person) { @agenda.keeps_place(person, old @agenda) }
+  }
 
   if now < @clock { @agenda.reset(@room, now) }
   @clock = now
@@ -218,23 +221,30 @@ fn Agenda.reset(edit self, room: Mailroom, now: Moment) {
 
   claim every person: PersonId {
     if room.holds_any(person) {
-      @alarms.time_for(person) == max(now, @retries.get(person)?.at else now)
+      @alarms.time_for(person) == @time_after_reset(person, old @alarms, now)
     }
   }
 
   recipients = Set.of(room.recipients())
   @retries.retain((person, _) => recipients.has(person))
   for _, edit retry in @retries { retry.at = min(retry.at, now + longest_retry) }
-  @alarms = Alarms()
+  earlier = replace(edit @alarms, Alarms())
   for person in recipients {
     invariant every other: PersonId {
       if recipients.has(other) and not _rest.has(other) {
-        @alarms.time_for(other) == max(now, @retries.get(other)?.at else now)
+        @alarms.time_for(other) == @time_after_reset(other, earlier, now)
       } else {
         @alarms.time_for(other) is none
       }
     }
 
     @look_by(person, now)
+    if earlier.time_for(person) is some(at) { @alarms.ring_by(person, at) }
   }
+}
+
+// Now or at their retry, unless they had an earlier alarm.
+spec fn Agenda.time_after_reset(self, person: PersonId, earlier: Alarms, now: Moment) -> Moment {
+  soonest = max(now, @retries.get(person)?.at else now)
+  min(soonest, earlier.time_for(person) else soonest)
 }

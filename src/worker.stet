@@ -48,6 +48,15 @@ pub fn run(options: Options, signals: SignalQueue) -> Bool {
     Dispatcher.next_digest.calls.size < Worker.take_input.calls.size
   }
 
+  // No change is acted on until it's been saved.
+  claim before Dispatcher.apply(_, change, at) {
+    last Journal.append(_, saved, saved_at) returned _ and saved.has(change) and saved_at == at
+  }
+
+  // It only returns once it's done, and only takes itself to be stopping if a signal has come.
+  claim if succeeds { last Worker.is_done returned true }
+  claim before Worker.is_done(asked) { not asked.is_stopping or SignalQueue.next returned some(_) }
+
   (opened, room) = journal.open(options.state)
   has_waiting_digests = not room.recipients().is_empty()
   var worker = Worker {

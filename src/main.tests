@@ -108,6 +108,14 @@ test "activity that never settles goes at the longest wait" with scenarios, Post
   })
 }
 
+test "--longest and --timeout are obeyed" with scenarios, Post = Deliveries {} {
+  at_noon(() => {
+    command = "--state s --sender stuck --settle 1h --longest 175s --timeout 7s"
+    expect run_command(command, input: did("cy")).exit_code == 0
+    expect Post.all() == ["12:03:12 ann: cy reacted to Trip"]
+  })
+}
+
 test "quiet hours postpone only their owner's digest" with scenarios, Post = Deliveries {} {
   at_noon(() => {
     process = start_command("--state s --sender send")
@@ -193,7 +201,7 @@ test "each kind of mistake has its exit code" with scenarios, Post = Deliveries 
 }
 
 test "a slow sender is stopped when quiet hours begin" with scenarios, Post = Deliveries {} {
-  from = each("11:00", "12:02:10")
+  from = each("11:00", "12:02:10", "12:02:19.900")
   at_noon(() => {
     process = start_command("--state s --sender slow")
     process.type_text(did("cy"))

@@ -4,7 +4,10 @@
 - **What does a read receipt cover?** Here it names activities by their ids, so its meaning doesn't depend on the order that events arrive in. There's no receipt for a whole post.
 - **Which is worse, a repeated digest or a lost one?** A sender that fails or is cut off may have delivered anyway. Here its activity is sent again.
 - **May a mention interrupt quiet hours?** Here it may not, since the spec says that nothing is sent then.
-- **After a restart, is a setting that I've made before a repeat, or a change of mind?** Settings have no ids, so the worker can't always tell. Here rule 1 comes before rule 5: a digest from before the restart also waits out the quiet hours that I had then. That ends once my earlier settings have come again up to the last or are forgotten, or I get a setting that can't be one of them, or new activity. An id on each setting would remove the doubt.
+- **After a restart, is a setting that I've made before a repeat, or a change of mind?** Settings have no ids, so the worker can't always tell. Here rule 1 comes before rule 5: a digest from before the restart also waits out the quiet hours that I had then. That ends once my earlier settings have come again up to the last or are forgotten, or I get a setting that can't be one of them, or new activity. Those that were fed again after an earlier restart count as earlier settings too. An id on each setting would remove the doubt.
+- **How does a restarted worker know that it has caught up?** Here it guesses from the input, as the rule on backlogs below says. So an overdue digest can overtake a retraction, a receipt or quiet hours if the feeding starts over a second late, pauses for a second, or has over 5 seconds of missed events. That breaks rules 1 and 2 as a person sees them. An event that says "caught up" would remove the guess, but every feeder would have to send it.
+- **Should setting the clock back lengthen a wait?** Here it does, so a mention waits an hour more if the clock goes back an hour. The alternative is to treat an arrival that's in the future as having come just now.
+- **Is a state folder from before past settings were saved still in use?** Its snapshot has none, so an old setting that's fed again can lift quiet hours. Here that's left, since it passes once the snapshot is older than `--remember`. The alternative is to doubt every first setting after a restart.
 
 ## Rules that must always hold
 1. Nothing is sent to me during my quiet hours.
@@ -12,7 +15,7 @@
 3. I never get an empty digest.
 4. A count is of distinct people, however many times each one acted.
 5. My digest is held while activity goes on, but no longer than the longest wait, or the shorter one if I was mentioned.
-6. I hear of everything else, and only once, unless a sender failed or was cut off.
+6. I hear of everything else, and only once, unless a sender failed or was cut off, or the worker went down before it had recorded a delivery.
 
 ## Other rules
 - A digest has a line for each kind of activity on each post: mentions, then comments, then reactions, each in order of arrival. A line takes its name and title from its earliest activity.
@@ -23,7 +26,7 @@
 - Past settings are remembered for `--remember` too. An older one that's fed again counts as a change of mind.
 - Waits count from an activity's arrival, by the wall clock, and go on while the worker is down. If the clock is set, the worker notices within a minute.
 - Activity that's been read or retracted no longer counts toward the longest wait or a mention's, but its arrival still counts toward settling.
-- Quiet hours include `from` but not `until`, and the two must differ. They follow the zone's clocks through daylight saving time.
+- Quiet hours include `from` but not `until`, and the two must differ. They follow the zone's clocks through daylight saving time. The zones' rules are built in, so a change in the law needs a build with a newer Stet.
 - A sender that's still running when its recipient's quiet hours begin is killed, and counts as failed.
 - When every job is busy, people wait their turn, and a mention doesn't jump the queue. A restart begins that queue afresh.
 - A person has one sender at a time. What arrives meanwhile goes in their next digest.

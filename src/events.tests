@@ -22,8 +22,13 @@ test "no name or title gets an activity refused" (name: Text?, title: Text?) {
 
   :activity(found) = parse(line + "}") else panic("a comment is an activity")
   for (given, kept) in [(name, found.name), (title, found.title)] {
-    expect if kept is some(text) { given == text } else { (given else "").trim().is_empty() }
+    expect if kept is some(text) { given == text } else { (given else "").is_blank() }
   }
+}
+
+test "a title of spaces that aren't ASCII is blank too" {
+  line = `{"type":"comment","id":"1","to":"ann","actor":"u7","post":"p","title":"\u00a0\u200b"}`
+  expect parse(line) is :activity(found) and found.title is none
 }
 
 test "the other events are read" {

@@ -53,7 +53,7 @@ After a crash, feed it the recent events again, in order. Begin no later than wh
 The numbers are those of the rules in NOTES.md. The proofs are about the events that the worker has read and still remembers.
 
 1. Every digest that's handed to a sender was composed outside the quiet hours that its recipient chose last, by the latest reading of the clock. Keeping their earlier hours while events are fed again is only tested. So are converting to local time, and stopping a sender when quiet hours begin.
-2. A digest covers no activity that's recorded as read, retracted or delivered, whichever event came first. Forgetting old ids never brings back or loses an activity that's held. Unless the clock is set back, an activity that comes again isn't taken for new until the worker forgets up to a time after it last came. Working out that time is only tested. The worker looks at its input at least once for each digest, but reading a whole backlog before composing is only tested.
+2. A digest covers no activity that's recorded as read, retracted or delivered, whichever event came first. Forgetting old ids never brings back or loses an activity that's held. Unless the clock is set back, an activity that comes again isn't taken for new until the worker forgets up to a time after it last came. Working out that time is only tested. The event loop goes round at least once for each digest. That it reads its input each time, and a backlog before composing, is only tested.
 3. A digest has at least one line.
 4. A digest has just one line for each kind of activity on each post. That line names the first person, and gives the number of distinct others, down to its text. The order of the lines, the three verbs and the JSON are only tested.
 5. No digest is composed until one of the three waits has run out. Asking for a digest gives one whenever someone's is due, unless they're waiting for a sender or a retry, and the next alarm is never later than that. This covers the years 1970 to 9998, and assumes that working out local time doesn't panic. No event, delivery or forgetting makes a waiting person's alarm later. That the worker wakes for the alarm and asks, once it has a free job, is only tested. So is that other events never push the waits back.

@@ -1,27 +1,24 @@
 # Notes
 
 ## Open questions
-- **What does a read receipt cover?** Here it names activities by their ids, so its meaning doesn't depend on the order that events arrive in. There's no receipt for a whole post.
-- **Which is worse, a repeated digest or a lost one?** A sender that fails or is cut off may have delivered anyway. Here its activity is sent again.
-- **May a mention interrupt quiet hours?** Here it may not, since the spec says that nothing is sent then.
 - **After a restart, is a setting that I've made before a repeat, or a change of mind?** Settings have no ids, so the worker can't always tell. Here rule 1 comes before rule 5: a digest from before the restart also waits out the quiet hours that I had then. That ends once my earlier settings have come again up to the last or are forgotten, or I get a setting that can't be one of them, or new activity. Those that were fed again after an earlier restart count as earlier settings too. An id on each setting would remove the doubt.
 - **How does a restarted worker know that it has caught up?** Here it guesses from the input, as the rule on backlogs below says. So an overdue digest can overtake a retraction, a receipt or quiet hours if the feeding starts over a second late, pauses for a second, or has over 5 seconds of missed events. That breaks rules 1 and 2 as a person sees them. An event that says "caught up" would remove the guess, but every feeder would have to send it.
 - **Should setting the clock back lengthen a wait?** Here it does, so a mention waits an hour more if the clock goes back an hour. The alternative is to treat an arrival that's in the future as having come just now.
-- **Is a state folder from before past settings were saved still in use?** Its snapshot has none, so an old setting that's fed again can lift quiet hours. Here that's left, since it passes once the snapshot is older than `--remember`. The alternative is to doubt every first setting after a restart.
 
 ## Rules that must always hold
-1. Nothing is sent to me during my quiet hours.
+1. Nothing is sent to me during my quiet hours, not even a mention.
 2. A digest never tells me of something that I had read, or that was retracted, before it was composed.
 3. I never get an empty digest.
 4. A count is of distinct people, however many times each one acted.
 5. My digest is held while activity goes on, but no longer than the longest wait, or the shorter one if I was mentioned.
-6. I hear of everything else, and only once, unless a sender failed or was cut off, or the worker went down before it had recorded a delivery.
+6. I hear of everything else, and only once, unless a sender failed or was cut off, or the worker went down before it had recorded a delivery. A repeated digest is better than a lost one.
 
 ## Other rules
 - A digest has a line for each kind of activity on each post: mentions, then comments, then reactions, each in order of arrival. A line takes its name and title from its earliest activity.
 - Control characters in names and titles are replaced, so that they can't forge a line.
 - An activity with the same id and recipient as an earlier one is a repeat, and is ignored even if the rest differs. So a comment that mentions its recipient should come as a mention.
 - Whoever writes the events chooses the recipients. The worker doesn't filter out a person's own activity.
+- A receipt names activities by their ids. There's none for a whole post.
 - A receipt or a retraction may come before its activity. An id is remembered for `--remember` after it last came in an event or was sent. Older ones are forgotten after each hour of running and at the end of the input, and an activity that arrives after that counts as new.
 - Past settings are remembered for `--remember` too. An older one that's fed again counts as a change of mind.
 - Waits count from an activity's arrival, by the wall clock, and go on while the worker is down. If the clock is set, the worker notices within a minute.

@@ -54,6 +54,7 @@ fn ann_is_quiet(from: Str, until: Str) -> Text {
 }
 
 const ann_is_never_quiet = `{"type":"no_quiet_hours","person":"ann"}` + "\n"
+const caught_up = `{"type":"caught_up"}` + "\n"
 
 // Starts a worker, and pauses after giving it each line.
 fn feed_slowly(lines: [Text], pause: Duration) -> HostProcess {
@@ -302,6 +303,16 @@ test "after a restart, a setting that can't be an old one counts at once"
     crash(feed_slowly(lines, 2s))
     _ = feed_slowly(feed, 2s)
     expect Post.all().size == 1
+  })
+}
+
+test "once the feeder has caught up, lifting quiet hours releases a digest from before a restart"
+    with scenarios, Post = Deliveries {} {
+  (first, second) = each((caught_up, ann_is_never_quiet), (ann_is_never_quiet, caught_up))
+  at_noon(() => {
+    crash(feed_slowly([ann_is_never_quiet, ann_is_quiet("11:00", "19:00"), did("cy")], 100ms))
+    _ = feed_slowly([first, second], 8s)
+    expect Post.all() == ["12:00:09 ann: cy reacted to Trip"]
   })
 }
 

@@ -316,6 +316,42 @@ test "once the feeder has caught up, lifting quiet hours releases a digest from 
   })
 }
 
+type Choice = never_quiet | quiet_now | quiet_at_night
+type Choices = List<Choice> where it.size <= 5
+
+fn Choice.line(self) -> Text {
+  match self {
+    :never_quiet => ann_is_never_quiet
+    :quiet_now => ann_is_quiet("11:00", "19:00")
+    :quiet_at_night => ann_is_quiet("22:00", "07:00")
+  }
+}
+
+test "once the feeder has caught up, the latest setting alone decides" (
+  earlier: Choices,
+  fed_again: Choices,
+  later: Choices,
+  crashes_again: Bool,
+) with scenarios, Post = Deliveries {} {
+  old_lines = earlier.map(choice => choice.line()) + [Choice.quiet_now.line(), did("cy")]
+  at_noon(() => {
+    crash(feed_slowly(old_lines, 100ms))
+    if crashes_again { crash(feed_slowly(old_lines[..1], 100ms)) }
+    process = feed_slowly(fed_again.map(choice => choice.line()), 100ms)
+    process.type_text(caught_up)
+    wait(2s)
+    var is_released = fed_again.last() is some(latest) and latest is not :quiet_now
+    expect Post.all().size == if is_released { 1 } else { 0 }
+
+    for choice in later {
+      process.type_text(choice.line())
+      wait(2s)
+      if choice is not :quiet_now { is_released = true }
+      expect Post.all().size == if is_released { 1 } else { 0 }
+    }
+  })
+}
+
 test "an overdue digest doesn't overtake the events that a crash left unread"
     with scenarios, Post = Deliveries {} {
   unread = each(retracts("cy"), ann_reads("cy"), ann_is_quiet("11:00", "19:00"))

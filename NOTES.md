@@ -1,7 +1,6 @@
 # Notes
 
 ## Open questions
-- **After a restart, is a setting that I've made before a repeat, or a change of mind?** Settings have no ids, so the worker can't always tell. Here rule 1 comes before rule 5: a digest from before the restart also waits out the quiet hours that I had then. That ends once my earlier settings have come again up to the last or are forgotten, or I get a setting that can't be one of them, or new activity. Those that were fed again after an earlier restart count as earlier settings too. An id on each setting would remove the doubt.
 - **How does a restarted worker know that it has caught up?** Here it guesses from the input, as the rule on backlogs below says. So an overdue digest can overtake a retraction, a receipt or quiet hours if the feeding starts over a second late, pauses for a second, or has over 5 seconds of missed events. That breaks rules 1 and 2 as a person sees them. An event that says "caught up" would remove the guess, but every feeder would have to send it.
 - **Should setting the clock back lengthen a wait?** Here it does, so a mention waits an hour more if the clock goes back an hour. The alternative is to treat an arrival that's in the future as having come just now.
 
@@ -20,6 +19,7 @@
 - Whoever writes the events chooses the recipients. The worker doesn't filter out a person's own activity.
 - A receipt names activities by their ids. There's none for a whole post.
 - A receipt or a retraction may come before its activity. An id is remembered for `--remember` after it last came in an event or was sent. Older ones are forgotten after each hour of running and at the end of the input, and an activity that arrives after that counts as new.
+- Settings have no ids, so after a restart one that I've made before may be a repeat. Rule 1 then comes before rule 5: a digest from before the restart also waits out the quiet hours that I had then. That ends at `caught_up`, or once my earlier settings have come again up to the last or are forgotten, or I get a setting that can't be one of them, or new activity. Those that were fed again after an earlier restart count as earlier settings too.
 - Past settings are remembered for `--remember` too. An older one that's fed again counts as a change of mind.
 - Waits count from an activity's arrival, by the wall clock, and go on while the worker is down. If the clock is set, the worker notices within a minute.
 - Activity that's been read or retracted no longer counts toward the longest wait or a mention's, but its arrival still counts toward settling.

@@ -30,6 +30,7 @@ Standard input has one JSON object on each line.
 | `read` | `person`, `ids` | That person has seen those activities |
 | `quiet_hours` | `person`, `from`, `until`, `zone` | Sets daily quiet hours, such as `22:00`, `07:00` and `Europe/Berlin` |
 | `no_quiet_hours` | `person` | Removes them |
+| `caught_up` | | Every event up to the present has been fed. From then on, only each person's latest setting is in force |
 
 ## Options
 | Option | Default | Meaning |

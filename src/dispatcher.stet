@@ -101,7 +101,7 @@ pub fn Dispatcher.apply(edit self, change: Change, now: Moment) {
       @agenda.retries.swap_remove(receipt.person)
       @agenda.look_by(receipt.person, now)
     }
-    :forget(_) | :restarted => @agenda.reset(@room, now)
+    :received(:caught_up) | :forget(_) | :restarted => @agenda.reset(@room, now)
   }
 }
 

@@ -120,7 +120,7 @@ fn change_both(
   who = rng.below(people.size)
   (person, now) = (people[who], noon + 1m * minute)
   id = "{minute / 2 + rng.below(6)}"  // The same ids recur for a while.
-  change: Change = match rng.below(24) {
+  change: Change = match rng.below(25) {
     0 | 1 => {
       for edit each in model { each.dismissed.push(id) }
       retraction(id)
@@ -159,6 +159,10 @@ fn change_both(
       for sent in model[who].sending.take() else return { model[who].dismissed.push(sent) }
       model[who].end_delivery()
       :delivered(dispatcher.sending[person])
+    }
+    18 => {
+      for edit each in model { each.restarts.clear() }
+      :received(:caught_up)
     }
     else => {
       (actor, post) = ("u{rng.below(3)}", "p{rng.below(2)}")

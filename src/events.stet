@@ -8,12 +8,21 @@ pub type Event =
   | retraction(Retraction)
   | receipt(Receipt)
   | preference(Preference)
+  | caught_up  // Every event up to the present has been fed.
 
 pub data Retraction { id: ActivityId }
 pub data Receipt { person: PersonId, ids: List<ActivityId> }
 pub data Preference { person: PersonId, hours: QuietHours? }
 
-type EventType = comment | mention | reaction | retraction | read | quiet_hours | no_quiet_hours
+type EventType =
+  | comment
+  | mention
+  | reaction
+  | retraction
+  | read
+  | quiet_hours
+  | no_quiet_hours
+  | caught_up
 
 data Header { event_type: EventType }
 data Subject { person: PersonId }
@@ -42,6 +51,7 @@ pub fn parse(line: [u8]) -> Event {
     :read => :receipt(json.decode<Receipt>(line))
     :quiet_hours => preference(line, json.decode<QuietHours>(line))
     :no_quiet_hours => preference(line, none)
+    :caught_up => :caught_up
   }
 }
 

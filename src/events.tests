@@ -39,6 +39,7 @@ test "the other events are read" {
     == :preference(Preference { person: "ann", hours: hours("22:00", "07:00") })
   expect parse(`{"type":"no_quiet_hours","person":"ann"}`)
     == :preference(Preference { person: "ann", hours: none })
+  expect parse(`{"type":"caught_up"}`) == :caught_up
 }
 
 test "a bad event is refused, with the reason" {

@@ -88,6 +88,8 @@ pub fn Inbox.hold(edit self, activity: Activity, retracted: Dismissals, now: Mom
       }
   }
 
+  claim if @keeps_old_hours() { identical(@guard, old @guard) }
+
   id = activity.id
   if is_dismissed(id, @seen, retracted) {
     // This event may be fed again after the earlier one that dismissed it is forgotten.
@@ -111,6 +113,12 @@ pub fn Inbox.restart(edit self) {
   claim every at: Moment { @is_quiet(at) == (old self).is_quiet(at) }
 
   @guard.restart(@quiet_hours)
+}
+
+pub fn Inbox.catch_up(edit self) {
+  claim identical(self, Inbox { ..old self, guard: @guard }) and not @keeps_old_hours()
+
+  @guard.catch_up()
 }
 
 pub fn Inbox.keeps_old_hours(self) -> Bool { not @guard.kept_hours.is_empty() }
@@ -142,9 +150,10 @@ pub fn Inbox.drop_dismissed(edit self, retracted: Dismissals) {
   @held.retain((id, _) => not is_dismissed(id, @seen, retracted))
 }
 
-// Whether this holds just what `was` owed, with the same times and the same setting.
+// Whether this holds just what `was` owed, with the same times and setting, and no more old hours.
 pub spec fn Inbox.is_tidied(self, was: Inbox, retracted: Dismissals) -> Bool {
   @quiet_hours == was.quiet_hours
+    and (was.keeps_old_hours() or not @keeps_old_hours())
     and @last_arrival == was.last_arrival
     and (every id: Text { @held.has(id) == was.owes(id, retracted) })
     and (every id, item in @held { was.held.get(id) == item and not @seen.has(id) })

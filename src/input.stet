@@ -7,6 +7,7 @@ import ./events { Event }
 pub type Input {
   lines: LineReader,
   pub readonly has_ended: Bool = false,
+  pub readonly has_caught_up: Bool = false,
   pub readonly had_bad_line: Bool = false,
 }
 
@@ -24,6 +25,12 @@ pub fn Input.accept(edit self, take chunk: List<u8>?) -> List<Event> {
       Log.line("skipped line {@lines.number}: {e}")
       @had_bad_line = true
       continue
+    }
+
+    if event is :caught_up {
+      // Another says nothing new, and acting on one means visiting every inbox.
+      if @has_caught_up { continue }
+      @has_caught_up = true
     }
 
     found.push(event)

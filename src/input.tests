@@ -16,6 +16,14 @@ test "a line may be split anywhere, and the last needs no line ending" {
   expect not input.had_bad_line
 }
 
+test "only the first caught_up is passed on" {
+  (line, undone) = (`{"type":"caught_up"}`, Event.retraction(Retraction { id: "é" }))
+  var input = Input()
+  expect input.accept(concat([last_line, "\n"])) == [undone] and not input.has_caught_up
+  expect input.accept(concat([line, "\n", line, "\n", last_line, "\n"])) == [:caught_up, undone]
+  expect input.accept(concat([line, "\n"])) == [] and input.has_caught_up
+}
+
 test "a damaged line doesn't affect the next" (position: u8, byte: u8) {
   line = `{"type":"quiet_hours","person":"ann","from":"22:00","until":"07:00","zone":"Asia/Tokyo"}`
   var chunk = concat([line, "\n", last_line, "\n"]), input = Input()

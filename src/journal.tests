@@ -15,6 +15,7 @@ test "a snapshot and the changes after it rebuild the same mailroom" {
       receipt("{minute * 2}", "ann"),
       retraction("{minute * 3}"),
       :received(:preference(night)),
+      :received(:caught_up),
       :forget(now - 5m),
       :restarted,
     ]

@@ -50,7 +50,7 @@ pub spec fn Change.dismisses(self, person: PersonId, id: Text) -> Bool {
     :received(:retraction(retraction)) => retraction.id == id
     :received(:receipt(receipt)) | :delivered(receipt) =>
       receipt.person == person and receipt.ids.any(each => each == id)
-    :received(:activity(_)) | :received(:preference(_)) | :forget(_) | :restarted => false
+    :received(:activity(_) | :preference(_) | :caught_up) | :forget(_) | :restarted => false
   }
 }
 
@@ -91,6 +91,17 @@ pub fn Mailroom.apply(edit self, change: Change, now: Moment) {
       }
   }
 
+  // From when the feeder has caught up until a restart, only the latest setting holds a digest
+  // back.
+  claim every person: PersonId {
+    if change is :received(:caught_up)
+        or (change is not :restarted and not (old self).keeps_old_hours(person)) {
+      not @keeps_old_hours(person)
+    }
+  } by {
+    cases change
+  }
+
   // A digest is only brought forward by its person's activity or preference, or their old hours
   // ending.
   claim every person: PersonId, waits: Waits, at: Moment {
@@ -100,7 +111,7 @@ pub fn Mailroom.apply(edit self, change: Change, now: Moment) {
           and (at >= now + min(waits.settle, waits.longest_for(activity.kind))
             or ((old self).keeps_old_hours(person) and not @keeps_old_hours(person)))
         :received(:preference(chosen)) => chosen.person == person
-        :forget(_) => (old self).keeps_old_hours(person)
+        :received(:caught_up) | :forget(_) => (old self).keeps_old_hours(person)
         else => false
       }
     }
@@ -116,6 +127,7 @@ pub fn Mailroom.apply(edit self, change: Change, now: Moment) {
       @inboxes.get_or_insert(receipt.person, Inbox()).mark_seen(receipt.ids, now)
     :received(:preference(chosen)) =>
       @inboxes.get_or_insert(chosen.person, Inbox()).set_quiet_hours(chosen.hours, now)
+    :received(:caught_up) => @catch_up()
     :delivered(receipt) => {
       edit inbox = @inboxes.get_or_insert(receipt.person, Inbox())
       inbox.mark_seen(receipt.ids, now)
@@ -139,6 +151,19 @@ fn Mailroom.restart(edit self) {
   }
 }
 
+fn Mailroom.catch_up(edit self) {
+  claim every person: PersonId { not @keeps_old_hours(person) }
+  claim every person: PersonId, id: Text { @owes(person, id) == (old self).owes(person, id) }
+  claim every person: PersonId { @quiet_hours(person) == (old self).quiet_hours(person) }
+  claim every person: PersonId, waits: Waits, at: Moment {
+    if @is_due(person, waits, at) {
+      (old self).is_due(person, waits, at) or (old self).keeps_old_hours(person)
+    }
+  }
+
+  for _, edit inbox in @inboxes { inbox.catch_up() }
+}
+
 fn Mailroom.forget(edit self, cutoff: Moment) {
   claim every person: PersonId, id: Text { @owes(person, id) == (old self).owes(person, id) }
   claim every person: PersonId { @quiet_hours(person) == (old self).quiet_hours(person) }
@@ -146,6 +171,10 @@ fn Mailroom.forget(edit self, cutoff: Moment) {
     if @is_due(person, waits, at) {
       (old self).is_due(person, waits, at) or (old self).keeps_old_hours(person)
     }
+  }
+
+  claim every person: PersonId {
+    if @keeps_old_hours(person) { (old self).keeps_old_hours(person) }
   }
 
   claim every person: PersonId, id: Text, since: Moment {

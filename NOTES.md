@@ -28,6 +28,6 @@
 - When every job is busy, people wait their turn, and a mention doesn't jump the queue. A restart begins that queue afresh.
 - A person has one sender at a time. What arrives meanwhile goes in their next digest.
 - A failed digest is composed afresh after 10 seconds. That doubles with each failure, up to 15 minutes, and the worker never gives up. A restart tries at once.
-- A digest that's due waits up to 5 more seconds while a backlog of input is being read, since that may retract part of it. For 5 seconds after a restart with digests waiting, any input counts as a backlog until it pauses for a second. Each old activity that's fed again starts those 5 seconds afresh, until a new one comes.
+- A digest that's due waits up to 5 more seconds while a backlog of input is being read, since that may retract part of it. For 5 seconds after a restart with digests waiting, any input counts as a backlog until it pauses for a second. Each old activity that's fed again starts those 5 seconds afresh, until a new one comes. After `caught_up`, only a real backlog counts.
 - Blank lines and unknown members are ignored. A bad line is logged with its number.
 - Only one worker can use a state folder at a time.

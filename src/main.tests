@@ -424,6 +424,26 @@ test "repeats stop delaying digests once a new activity has come"
   })
 }
 
+test "once the feeder has caught up, digests don't wait for old events"
+    with scenarios, Post = Deliveries {} {
+  start: List<Text> = each([did("cy"), caught_up], [retracts("other"), did("cy") + caught_up])
+  at_noon(() => {
+    crash(feed_slowly([did("cy")], 100ms))
+    _ = feed_slowly(start + List.filled(20, did("cy")), 500ms)
+    expect Post.all() == ["12:00:01 ann: cy reacted to Trip"]
+  })
+}
+
+test "a backlog after caught_up delays a digest by five seconds, whatever it repeats"
+    with scenarios, Post = Deliveries {} {
+  flood = retracts("x".repeat(5000)) + did("cy")
+  at_noon(() => {
+    crash(feed_slowly([did("cy")], 100ms))
+    _ = feed_slowly([caught_up + flood] + List.filled(20, flood), 500ms)
+    expect Post.all() == ["12:00:06 ann: cy reacted to Trip"]
+  })
+}
+
 test "a clock that's set while a digest waits is obeyed" with scenarios, Post = Deliveries {} {
   jump = each(-3m, 3m)
   at_noon(() => {

@@ -35,6 +35,7 @@ type Worker {
   backlog_until: Moment?,
   // After a restart, old events are fed again before any that were missed. So the worker catches up
   // for `max_backlog_delay` from the restart, and from each old activity until a new one comes.
+  // That's a guess, which `caught_up` ends.
   catch_up_until: MonotonicTime,
   expects_repeats: Bool = false,
   is_stopping: Bool = false,
@@ -154,17 +155,20 @@ fn Worker.take_input(edit self, take reading: Stdin.read) {
   is_fed_again = @note_repeats(arrived)
   @commit(arrived.map(event => Change.received(event)))
   if is_fed_again { @catch_up_until = Clock.monotonic() + max_backlog_delay }
-  has_backlog = not @input.has_ended and (is_large or Clock.monotonic() < @catch_up_until)
+  is_catching_up = not @input.has_caught_up and Clock.monotonic() < @catch_up_until
+  has_backlog = not @input.has_ended and (is_large or is_catching_up)
   @backlog_until = if has_backlog { Clock.now() + backlog_pause } else { none }
 
   // Otherwise the worker could stay up all night for activity that will never be sent.
   if @input.has_ended { @sweep() }
 }
 
-// Returns whether any of these is an old activity, with no new one before it since the restart.
+// Returns whether any of these is an old activity, with neither a new one nor `caught_up` before it
+// since the restart.
 fn Worker.note_repeats(edit self, arrived: [Event]) -> Bool {
   var has_repeat = false
   for event in arrived {
+    if event is :caught_up { @expects_repeats = false }
     :activity(activity) = event else continue
     @expects_repeats = @expects_repeats and @dispatcher.room.knows(activity)
     if @expects_repeats { has_repeat = true }

@@ -16,6 +16,7 @@ data Arguments {
   remember: Wait = 168h,   // how long to remember what was read, retracted or sent
   jobs: Jobs = 4,          // how many senders may run at once
   timeout: Timeout = 30s,  // the time limit for each sender
+  await_caught_up: Bool,   // send nothing until this run has read a caught_up event
 }
 
 Arguments is cli.Cli { state as "--state FOLDER", sender as "--sender PROGRAM" }
@@ -34,6 +35,7 @@ fn main() -> u8 {
     state: given.state.path(),
     waits: Waits { settle: given.settle, longest: given.longest, mention: given.mention },
     remember: given.remember,
+    awaits_caught_up: given.await_caught_up,
     senders: senders.Options {
       program: given.sender,
       max_running: given.jobs,

@@ -13,6 +13,7 @@ fn Deliveries.add(edit self, entry: Str) { @entries.push(entry) }
 fn Deliveries.all(self) -> List<Text> { @entries }
 
 const noon = utc("2027-01-06T12:00:00")
+const awaiting = "--state s --sender send --settle 1s --await-caught-up"
 const new_journal = "journal: journal wasn't in s, so a new empty one was created there\n"
 
 // "slow" takes 20 s. Until 12:03, "flaky" fails and "stuck" hangs.
@@ -441,6 +442,19 @@ test "a backlog after caught_up delays a digest by five seconds, whatever it rep
     crash(feed_slowly([did("cy")], 100ms))
     _ = feed_slowly([caught_up + flood] + List.filled(20, flood), 500ms)
     expect Post.all() == ["12:00:06 ann: cy reacted to Trip"]
+  })
+}
+
+test "with --await-caught-up, a feeder that starts late isn't overtaken"
+    with scenarios, Post = Deliveries {} {
+  unread = each(retracts("cy"), ann_is_quiet("11:00", "19:00"))
+  at_noon(() => {
+    crash(feed_slowly([caught_up + did("cy")], 100ms))
+    process = start_command(awaiting)
+    wait(3s)
+    process.type_text(did("cy") + unread + caught_up)
+    wait(1m)
+    expect Post.all() == [] and process.exit_code() is none
   })
 }
 

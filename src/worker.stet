@@ -12,7 +12,13 @@ import ./mailroom { Change }
 import ./quiet { QuietHours }
 import ./senders { Senders }
 
-pub data Options { state: Path, waits: Waits, remember: Duration, senders: senders.Options }
+pub data Options {
+  state: Path,
+  waits: Waits,
+  remember: Duration,
+  awaits_caught_up: Bool,
+  senders: senders.Options,
+}
 
 const chunk_bytes = 65_536
 const sweep_interval = 1h

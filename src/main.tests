@@ -543,7 +543,7 @@ test "activity that's fed again within --remember is ignored, however early it w
   })
 }
 
-type Step = act | retract(u8) | read(u8) | hush | lift | idle | crash(go_back: u8)
+type Step = act | retract(u8) | read(u8) | hush | lift | idle | catch_up | crash(go_back: u8)
 type Steps = List<Step> where it.size <= 16
 
 // What Ann has been fed so far. Each activity has its own post, so it has its own line.
@@ -573,27 +573,32 @@ fn Story.add(edit self, step: Step) {
       @is_quiet = step is :hush
       @lines.push(if @is_quiet { ann_is_quiet("11:00", "12:30") } else { ann_is_never_quiet })
     }
-    :idle | :crash(_) => {}
+    :idle | :catch_up | :crash(_) => {}
   }
 }
 
-test "the rules hold through power cuts, failed senders and events that are fed again" (
-  steps: Steps,
-  is_flaky: Bool,
-) with scenarios, Post = Deliveries {} {
-  command = "--state s --settle 500ms --sender {if is_flaky { "flaky" } else { "send" }}"
+fn play_story(steps: Steps, is_flaky: Bool, awaits: Bool) {
+  var command = "--state s --settle 500ms --sender {if is_flaky { "flaky" } else { "send" }}"
+  if awaits { command.add(" --await-caught-up") }
   pause = 301_100us  // It's odd so that no line comes in the millisecond that a sender takes.
   at_noon(() => {
-    var story = Story {}, process = start_command(command), fed = 0
+    var story = Story {}, process = start_command(command), fed = 0, is_waiting = awaits
     for step in steps {
       sent_before = Post.all().size
       story.add(step)
       if step is :idle { wait(1m) }
+      if step is :catch_up {
+        process.type_text(caught_up)
+        wait(pause)
+        is_waiting = false
+      }
+
       if step is :crash(go_back) {
         scenarios.power_loss()
         wait(2s)
         process = start_command(command)
         fed -= min(Int(go_back), fed)
+        is_waiting = awaits
       }
 
       for line in story.lines[fed..] {
@@ -602,11 +607,26 @@ test "the rules hold through power cuts, failed senders and events that are fed 
       }
 
       fed = story.lines.size
-      if story.is_quiet { expect Post.all().size == sent_before }
+      if story.is_quiet or is_waiting { expect Post.all().size == sent_before }
     }
 
+    if is_waiting { process.type_text(caught_up) }
     process.close_input()
     expect process.wait_for_exit(31m) == 0
     for id in story.ids { expect times_told(id) == (story.dismissed.get(id) else 1) }
   })
+}
+
+test "the rules hold through power cuts, failed senders and events that are fed again" (
+  steps: Steps,
+  is_flaky: Bool,
+) with scenarios, Post = Deliveries {} {
+  play_story(steps, is_flaky, awaits: false)
+}
+
+test "with --await-caught-up, each run waits for its feeder, and that loses nothing" (
+  steps: Steps,
+  is_flaky: Bool,
+) with scenarios, Post = Deliveries {} {
+  play_story(steps, is_flaky, awaits: true)
 }

@@ -55,6 +55,11 @@ pub fn run(options: Options, signals: SignalQueue) -> Bool {
     Dispatcher.next_digest.calls.size < Worker.take_input.calls.size
   }
 
+  // If it's to await the feeder, it composes nothing until this run's input has said `caught_up`.
+  claim before Dispatcher.next_digest(_, _) {
+    not options.awaits_caught_up or events.parse returned :caught_up
+  }
+
   // No change is acted on until it's been saved.
   claim before Dispatcher.apply(_, change, at) {
     last Journal.append(_, saved, saved_at) returned _ and saved.has(change) and saved_at == at

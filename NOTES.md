@@ -1,7 +1,6 @@
 # Notes
 
 ## Open questions
-- **How does a restarted worker know that it has caught up?** Here it guesses from the input, as the rule on backlogs below says. So an overdue digest can overtake a retraction, a receipt or quiet hours if the feeding starts over a second late, pauses for a second, or has over 5 seconds of missed events. That breaks rules 1 and 2 as a person sees them. An event that says "caught up" would remove the guess, but every feeder would have to send it.
 - **Should setting the clock back lengthen a wait?** Here it does, so a mention waits an hour more if the clock goes back an hour. The alternative is to treat an arrival that's in the future as having come just now.
 
 ## Rules that must always hold
@@ -11,6 +10,8 @@
 4. A count is of distinct people, however many times each one acted.
 5. My digest is held while activity goes on, but no longer than the longest wait, or the shorter one if I was mentioned.
 6. I hear of everything else, and only once, unless a sender failed or was cut off, or the worker went down before it had recorded a delivery. A repeated digest is better than a lost one.
+7. With `--await-caught-up`, nothing is sent until the feeder has said, in this run, that it has caught up. That comes before rule 5.
+8. Waiting for the feeder loses nothing, even if the feeder or the worker dies.
 
 ## Other rules
 - A digest has a line for each kind of activity on each post: mentions, then comments, then reactions, each in order of arrival. A line takes its name and title from its earliest activity.
@@ -18,7 +19,7 @@
 - An activity with the same id and recipient as an earlier one is a repeat, and is ignored even if the rest differs. So a comment that mentions its recipient should come as a mention.
 - Whoever writes the events chooses the recipients. The worker doesn't filter out a person's own activity.
 - A receipt names activities by their ids. There's none for a whole post.
-- A receipt or a retraction may come before its activity. An id is remembered for `--remember` after it last came in an event or was sent. Older ones are forgotten after each hour of running and at the end of the input, and an activity that arrives after that counts as new.
+- A receipt or a retraction may come before its activity. An id is remembered for `--remember` after it last came in an event or was sent. Older ones are forgotten after each hour of running and at the end of the input, and an activity that arrives after that counts as new. With `--await-caught-up`, nothing is forgotten before `caught_up`.
 - Settings have no ids, so after a restart one that I've made before may be a repeat. Rule 1 then comes before rule 5: a digest from before the restart also waits out the quiet hours that I had then. That ends at `caught_up`, or once my earlier settings have come again up to the last or are forgotten, or I get a setting that can't be one of them, or new activity. Those that were fed again after an earlier restart count as earlier settings too.
 - Past settings are remembered for `--remember` too. An older one that's fed again counts as a change of mind.
 - Waits count from an activity's arrival, by the wall clock, and go on while the worker is down. If the clock is set, the worker notices within a minute.
@@ -28,6 +29,6 @@
 - When every job is busy, people wait their turn, and a mention doesn't jump the queue. A restart begins that queue afresh.
 - A person has one sender at a time. What arrives meanwhile goes in their next digest.
 - A failed digest is composed afresh after 10 seconds. That doubles with each failure, up to 15 minutes, and the worker never gives up. A restart tries at once.
-- A digest that's due waits up to 5 more seconds while a backlog of input is being read, since that may retract part of it. For 5 seconds after a restart with digests waiting, any input counts as a backlog until it pauses for a second. Each old activity that's fed again starts those 5 seconds afresh, until a new one comes. After `caught_up`, only a real backlog counts.
+- A digest that's due waits up to 5 more seconds while a backlog of input is being read, since that may retract part of it. For 5 seconds after a restart with digests waiting, any input counts as a backlog until it pauses for a second. Each old activity that's fed again starts those 5 seconds afresh, until a new one comes. After `caught_up`, only a real backlog counts. With `--await-caught-up`, what's overdue by then gets its 5 seconds from then.
 - Blank lines and unknown members are ignored. A bad line is logged with its number.
 - Only one worker can use a state folder at a time.

@@ -43,12 +43,20 @@ Standard input has one JSON object on each line.
 | `--remember` | 168h | How long to remember the ids that were read, retracted or sent |
 | `--jobs` | 4 | How many senders may run at once |
 | `--timeout` | 30s | The time limit for each sender |
+| `--await-caught-up` | off | Takes no value. No digest is composed until this run has read `caught_up` |
 
 A sender that fails is tried again. So after a failure or a crash, it may be given `ids` that it has already delivered.
 
 When the input ends, the worker runs on until everything is sent. At SIGTERM or Ctrl-C it lets running senders finish, and leaves the rest for the next run. It exits with 1 if it skipped a bad line, 2 for a bad option, and 3 if it can't use its input, its folder or its sender.
 
-After a crash, feed it the recent events again, in order. Begin no later than where the last feeding stopped, and go back no further than `--remember`. Have the feeding ready when the worker starts, since overdue digests go as soon as the input pauses for a second. It ignores the activity that it already has, and an old setting doesn't lift the quiet hours that replaced it.
+## Restarting
+After a crash, feed it the recent events again, in order. Begin no later than where the last feeding stopped, and go back no further than `--remember`. It ignores the activity that it already has, and an old setting doesn't lift the quiet hours that replaced it.
+
+**Run it with `--await-caught-up`, and have the feeder write `{"type":"caught_up"}`** once it has fed every event up to the present. The feeder writes that afresh in each run, as often as it likes, and never feeds an old one again. Until then events are saved and obeyed, and waits go on counting, so whatever is overdue goes once it comes. If the input ends first, the feeder has died: the worker sends nothing, keeps everything for the next run, and exits with 3, even if nothing is owed or it skipped a line.
+
+Without them the worker has to guess when it has caught up, and the guess has limits:
+- An overdue digest can overtake a retraction, a receipt or quiet hours if the feeding starts over a second late, pauses for a second, or has over 5 seconds of missed events. Only the option and the event together prevent that.
+- A real change of quiet hours can be taken for an old setting, if that person has made it before. Their digest then waits out the hours that they had at the restart. The event alone ends that.
 
 ## What's proved
 The numbers are those of the rules in NOTES.md. The proofs are about the events that the worker has read and still remembers.

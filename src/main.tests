@@ -458,6 +458,77 @@ test "with --await-caught-up, a feeder that starts late isn't overtaken"
   })
 }
 
+test "waits go on counting until caught_up, however late it comes"
+    with scenarios, Post = Deliveries {} {
+  at_noon(() => {
+    process = start_command(awaiting)
+    process.type_text(did("cy"))
+    wait(3h)
+    process.type_text(did("dee", to: "bob") + caught_up)
+    wait(2s)
+    expect Post.all() == ["15:00:00 ann: cy reacted to Trip", "15:00:01 bob: dee reacted to Trip"]
+  })
+}
+
+test "what's overdue at caught_up still waits five seconds for a backlog"
+    with scenarios, Post = Deliveries {} {
+  flood = retracts("x".repeat(5000))
+  at_noon(() => {
+    process = start_command(awaiting)
+    process.type_text(did("cy") + did("dee"))
+    wait(1m)
+    for chunk in [caught_up + flood, flood + retracts("cy")] + List.filled(20, flood) {
+      process.type_text(chunk)
+      wait(500ms)
+    }
+
+    expect Post.all() == ["12:01:05 ann: dee reacted to Trip"]
+  })
+}
+
+const feeder_died =
+  "digests: the input ended before caught_up, so everything is kept for the next run\n"
+
+test "a feeder that dies before caught_up ends the worker with 3, whatever it fed"
+    with scenarios, Post = Deliveries {} {
+  input: Text = each("", "not json\n", did("cy"), `{"type":"caught_up"`)
+  at_noon(() => {
+    expect run_command(awaiting, input: caught_up).exit_code == 0
+    ended = run_command(awaiting, input: input)
+    expect ended.exit_code == 3 and ended.stderr.ends_with(feeder_died)
+    expect Post.all() == [] and Clock.now() < noon + 1s
+  })
+}
+
+test "no id is forgotten while the feeder is awaited, or when it dies"
+    with scenarios, Post = Deliveries {} {
+  command = "{awaiting} --remember 10m"
+  at_noon(() => {
+    process = start_command(command)
+    process.type_text(retracts("cy") + ann_reads("dee") + did("eve"))
+    wait(61m, jumps: 4)
+    process.close_input()
+    expect process.wait_for_exit(1s) == 3
+    expect run_command(command, input: did("cy") + did("dee") + caught_up) == CommandResult {}
+    expect Post.all() == ["13:01:00 ann: eve reacted to Trip"]
+  })
+}
+
+test "a signal stops a worker that awaits its feeder, even if the feeder stops with it"
+    with scenarios, Post = Deliveries {} {
+  at_noon(() => {
+    process = start_command(awaiting)
+    process.type_text(did("cy"))
+    wait(1m)
+    process.signal(:term)
+    if each(false, true) { process.close_input() }
+    expect process.wait_for_exit(1s) == 0 and Post.all() == []
+    expect process.stderr() == "{new_journal}stopping after line 1\n"
+    expect run_command(awaiting, input: caught_up) == CommandResult {}
+    expect Post.all() == ["12:01:00 ann: cy reacted to Trip"]
+  })
+}
+
 test "a clock that's set while a digest waits is obeyed" with scenarios, Post = Deliveries {} {
   jump = each(-3m, 3m)
   at_noon(() => {
@@ -594,6 +665,11 @@ fn play_story(steps: Steps, is_flaky: Bool, awaits: Bool) {
       }
 
       if step is :crash(go_back) {
+        if is_waiting and go_back % 2 == 1 {
+          process.close_input()
+          expect process.wait_for_exit(1s) == 3
+        }
+
         scenarios.power_loss()
         wait(2s)
         process = start_command(command)

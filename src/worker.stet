@@ -37,6 +37,7 @@ type Worker {
   senders: Senders,
   input: Input,
   remember: Duration,
+  awaits_caught_up: Bool,
   next_sweep: Moment,
   backlog_until: Moment?,
   // After a restart, old events are fed again before any that were missed. So the worker catches up
@@ -48,7 +49,7 @@ type Worker {
 }
 
 // Runs until the input has ended and nothing is owed, or until a signal has come and the running
-// senders have finished. Returns false if it skipped a line.
+// senders have finished. Returns false if it skipped a line. Fails if a feeder that it awaits dies.
 pub fn run(options: Options, signals: SignalQueue) -> Bool {
   // Starting a sender takes time, so there's a look at the input for each digest that's composed.
   claim before Dispatcher.next_digest(_, _) {
@@ -58,6 +59,11 @@ pub fn run(options: Options, signals: SignalQueue) -> Bool {
   // If it's to await the feeder, it composes nothing until this run's input has said `caught_up`.
   claim before Dispatcher.next_digest(_, _) {
     not options.awaits_caught_up or events.parse returned :caught_up
+  }
+
+  // Nor does it take a feeder that has died for one that has finished.
+  claim if succeeds and options.awaits_caught_up {
+    events.parse returned :caught_up or SignalQueue.next returned some(_)
   }
 
   // No change is acted on until it's been saved.
@@ -77,6 +83,7 @@ pub fn run(options: Options, signals: SignalQueue) -> Bool {
     senders: Senders(options.senders),
     input: Input(),
     remember: options.remember,
+    awaits_caught_up: options.awaits_caught_up,
     next_sweep: Clock.now() + sweep_interval,
     backlog_until: Clock.now() + backlog_pause,
     catch_up_until: Clock.monotonic(),
@@ -89,6 +96,11 @@ pub fn run(options: Options, signals: SignalQueue) -> Bool {
   }
 
   while not worker.is_done() {
+    invariant worker.awaits_caught_up == options.awaits_caught_up
+    invariant not worker.input.has_caught_up or events.parse returned :caught_up
+    invariant not worker.is_stopping or SignalQueue.next returned some(_)
+    invariant worker.is_stopping or not (worker.input.has_ended and worker.is_awaiting_feeder())
+
     worker.handle_next_events(signals)
     worker.start_due_digest()
   }
@@ -106,9 +118,12 @@ fn Worker.is_done(self) -> Bool {
   @dispatcher.sending.is_empty() and (@is_stopping or is_drained)
 }
 
+fn Worker.is_awaiting_feeder(self) -> Bool { @awaits_caught_up and not @input.has_caught_up }
+
 // Returns when a sender may next be started, or none if that has to wait for something else.
 fn Worker.next_start(self) -> Moment? {
   if @is_stopping or @dispatcher.sending.size >= @senders.options.max_running { return none }
+  if @is_awaiting_feeder() { return none }
   alarm = try @dispatcher.next_alarm()
   pause_ends = @backlog_until else return alarm
   catch_up_ends = Clock.now() + (@catch_up_until - Clock.monotonic())
@@ -133,9 +148,14 @@ fn Worker.handle_next_events(edit self, signals: SignalQueue) {
   @take_input(reading)
   @finish_deliveries()
   if Clock.now() >= @next_sweep { @sweep() }
-  if signal is not none {
+
+  // Ctrl-C ends the feeder too, and the end of the input may be seen before the signal.
+  has_feeder_died = @input.has_ended and @is_awaiting_feeder()
+  if signal is not none or (has_feeder_died and signals.next(wait: 0s) is not none) {
     @is_stopping = true
     Log.line("stopping after line {@input.line_number()}")
+  } else if has_feeder_died {
+    fail error.other("the input ended before caught_up, so everything is kept for the next run")
   }
 }
 
@@ -162,10 +182,13 @@ fn Worker.take_input(edit self, take reading: Stdin.read) {
   }
 
   is_large = chunk is some(bytes) and bytes.size >= backlog_bytes
+  was_awaiting_feeder = @is_awaiting_feeder()
   arrived = @input.accept(chunk)
   is_fed_again = @note_repeats(arrived)
   @commit(arrived.map(event => Change.received(event)))
-  if is_fed_again { @catch_up_until = Clock.monotonic() + max_backlog_delay }
+
+  // What was held back until now, however overdue it is, still gets its wait for a backlog.
+  if is_fed_again or was_awaiting_feeder { @catch_up_until = Clock.monotonic() + max_backlog_delay }
   is_catching_up = not @input.has_caught_up and Clock.monotonic() < @catch_up_until
   has_backlog = not @input.has_ended and (is_large or is_catching_up)
   @backlog_until = if has_backlog { Clock.now() + backlog_pause } else { none }
@@ -229,7 +252,8 @@ fn Worker.finish_deliveries(edit self) {
 }
 
 fn Worker.sweep(edit self) {
-  @commit([:forget(Clock.now() - @remember)])
+  // A feeder that hasn't caught up may yet repeat what would be forgotten.
+  if not @is_awaiting_feeder() { @commit([:forget(Clock.now() - @remember)]) }
   @next_sweep = Clock.now() + sweep_interval
 }
 

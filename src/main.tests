@@ -555,6 +555,47 @@ test "a clock that's set back out of quiet hours releases a digest"
   })
 }
 
+test "a clock that's set back an hour doesn't make a mention an hour late"
+    with scenarios, Post = Deliveries {} {
+  // A worker that's running notices when it next wakes, which is 30 s after the mention.
+  (restarts, at) = each((false, "11:01:00"), (true, "11:00:41"))
+  at_noon(() => {
+    var process = start_command("--state s --sender send", piped_input: did("cy", "mention").bytes)
+    wait(10s)
+    move_clock(-1h)
+    if restarts {
+      crash(process)
+      process = start_command("--state s --sender send", piped_input: "".bytes)
+    }
+
+    expect process.wait_for_exit(2h) == 0
+    expect Post.all() == ["{at} ann: cy mentioned you in Trip"]
+  })
+}
+
+test "a clock that's set back doesn't lengthen the wait for a retry"
+    with scenarios, Post = Deliveries {} {
+  at_noon(() => {
+    process = start_command("--state s --sender flaky --settle 0s", piped_input: did("cy").bytes)
+    wait(5s)
+    move_clock(-1h)
+    wait(16s)
+    expect process.stderr().count("the sender for ann exited with 7") == 2
+  })
+}
+
+test "a clock that's set back doesn't prolong the wait for a backlog"
+    with scenarios, Post = Deliveries {} {
+  at_noon(() => {
+    process = start_command("--state s --sender send")
+    process.type_text(did("cy", "mention") + retracts("x".repeat(5000)))
+    wait(10s)
+    move_clock(-1h)
+    wait(2m)
+    expect Post.all() == ["11:01:00 ann: cy mentioned you in Trip"]
+  })
+}
+
 test "a signal lets running senders finish, and leaves the rest for the next run"
     with scenarios, Post = Deliveries {} {
   at_noon(() => {

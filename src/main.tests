@@ -2,8 +2,9 @@
 import json
 import tasks
 import server/scenarios { CommandResult, HostProcess, move_clock, run_command, start_command, wait }
+import ./activity { Activity, Kind }
 import ./digest { Digest }
-import ./helpers { utc }
+import ./helpers { plain_lines, utc }
 
 shared port Post = Deliveries { add, all }
 
@@ -593,6 +594,56 @@ test "a clock that's set back doesn't prolong the wait for a backlog"
     move_clock(-1h)
     wait(2m)
     expect Post.all() == ["11:01:00 ann: cy mentioned you in Trip"]
+  })
+}
+
+type Ticks = Int where 0 <= it <= 12
+type Tick = arrive(Kind) | idle | set_back(Ticks) | restart(set_back: Ticks)
+type Timeline = List<Tick> where it.size <= 20
+
+// Something happens every 10 s, and every wait ends halfway between two of those times.
+test "however the clock is set back, an arrival in the future counts from when that's noticed" (
+  timeline: Timeline,
+) with scenarios, Post = Deliveries {} {
+  command = "--state s --sender send --settle 35s --longest 65s --mention 25s"
+  at_noon(() => {
+    var process = start_command(command), now = noon
+    var waiting = List<(Moment, Activity)>(), expected = List<Text>()
+    for index, tick in timeline + List.filled(4, Tick.idle) {
+      match tick {
+        :arrive(kind) => {
+          id = "<{99 - index}>"
+          process.type_text(did(id, kind.name, post: id))
+          waiting.push((now, Activity { id, kind, to: "ann", actor: id, post: id }))
+        }
+        :idle => {}
+        :set_back(ticks) | :restart(ticks) => {
+          if tick is :restart(_) { scenarios.power_loss() }
+          move_clock(-10s * ticks)
+          if tick is :restart(_) {
+            process = start_command(command)
+          } else {
+            process.type_text("\n")
+          }
+
+          now -= 10s * ticks
+          for edit each in waiting { each.0 = min(each.0, now) }
+        }
+      }
+
+      wait(10s)
+      now += 10s
+      has_settled = waiting.all(((at, _)) => now - at > 35s)
+      is_overdue =
+        waiting.any(((at, each)) => now - at > if each.kind is :mention { 25s } else { 65s })
+      if not waiting.is_empty() and (has_settled or is_overdue) {
+        (clock_time, lines) = ("{now - 5s}", plain_lines(waiting.map(((_, each)) => each)))
+        expected.push("{clock_time[11..19]} ann: {lines.join("; ")}")
+        waiting.clear()
+      }
+
+      expect Post.all() == expected
+    }
   })
 }
 

@@ -1,8 +1,5 @@
 # Notes
 
-## Open questions
-- **Should setting the clock back lengthen a wait?** Here it does, so a mention waits an hour more if the clock goes back an hour. The alternative is to treat an arrival that's in the future as having come just now.
-
 ## Rules that must always hold
 1. Nothing is sent to me during my quiet hours, not even a mention.
 2. A digest never tells me of something that I had read, or that was retracted, before it was composed.
@@ -12,6 +9,7 @@
 6. I hear of everything else, and only once, unless a sender failed or was cut off, or the worker went down before it had recorded a delivery. A repeated digest is better than a lost one.
 7. With `--await-caught-up`, nothing is sent until the feeder has said, in this run, that it has caught up. That comes before rule 5.
 8. Waiting for the feeder loses nothing, even if the feeder or the worker dies.
+9. Once the worker has noticed that the clock went back, nothing waits longer than it would if it had just arrived.
 
 ## Other rules
 - A digest has a line for each kind of activity on each post: mentions, then comments, then reactions, each in order of arrival. A line takes its name and title from its earliest activity.
@@ -23,6 +21,7 @@
 - Settings have no ids, so after a restart one that I've made before may be a repeat. Rule 1 then comes before rule 5: a digest from before the restart also waits out the quiet hours that I had then. That ends at `caught_up`, or once my earlier settings have come again up to the last or are forgotten, or I get a setting that can't be one of them, or new activity. Those that were fed again after an earlier restart count as earlier settings too.
 - Past settings are remembered for `--remember` too. An older one that's fed again counts as a change of mind.
 - Waits count from an activity's arrival, by the wall clock, and go on while the worker is down. If the clock is set, the worker notices within a minute.
+- An arrival that lies in the future counts as having come when the worker notices that, whether it's running or starting, and keeps that time through a restart. Other arrivals keep their times, and the order of lines and ids stays. A retry is then at most its own delay away.
 - Activity that's been read or retracted no longer counts toward the longest wait or a mention's, but its arrival still counts toward settling.
 - Quiet hours include `from` but not `until`, and the two must differ. They follow the zone's clocks through daylight saving time. The zones' rules are built in, so a change in the law needs a build with a newer Stet.
 - A sender that's still running when its recipient's quiet hours begin is killed, and counts as failed.

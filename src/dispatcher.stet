@@ -12,7 +12,7 @@ import ./quiet { is_in_calendar }
 const first_retry = 10s
 const longest_retry = 15m
 
-data Retry { failures: Int, at: Moment }
+data Retry { failures: Int, delay: Duration, at: Moment }
 
 data Agenda { alarms: Alarms, retries: Map<PersonId, Retry> = Map() }
 
@@ -20,6 +20,8 @@ pub type Dispatcher {
   pub readonly room: Mailroom,
   // What each digest that's with a sender covers. A person has one at most.
   pub readonly sending: Map<PersonId, Receipt> = Map(),
+  // If the clock shows less than this, it's been set back, and `:clock_set_back` should be applied.
+  pub readonly all_arrived_by: Moment,
   waits: Waits,
   clock: Moment,
   agenda: Agenda,
@@ -36,8 +38,11 @@ pub type Dispatcher {
       @sending.has(person) or @agenda.alarms.time_for(person) is not none
     }
   }
-  // Nor is anyone put off for long by a failure.
-  claim every _, retry in @agenda.retries { retry.at <= @clock + 15m }
+  // Nor is anyone put off for long by a failure, or for longer if the clock is set back.
+  claim every _, retry in @agenda.retries {
+    retry.at <= @clock + retry.delay and retry.delay <= 15m
+  }
+  claim @room.has_arrived_by(@all_arrived_by)
   claim every method { @waits == old @waits }
 
 // Whether a person's digest is due, and is waiting for neither a sender nor a retry.
@@ -53,7 +58,8 @@ pub fn Dispatcher.new(take room: Mailroom, waits: Waits, now: Moment) -> Dispatc
 
   var agenda = Agenda { alarms: Alarms() }
   agenda.reset(room, now)
-  Dispatcher { room, waits, clock: now, agenda }
+  all_arrived_by = room.latest_arrival() else now
+  Dispatcher { room, all_arrived_by, waits, clock: now, agenda }
 }
 
 // An alarm only allows for the times that were still to come when it was set.
@@ -78,6 +84,8 @@ pub fn Dispatcher.apply(edit self, change: Change, now: Moment) {
       }
   }
 
+  claim if change is :clock_set_back { @all_arrived_by == now }
+
   // The earliest alarm gets the next free job, so nobody who's waiting loses their place.
   claim every person: PersonId {
     if (old @room).holds_any(person) and @room.holds_any(person) {
@@ -88,6 +96,7 @@ pub fn Dispatcher.apply(edit self, change: Change, now: Moment) {
   @set_clock(now)
   had_old_hours = change is :received(:activity(added)) and @room.keeps_old_hours(added.to)
   @room.apply(change, now)
+  @all_arrived_by = if change is :clock_set_back { now } else { max(@all_arrived_by, now) }
   match change {
     // Those hours may have been all that held a digest back.
     :received(:activity(activity)) if had_old_hours and not @room.keeps_old_hours(activity.to) =>
@@ -101,7 +110,7 @@ pub fn Dispatcher.apply(edit self, change: Change, now: Moment) {
       @agenda.retries.swap_remove(receipt.person)
       @agenda.look_by(receipt.person, now)
     }
-    :received(:caught_up) | :forget(_) | :restarted => @agenda.reset(@room, now)
+    :received(:caught_up) | :forget(_) | :restarted | :clock_set_back => @agenda.reset(@room, now)
   }
 }
 
@@ -183,7 +192,7 @@ pub fn Dispatcher.retry_later(edit self, person: PersonId, now: Moment) -> Durat
   failures = (@agenda.retries.get(person)?.failures else 0) + 1
   delay = backoff.delay_after(failures, first_retry, longest_retry)
   @sending.swap_remove(person)
-  @agenda.retries[person] = Retry { failures, at: now + delay }
+  @agenda.retries[person] = Retry { failures, delay, at: now + delay }
   @agenda.alarms.cancel(person)
   @agenda.look_by(person, now)
   delay
@@ -216,7 +225,8 @@ fn Agenda.look_by(edit self, person: PersonId, at: Moment) {
 
 fn Agenda.reset(edit self, room: Mailroom, now: Moment) {
   claim every person, retry in @retries {
-    (old @retries).get(person) is some(was) and retry.at <= was.at and retry.at <= now + 15m
+    (old @retries).get(person) is some(was)
+      and retry == Retry { ..was, at: min(was.at, now + was.delay) }
   }
 
   claim every person: PersonId {
@@ -227,7 +237,7 @@ fn Agenda.reset(edit self, room: Mailroom, now: Moment) {
 
   recipients = Set.of(room.recipients())
   @retries.retain((person, _) => recipients.has(person))
-  for _, edit retry in @retries { retry.at = min(retry.at, now + longest_retry) }
+  for _, edit retry in @retries { retry.at = min(retry.at, now + retry.delay) }
   earlier = replace(edit @alarms, Alarms())
   for person in recipients {
     invariant every other: PersonId {

@@ -57,6 +57,7 @@ data History {
   restarts: List<Int> = [],
   sending: List<ActivityId>? = none,
   failures: Int = 0,
+  retry_delay: Duration = 0s,
   retry_at: Moment = noon,
 }
 
@@ -88,6 +89,11 @@ fn History.choose(edit self, span: Span?) {
 fn History.restart(edit self) {
   if not @settings.is_empty() { @restarts.push(@settings.size) }
   @end_delivery()
+}
+
+fn History.set_back(edit self, minute: Int) {
+  for edit each in @arrivals { each.0 = min(each.0, minute) }
+  @retry_at = min(@retry_at, noon + 1m * minute + @retry_delay)
 }
 
 fn History.end_delivery(edit self) { (@sending, @failures, @retry_at) = (none, 0, noon) }
@@ -152,6 +158,7 @@ fn change_both(
       delay = dispatcher.retry_later(person, now)
       expect 10s <= delay <= 10s * 2.pow(model[who].failures)
       model[who].failures += 1
+      model[who].retry_delay = delay
       model[who].retry_at = now + delay
       return
     }
@@ -179,8 +186,15 @@ test "sends the same digests in the same minute as a plain model, through failur
   seed: u64,
 ) {
   var rng = random.new(seed), dispatcher = Dispatcher(Mailroom(), waits, noon)
-  var model = people.map(_ => History {})
-  for minute in 0..90 {
+  var model = people.map(_ => History {}), minute = -1
+  for _ in 0..90 {
+    minute += 1
+    if rng.below(15) == 0 {
+      minute -= rng.below(min(minute, 8) + 1)
+      for edit each in model { each.set_back(minute) }
+      dispatcher.apply(:clock_set_back, noon + 1m * minute)
+    }
+
     now = noon + 1m * minute
     for _ in 0..rng.below(5) { change_both(edit rng, edit dispatcher, edit model, minute) }
 

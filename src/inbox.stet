@@ -103,6 +103,36 @@ pub fn Inbox.hold(edit self, activity: Activity, retracted: Dismissals, now: Mom
   @guard.catch_up()  // Whatever is fed again comes before anything new.
 }
 
+// Whether every wait has begun by this time.
+pub spec fn Inbox.has_arrived_by(self, at: Moment) -> Bool {
+  every _, item in @held { item.arrived <= at and @last_arrival <= at }
+}
+
+pub fn Inbox.latest_arrival(self) -> Moment? {
+  claim every at: Moment {
+    @has_arrived_by(at) == (result is none or (result is some(latest) and latest <= at))
+  }
+
+  // Once the clock has been set back, the last to arrive may not have the latest time.
+  max(try @held.map((_, item) => item.arrived).max(), @last_arrival)
+}
+
+// Has each arrival that lies in the future count as having come now.
+pub fn Inbox.pull_back_arrivals(edit self, now: Moment) {
+  claim identical(self, Inbox { ..old self, held: @held, last_arrival: @last_arrival })
+  claim @held.keys() == (old @held).keys()
+  claim every id, item in old @held {
+    @held.get(id) == Held { ..item, arrived: min(item.arrived, now) }
+  }
+
+  claim @last_arrival == if (old self).has_arrived_by(now) { old @last_arrival } else { now }
+
+  if @latest_arrival() is some(latest) and now < latest {
+    for _, edit item in @held { item.arrived = min(item.arrived, now) }
+    @last_arrival = now
+  }
+}
+
 pub fn Inbox.set_quiet_hours(edit self, hours: QuietHours?, now: Moment) {
   @quiet_hours = hours
   @guard.note_setting(hours, now)
@@ -146,6 +176,9 @@ pub fn Inbox.mark_seen(edit self, ids: [ActivityId], now: Moment) {
 // Frees the activities that will never be sent.
 pub fn Inbox.drop_dismissed(edit self, retracted: Dismissals) {
   claim every id: Text { @held.has(id) == (old self).owes(id, retracted) }
+  claim every waits: Waits, at: Moment {
+    if @is_due(retracted, waits, at) { (old self).is_due(retracted, waits, at) }
+  }
 
   @held.retain((id, _) => not is_dismissed(id, @seen, retracted))
 }
@@ -176,6 +209,24 @@ pub spec fn Inbox.is_due(self, retracted: Dismissals, waits: Waits, now: Moment)
       and (now >= @last_arrival + waits.settle
         or now >= item.arrived + waits.longest
         or (item.activity.kind is :mention and now >= item.arrived + waits.mention))
+  }
+}
+
+// With no arrival in the future, nothing waits longer than it would if it had just arrived.
+pub proof fn waits_no_longer_than_new(
+  inbox: Inbox,
+  retracted: Dismissals,
+  waits: Waits,
+  now: Moment,
+) {
+  require inbox.has_arrived_by(now)
+  claim every at: Moment {
+    every id, item in inbox.held {
+      if inbox.owes(id, retracted)
+          and at >= now + min(waits.settle, waits.longest_for(item.activity.kind)) {
+        inbox.is_quiet(at) or inbox.is_due(retracted, waits, at)
+      }
+    }
   }
 }
 

@@ -45,6 +45,15 @@ test "quiet hours outlast both a mention and the longest wait" {
   expect inbox.ask(2h) is :send(_)
 }
 
+test "an arrival in the future counts as the latest, even if another came after it" {
+  var inbox = Inbox()
+  inbox.add("a", :reaction, 1h)
+  inbox.add("b", :reaction, 0s)
+  inbox.pull_back_arrivals(noon + 1m)
+  expect inbox.ask(2m) == :ask_again_at(noon + 3m)
+  expect inbox.ask(3m) is :send(sent) and sent.ids == ["a", "b"]
+}
+
 test "nothing is sent once everything is read or retracted, even after that's forgotten" {
   var inbox = Inbox()
   inbox.mark_seen(["early"], noon)

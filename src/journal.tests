@@ -18,6 +18,7 @@ test "a snapshot and the changes after it rebuild the same mailroom" {
       :received(:caught_up),
       :forget(now - 5m),
       :restarted,
+      :clock_set_back,
     ]
     journal.append(changes, now)
     for change in changes { room.apply(change, now) }

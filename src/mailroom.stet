@@ -6,7 +6,12 @@ import ./events { Event, Receipt }
 import ./inbox { Dismissals, Inbox, Verdict, Waits }
 import ./quiet { QuietHours }
 
-pub type Change = received(Event) | delivered(Receipt) | forget(cutoff: Moment) | restarted
+pub type Change =
+  | received(Event)
+  | delivered(Receipt)
+  | forget(cutoff: Moment)
+  | restarted
+  | clock_set_back
 
 pub type Mailroom { inboxes: Map<PersonId, Inbox> = Map(), retracted: Dismissals = Map() }
 
@@ -41,6 +46,19 @@ pub spec fn Mailroom.is_due(self, person: PersonId, waits: Waits, now: Moment) -
   @inboxes.get(person) is some(inbox) and inbox.is_due(@retracted, waits, now)
 }
 
+pub spec fn Mailroom.has_arrived_by(self, at: Moment) -> Bool {
+  opaque
+  every _, inbox in @inboxes { inbox.has_arrived_by(at) }
+}
+
+pub fn Mailroom.latest_arrival(self) -> Moment? {
+  claim every at: Moment {
+    if (result else at) <= at { @has_arrived_by(at) }
+  }
+
+  @inboxes.filter_map((_, inbox) => inbox.latest_arrival()).max()
+}
+
 pub spec fn Change.brings(self, person: PersonId, id: Text) -> Bool {
   self is :received(:activity(activity)) and activity.to == person and activity.id == id
 }
@@ -50,7 +68,10 @@ pub spec fn Change.dismisses(self, person: PersonId, id: Text) -> Bool {
     :received(:retraction(retraction)) => retraction.id == id
     :received(:receipt(receipt)) | :delivered(receipt) =>
       receipt.person == person and receipt.ids.any(each => each == id)
-    :received(:activity(_) | :preference(_) | :caught_up) | :forget(_) | :restarted => false
+    :received(:activity(_) | :preference(_) | :caught_up)
+      | :forget(_)
+      | :restarted
+      | :clock_set_back => false
   }
 }
 
@@ -102,8 +123,18 @@ pub fn Mailroom.apply(edit self, change: Change, now: Moment) {
     cases change
   }
 
-  // A digest is only brought forward by its person's activity or preference, or their old hours
-  // ending.
+  // No arrival is dated in the future, and none is left there once the clock is seen to be set
+  // back.
+  claim every at: Moment {
+    if now <= at and (change is :clock_set_back or (old self).has_arrived_by(at)) {
+      @has_arrived_by(at)
+    }
+  } by {
+    cases change
+  }
+
+  // A digest is only brought forward by its person's activity or preference, their old hours
+  // ending, or a wait that begins again after the clock was set back.
   claim every person: PersonId, waits: Waits, at: Moment {
     if @is_due(person, waits, at) and not (old self).is_due(person, waits, at) {
       match change {
@@ -112,6 +143,7 @@ pub fn Mailroom.apply(edit self, change: Change, now: Moment) {
             or ((old self).keeps_old_hours(person) and not @keeps_old_hours(person)))
         :received(:preference(chosen)) => chosen.person == person
         :received(:caught_up) | :forget(_) => (old self).keeps_old_hours(person)
+        :clock_set_back => at >= now + min(waits.settle, waits.longest_for(:mention))
         else => false
       }
     }
@@ -135,6 +167,7 @@ pub fn Mailroom.apply(edit self, change: Change, now: Moment) {
     }
     :forget(cutoff) => @forget(cutoff)
     :restarted => @restart()
+    :clock_set_back => @pull_back_arrivals(now)
   }
 }
 
@@ -164,6 +197,23 @@ fn Mailroom.catch_up(edit self) {
   for _, edit inbox in @inboxes { inbox.catch_up() }
 }
 
+fn Mailroom.pull_back_arrivals(edit self, now: Moment) {
+  claim every at: Moment {
+    if now <= at { @has_arrived_by(at) }
+  }
+
+  claim every person: PersonId, id: Text { @owes(person, id) == (old self).owes(person, id) }
+  claim every person: PersonId { @quiet_hours(person) == (old self).quiet_hours(person) }
+  claim every person: PersonId, waits: Waits, at: Moment {
+    if @is_due(person, waits, at) {
+      (old self).is_due(person, waits, at)
+        or at >= now + min(waits.settle, waits.longest_for(:mention))
+    }
+  }
+
+  for _, edit inbox in @inboxes { inbox.pull_back_arrivals(now) }
+}
+
 fn Mailroom.forget(edit self, cutoff: Moment) {
   claim every person: PersonId, id: Text { @owes(person, id) == (old self).owes(person, id) }
   claim every person: PersonId { @quiet_hours(person) == (old self).quiet_hours(person) }
@@ -175,6 +225,10 @@ fn Mailroom.forget(edit self, cutoff: Moment) {
 
   claim every person: PersonId {
     if @keeps_old_hours(person) { (old self).keeps_old_hours(person) }
+  }
+
+  claim every at: Moment {
+    if (old self).has_arrived_by(at) { @has_arrived_by(at) }
   }
 
   claim every person: PersonId, id: Text, since: Moment {

@@ -39,7 +39,7 @@ type Worker {
   remember: Duration,
   awaits_caught_up: Bool,
   next_sweep: Moment,
-  backlog_until: Moment?,
+  backlog_until: MonotonicTime?,
   // After a restart, old events are fed again before any that were missed. So the worker catches up
   // for `max_backlog_delay` from the restart, and from each old activity until a new one comes.
   // That's a guess, which `caught_up` ends.
@@ -85,12 +85,12 @@ pub fn run(options: Options, signals: SignalQueue) -> Bool {
     remember: options.remember,
     awaits_caught_up: options.awaits_caught_up,
     next_sweep: Clock.now() + sweep_interval,
-    backlog_until: Clock.now() + backlog_pause,
+    backlog_until: Clock.monotonic() + backlog_pause,
     catch_up_until: Clock.monotonic(),
   }
 
   if has_waiting_digests {
-    worker.commit([:restarted])
+    worker.commit([:restarted], Clock.now())
     worker.catch_up_until = Clock.monotonic() + max_backlog_delay
     worker.expects_repeats = true
   }
@@ -125,16 +125,22 @@ fn Worker.next_start(self) -> Moment? {
   if @is_stopping or @dispatcher.sending.size >= @senders.options.max_running { return none }
   if @is_awaiting_feeder() { return none }
   alarm = try @dispatcher.next_alarm()
-  pause_ends = @backlog_until else return alarm
-  catch_up_ends = Clock.now() + (@catch_up_until - Clock.monotonic())
+  pause_ends = on_wall_clock(@backlog_until else return alarm)
+  catch_up_ends = on_wall_clock(@catch_up_until)
   min(max(alarm, pause_ends), max(alarm + max_backlog_delay, catch_up_ends))
 }
 
+fn on_wall_clock(at: MonotonicTime) -> Moment { Clock.now() + (at - Clock.monotonic()) }
+
 fn Worker.handle_next_events(edit self, signals: SignalQueue) {
+  // It never plans a sleep while an arrival lies in the future.
+  claim before Worker.next_wake(asked, now) { asked.dispatcher.room.has_arrived_by(now) }
+
   // These share one reading of the clock, so that quiet hours can't begin unseen between them.
   now = Clock.now()
   @stop_senders_in_quiet_hours(now)
   @dispatcher.set_clock(now)
+  if now < @dispatcher.all_arrived_by { @commit([:clock_set_back], now) }
   nap = (@next_wake(now) - Clock.now()).clamp(0s, longest_sleep)
 
   wants_input = not @input.has_ended and not @is_stopping
@@ -185,13 +191,13 @@ fn Worker.take_input(edit self, take reading: Stdin.read) {
   was_awaiting_feeder = @is_awaiting_feeder()
   arrived = @input.accept(chunk)
   is_fed_again = @note_repeats(arrived)
-  @commit(arrived.map(event => Change.received(event)))
+  @commit(arrived.map(event => Change.received(event)), Clock.now())
 
   // What was held back until now, however overdue it is, still gets its wait for a backlog.
   if is_fed_again or was_awaiting_feeder { @catch_up_until = Clock.monotonic() + max_backlog_delay }
   is_catching_up = not @input.has_caught_up and Clock.monotonic() < @catch_up_until
   has_backlog = not @input.has_ended and (is_large or is_catching_up)
-  @backlog_until = if has_backlog { Clock.now() + backlog_pause } else { none }
+  @backlog_until = if has_backlog { Clock.monotonic() + backlog_pause } else { none }
 
   // Otherwise the worker could stay up all night for activity that will never be sent.
   if @input.has_ended { @sweep() }
@@ -242,7 +248,7 @@ fn Worker.recipients_by_hours(self) -> Map<QuietHours, List<PersonId>> {
 fn Worker.finish_deliveries(edit self) {
   while @senders.next_outcome() is some((person, outcome)) {
     match outcome {
-      :delivered => @commit([:delivered(@dispatcher.sending[person])])
+      :delivered => @commit([:delivered(@dispatcher.sending[person])], Clock.now())
       :failed(reason) => {
         delay = @dispatcher.retry_later(person, Clock.now())
         Log.line("the sender for {person} {reason}, so the digest waits at least {delay}")
@@ -252,18 +258,20 @@ fn Worker.finish_deliveries(edit self) {
 }
 
 fn Worker.sweep(edit self) {
+  now = Clock.now()
+
   // A feeder that hasn't caught up may yet repeat what would be forgotten.
-  if not @is_awaiting_feeder() { @commit([:forget(Clock.now() - @remember)]) }
+  if not @is_awaiting_feeder() { @commit([:forget(now - @remember)], now) }
   @next_sweep = Clock.now() + sweep_interval
 }
 
-fn Worker.commit(edit self, changes: [Change]) {
+fn Worker.commit(edit self, changes: [Change], now: Moment) {
   // A change is saved before it's acted on, and a snapshot leaves none out.
   claim before Dispatcher.apply(_, _, at) { Journal.append(_, changes, at) returned _ }
   claim before Journal.compact_if_due(_, _) { Dispatcher.apply.calls.size == changes.size }
+  claim if succeeds and changes == [:clock_set_back] { @dispatcher.all_arrived_by == now }
 
   if changes.is_empty() { return }
-  now = Clock.now()
   @journal.append(changes, now)
   for change in changes { @dispatcher.apply(change, now) }
   @journal.compact_if_due(@dispatcher.room)

@@ -17,8 +17,14 @@ const noon = utc("2027-01-06T12:00:00")
 const awaiting = "--state s --sender send --settle 1s --await-caught-up"
 const new_journal = "journal: journal wasn't in s, so a new empty one was created there\n"
 
-// "slow" takes 20 s. Until 12:03, "flaky" fails and "stuck" hangs.
+// "slow" takes 20 s. Until 12:03, "flaky" fails and "stuck" hangs. "cat" notes just what it's
+// given.
 fn fake_sender(name: Str) -> u8 {
+  if name == "cat" {
+    Post.add((io.read_stdin() catch _ { return 9 }).utf8_lossy())
+    return 0
+  }
+
   digest = json.decode<Digest>(io.read_stdin()) catch _ { return 9 }
   is_early = Clock.now() < noon + 3m
   if name == "flaky" and is_early { return 7 }
@@ -527,6 +533,60 @@ test "a signal stops a worker that awaits its feeder, even if the feeder stops w
     expect process.stderr() == "{new_journal}stopping after line 1\n"
     expect run_command(awaiting, input: caught_up) == CommandResult {}
     expect Post.all() == ["12:01:00 ann: cy reacted to Trip"]
+  })
+}
+
+const with_cat = "--state s --sender cat --settle 100ms --jobs 1"
+
+fn on_photos(kind: Str, number: Int, name: Str) -> Text {
+  event = json.object().put("type", kind).put("id", "{number}").put("to", "ann").put("name", name)
+  event.put("actor", "u{number}").put("post", "p1").put("title", "Trip photos").finish() + "\n"
+}
+
+fn digest_for_ann(line: Str, ids: Str) -> Text {
+  `{"to":"ann","lines":["` + line + `"],"ids":` + ids + "}\n"
+}
+
+fn expect_feeder_to_die(input: Str) {
+  sent_before = Post.all().size
+  ended = run_command("{with_cat} --await-caught-up", input: input)
+  expect ended.exit_code == 3 and ended.stderr.ends_with(feeder_died)
+  expect Post.all().size == sent_before
+}
+
+test "what a dead feeder gave is sent by the next run, with or without the option"
+    with scenarios, Post = Deliveries {} {
+  (bob, cy) = (on_photos("reaction", 1, "Bob"), on_photos("reaction", 2, "Cy"))
+  at_noon(() => {
+    expect_feeder_to_die(bob + cy)
+    expect run_command("{with_cat} --await-caught-up", input: cy + retracts("1") + caught_up)
+      == CommandResult {}
+    expect Post.all() == [digest_for_ann("Cy reacted to Trip photos", `["2"]`)]
+
+    expect_feeder_to_die(on_photos("comment", 3, "Dee"))
+    expect run_command(with_cat) == CommandResult {}
+    expect Post.all()[1..] == [digest_for_ann("Dee commented on Trip photos", `["3"]`)]
+  })
+}
+
+test "quiet hours that a dead feeder gave can be lifted after the next caught_up"
+    with scenarios, Post = Deliveries {} {
+  all_day = ann_is_quiet("00:00", "23:59:59")
+  at_noon(() => {
+    expect_feeder_to_die(ann_is_never_quiet + all_day + on_photos("mention", 1, "Bob"))
+    expect run_command("{with_cat} --await-caught-up", input: caught_up + ann_is_never_quiet)
+      == CommandResult {}
+    expect Post.all() == [digest_for_ann("Bob mentioned you in Trip photos", `["1"]`)]
+    expect Clock.now() < noon + 1s
+  })
+}
+
+test "caught_up may come any number of times, without the option"
+    with scenarios, Post = Deliveries {} {
+  input = caught_up + on_photos("reaction", 1, "Bob") + caught_up + on_photos("reaction", 2, "Cy")
+  at_noon(() => {
+    expect run_command(with_cat, input: input) == CommandResult { stderr: new_journal }
+    expect Post.all() == [digest_for_ann("Bob and 1 other reacted to Trip photos", `["1","2"]`)]
   })
 }
 

@@ -61,13 +61,16 @@ Without them the worker has to guess when it has caught up, and the guess has li
 ## What's proved
 The numbers are those of the rules in NOTES.md. The proofs are about the events that the worker has read and still remembers.
 
-1. Every digest that's handed to a sender was composed outside the quiet hours that its recipient chose last, by the latest reading of the clock. Keeping their earlier hours while events are fed again is only tested. So are converting to local time, and stopping a sender when quiet hours begin.
+1. Every digest that's handed to a sender was composed outside the quiet hours that its recipient chose last, by the latest reading of the clock. From when `caught_up` is acted on until a restart, no earlier hours are in force. Keeping their earlier hours while events are fed again is only tested. So are converting to local time, and stopping a sender when quiet hours begin.
 2. A digest covers no activity that's recorded as read, retracted or delivered, whichever event came first. Forgetting old ids never brings back or loses an activity that's held. Unless the clock is set back, an activity that comes again isn't taken for new until the worker forgets up to a time after it last came. Working out that time is only tested. The event loop goes round at least once for each digest. That it reads its input each time, and a backlog before composing, is only tested.
 3. A digest has at least one line.
 4. A digest has just one line for each kind of activity on each post. That line names the first person, and gives the number of distinct others, down to its text. The order of the lines, the three verbs and the JSON are only tested.
-5. No digest is composed until one of the three waits has run out. Asking for a digest gives one whenever someone's is due, unless they're waiting for a sender or a retry, and the next alarm is never later than that. This covers the years 1970 to 9998, and assumes that working out local time doesn't panic. No event, delivery or forgetting makes a waiting person's alarm later. That the worker wakes for the alarm and asks, once it has a free job, is only tested. So is that other events never push the waits back.
+5. No digest is composed until one of the three waits has run out. Asking for a digest gives one whenever someone's is due, unless they're waiting for a sender or a retry, and the next alarm is never later than that. This covers the years 1970 to 9998, and assumes that working out local time doesn't panic. No event, delivery or forgetting makes a waiting person's alarm later. That the worker wakes for the alarm and asks, once it has a free job and isn't waiting for its feeder, is only tested. So is that other events never push the waits back.
 6. A digest covers all that its recipient is owed. Anyone who's owed anything has an alarm or a running sender, and a retry is never more than 15 minutes away. Only a signal or an error ends the worker while anything is owed. An event or a delivery is added to the journal before it's acted on. Recording how a sender ended is only tested, and so is recovery from crashes and failing disks. "Only once" depends on both.
+7. With `--await-caught-up`, no digest is composed until this run has parsed a line as `caught_up`. That digests go once it has is only tested.
+8. With that option, the worker only ends without an error if it has read `caught_up` or a signal has come. Events are saved meanwhile, as in 6. That no id is forgotten meanwhile, and that the next run sends what was kept, are only tested.
+9. The worker never goes to sleep with an arrival that's later than the time which it read at the start of that round. So, outside quiet hours, whatever is owed is due no later than if it had arrived then. Moving an inbox's arrivals back leaves its other arrivals' times, and their order, as they were. A retry is never further away than its own delay. That the worker looks at the clock within a minute, and that the wait for a backlog doesn't grow, are only tested.
 
 That a person has one sender process at a time is checked at run time, whenever one starts.
 
-Parsing, options, signals and the doubling of retries are also only tested. The tests compare the lines with a plain model's, and do the same for whole digests and their times, through failed senders and restarts. They also run the whole worker through power cuts and events that are fed again.
+Parsing, options, signals and the doubling of retries are also only tested. The tests compare the lines with a plain model's, and do the same for whole digests and their times, through failed senders, restarts and a clock that's set back. They also run the whole worker through power cuts, events that are fed again, and feeders that are late or die.

@@ -634,6 +634,20 @@ test "a clock that's set back an hour doesn't make a mention an hour late"
   })
 }
 
+test "a clock that's set back is noticed within a minute, even while the feeder is awaited"
+    with scenarios, Post = Deliveries {} {
+  at_noon(() => {
+    process = start_command("--state s --sender send --settle 5m --await-caught-up")
+    process.type_text(did("cy"))
+    wait(10s)
+    move_clock(-1h)
+    wait(3m)
+    process.type_text(caught_up)
+    wait(4m)
+    expect Post.all() == ["11:06:00 ann: cy reacted to Trip"]
+  })
+}
+
 test "a clock that's set back doesn't lengthen the wait for a retry"
     with scenarios, Post = Deliveries {} {
   at_noon(() => {

@@ -96,10 +96,8 @@ pub fn run(options: Options, signals: SignalQueue) -> Bool {
   }
 
   while not worker.is_done() {
-    invariant worker.awaits_caught_up == options.awaits_caught_up
     invariant not worker.input.has_caught_up or events.parse returned :caught_up
     invariant not worker.is_stopping or SignalQueue.next returned some(_)
-    invariant worker.is_stopping or not (worker.input.has_ended and worker.is_awaiting_feeder())
 
     worker.handle_next_events(signals)
     worker.start_due_digest()

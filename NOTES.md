@@ -19,6 +19,7 @@
 - A receipt names activities by their ids. There's none for a whole post.
 - A receipt or a retraction may come before its activity. An id is remembered for `--remember` after it last came in an event or was sent. Older ones are forgotten after each hour of running and at the end of the input, and an activity that arrives after that counts as new. With `--await-caught-up`, nothing is forgotten before `caught_up`.
 - Settings have no ids, so after a restart one that I've made before may be a repeat. Rule 1 then comes before rule 5: a digest from before the restart also waits out the quiet hours that I had then. That ends at `caught_up`, or once my earlier settings have come again up to the last or are forgotten, or I get a setting that can't be one of them, or new activity. Those that were fed again after an earlier restart count as earlier settings too.
+- At `caught_up`, my latest setting is the one that was fed last, in any run. So a feeding that was cut off among old events has to be taken up from there, or earlier, before the feeder says it.
 - Past settings are remembered for `--remember` too. An older one that's fed again counts as a change of mind.
 - Waits count from an activity's arrival, by the wall clock, and go on while the worker is down. If the clock is set, the worker notices within a minute.
 - An arrival that lies in the future counts as having come when the worker notices that, whether it's running or starting, and keeps that time through a restart. Other arrivals keep their times, and the order of lines and ids stays. A retry is then at most its own delay away.

@@ -341,14 +341,16 @@ test "once the feeder has caught up, the latest setting alone decides" (
   later: Choices,
   crashes_again: Bool,
 ) with scenarios, Post = Deliveries {} {
-  old_lines = earlier.map(choice => choice.line()) + [Choice.quiet_now.line(), did("cy")]
+  first_run = earlier + [Choice.quiet_now]
+  old_lines = first_run.map(choice => choice.line()) + [did("cy")]
+  latest = fed_again.last() else if crashes_again { first_run[0] } else { Choice.quiet_now }
   at_noon(() => {
     crash(feed_slowly(old_lines, 100ms))
     if crashes_again { crash(feed_slowly(old_lines[..1], 100ms)) }
     process = feed_slowly(fed_again.map(choice => choice.line()), 100ms)
     process.type_text(caught_up)
     wait(2s)
-    var is_released = fed_again.last() is some(latest) and latest is not :quiet_now
+    var is_released = latest is not :quiet_now
     expect Post.all().size == if is_released { 1 } else { 0 }
 
     for choice in later {

@@ -5,11 +5,14 @@
 2. A digest never tells me of something that I had read, or that was retracted, before it was composed.
 3. I never get an empty digest.
 4. A count is of distinct people, however many times each one acted.
-5. My digest is held while activity goes on, but no longer than the longest wait, or the shorter one if I was mentioned.
+5. My digest is held while activity goes on, but no longer than the longest wait, or the shorter one if I was mentioned. A pace or `--gap` comes before this.
 6. I hear of everything else, and only once, unless a sender failed or was cut off, or the worker went down before it had recorded a delivery. A repeated digest is better than a lost one.
 7. With `--await-caught-up`, nothing is sent until the feeder has said, in this run, that it has caught up. That comes before rule 5.
 8. Waiting for the feeder loses nothing, even if the feeder or the worker dies.
 9. Once the worker has noticed that the clock went back, nothing waits longer than it would if it had just arrived.
+10. Only a mention that I let through gets ahead of my pace. No other digest is composed before my gap has passed or a set time has come for it, even across restarts.
+11. A pace loses nothing, and holds nothing back for longer than it says. Rules 1 and 7 come before this.
+12. With no pace and no `--gap`, only the three waits decide when my digest is due.
 
 ## Other rules
 - A digest has a line for each kind of activity on each post: mentions, then comments, then reactions, each in order of arrival. A line takes its name and title from its earliest activity.
@@ -24,6 +27,12 @@
 - Waits count from an activity's arrival, by the wall clock, and go on while the worker is down. If the clock is set, the worker notices within a minute.
 - An arrival that lies in the future counts as having come when the worker notices that, whether it's running or starting, and keeps that time through a restart. Other arrivals keep their times, and the order of lines and ids stays. A retry is then at most its own delay away.
 - Activity that's been read or retracted no longer counts toward the longest wait or a mention's, but its arrival still counts toward settling.
+- A pace is a gap or set times. The one that was fed last is in force, for what's already waiting too, and is never forgotten. Anyone without one has `--gap`. Neither `pace` nor `no_pace` ends the quiet hours that are kept from a restart.
+- A gap counts from when the worker recorded my last delivery. A sender that failed starts none, and nor does one whose success was lost in a crash, so that digest is repeated at once.
+- My last delivery is remembered for at least 168 hours by the wall clock, which is the longest gap, whatever `--remember` is. One that lies in the future counts from when the worker notices that, like an arrival.
+- With set times, a digest is due once one has come after the arrival of something that's still owed, even if I chose them later than that. A time comes when the zone's clocks first show it or jump past it, and belongs to the day that it was set for.
+- Unless I hold mentions, one that's still owed gets through my pace after `--mention`, or `--longest` if that's shorter. Settling doesn't let it through sooner.
+- In a pace, a member that's null counts as left out. A `zone` beside a `gap` has to be a known one, and has no effect.
 - Quiet hours include `from` but not `until`, and the two must differ. They follow the zone's clocks through daylight saving time. The zones' rules are built in, so a change in the law needs a build with a newer Stet.
 - A sender that's still running when its recipient's quiet hours begin is killed, and counts as failed.
 - When every job is busy, people wait their turn, and a mention doesn't jump the queue. A restart begins that queue afresh.

@@ -102,7 +102,7 @@ pub fn Dispatcher.apply(edit self, change: Change, now: Moment) {
     :received(:activity(activity)) if had_old_hours and not @room.keeps_old_hours(activity.to) =>
       @agenda.look_by(activity.to, now)
     :received(:activity(activity)) =>
-      @agenda.look_by(activity.to, now + min(@waits.settle, @waits.longest_for(activity.kind)))
+      @agenda.look_by(activity.to, @room.deadline_for_new(activity, @waits, now))
     :received(:preference(chosen)) => @agenda.look_by(chosen.person, now)
     :received(:retraction(_)) | :received(:receipt(_)) => {}  // These can only delay a digest.
     :delivered(receipt) => {

@@ -2,14 +2,15 @@
 import bytes { Bytes }
 import ./activity { Activity, ActivityId, Kind, PersonId }
 import ./digest { Digest }
+import ./pace { Gap, longest_gap }
 import ./quiet { QuietHours }
 import ./replay { ReplayGuard }
 
 pub type Wait = Duration where it >= 0s, "can't be negative"
 
 // A digest is due `settle` after the latest activity, `longest` after the earliest, or `mention`
-// after the earliest mention, whichever comes first.
-pub data Waits { settle: Wait, longest: Wait, mention: Wait }
+// after the earliest mention, whichever comes first. Only a mention gets ahead of `gap`.
+pub data Waits { settle: Wait, longest: Wait, mention: Wait, gap: Gap = 0s }
 
 pub fn Waits.longest_for(self, kind: Kind) -> Duration {
   if kind is :mention { min(@mention, @longest) } else { @longest }
@@ -30,6 +31,7 @@ pub type Inbox {
   last_arrival: Moment = Moment.epoch(),
   pub readonly quiet_hours: QuietHours? = none,
   guard: ReplayGuard = ReplayGuard(),
+  pub readonly last_delivery: Moment? = none,
 }
   claim every id, item in @held { item.activity.id == id }
 
@@ -39,7 +41,8 @@ pub fn Inbox.new() -> Inbox { Inbox {} }
 
 pub fn Inbox.holds_any(self) -> Bool { not @held.is_empty() }
 
-pub fn Inbox.is_unused(self) -> Bool {
+pub fn Inbox.is_unused(self, now: Moment) -> Bool {
+  if @last_delivery is some(at) and now < at + longest_gap { return false }
   @held.is_empty() and @seen.is_empty() and @quiet_hours is none and @guard.is_unused()
 }
 
@@ -173,6 +176,8 @@ pub fn Inbox.mark_seen(edit self, ids: [ActivityId], now: Moment) {
   for id in ids { @seen[id] = now }
 }
 
+pub fn Inbox.note_delivery(edit self, now: Moment) { @last_delivery = now }
+
 // Frees the activities that will never be sent.
 pub fn Inbox.drop_dismissed(edit self, retracted: Dismissals) {
   claim every id: Text { @held.has(id) == (old self).owes(id, retracted) }
@@ -188,6 +193,7 @@ pub spec fn Inbox.is_tidied(self, was: Inbox, retracted: Dismissals) -> Bool {
   @quiet_hours == was.quiet_hours
     and (was.keeps_old_hours() or not @keeps_old_hours())
     and @last_arrival == was.last_arrival
+    and @last_delivery == was.last_delivery
     and (every id: Text { @held.has(id) == was.owes(id, retracted) })
     and (every id, item in @held { was.held.get(id) == item and not @seen.has(id) })
 }
@@ -206,10 +212,44 @@ pub fn Inbox.forget(edit self, cutoff: Moment, retracted: Dismissals) {
 pub spec fn Inbox.is_due(self, retracted: Dismissals, waits: Waits, now: Moment) -> Bool {
   not @is_quiet(now) and any id, item in @held {
     @owes(id, retracted)
-      and (now >= @last_arrival + waits.settle
-        or now >= item.arrived + waits.longest
-        or (item.activity.kind is :mention and now >= item.arrived + waits.mention))
+      and @has_waited(item.activity.kind, item.arrived, @last_arrival, waits, now)
   }
+}
+
+// Whether an activity has waited enough, if the latest of all came at `latest`.
+pub spec fn Inbox.has_waited(
+  self,
+  kind: Kind,
+  arrived: Moment,
+  latest: Moment,
+  waits: Waits,
+  now: Moment,
+) -> Bool {
+  has_waited_longest = now >= arrived + waits.longest
+  is_urgent = kind is :mention and (has_waited_longest or now >= arrived + waits.mention)
+  is_urgent
+    or (@has_gap_passed(waits.gap, now) and (has_waited_longest or now >= latest + waits.settle))
+}
+
+spec fn Inbox.has_gap_passed(self, gap: Gap, now: Moment) -> Bool {
+  delivered = @last_delivery else return true
+  gap == 0s or now >= delivered + gap
+}
+
+// When an activity will have waited enough, if the latest of all came at `latest`.
+pub fn Inbox.deadline(self, kind: Kind, arrived: Moment, latest: Moment, waits: Waits) -> Moment {
+  claim every at: Moment {
+    @has_waited(kind, arrived, latest, waits, at) == (result <= at)
+  }
+
+  overdue = arrived + waits.longest_for(kind)
+  paced = @after_gap(waits.gap, min(overdue, latest + waits.settle))
+  if kind is :mention { min(paced, overdue) } else { paced }
+}
+
+// A gap of 0s holds nothing back, even if the last delivery lies in the future.
+fn Inbox.after_gap(self, gap: Gap, due: Moment) -> Moment {
+  if gap > 0s and @last_delivery is some(delivered) { max(due, delivered + gap) } else { due }
 }
 
 // With no arrival in the future, nothing waits longer than it would if it had just arrived.
@@ -272,9 +312,8 @@ pub fn Inbox.decide(
   }
 
   owed = @held.values().filter(item => not is_dismissed(item.activity.id, @seen, retracted))
-  deadlines = owed.map(item => item.arrived + waits.longest_for(item.activity.kind))
-  first_deadline = deadlines.min() else return :nothing_owed
-  due = min(first_deadline, @last_arrival + waits.settle)
+  deadlines = owed.map(item => @deadline(item.activity.kind, item.arrived, @last_arrival, waits))
+  due = deadlines.min() else return :nothing_owed
   if now < due { return :ask_again_at(due) }
   :send(digest.compose(to, owed.map(item => item.activity)))
 }

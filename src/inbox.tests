@@ -62,5 +62,35 @@ test "nothing is sent once everything is read or retracted, even after that's fo
   expect inbox.ask(1h, retracted: ["undone"]) == :nothing_owed
 
   inbox.forget(noon + 1h, Map.of_pairs([("undone", noon)]))
-  expect inbox.ask(1h) == :nothing_owed and inbox.is_unused()
+  expect inbox.ask(1h) == :nothing_owed and inbox.is_unused(noon + 1h)
+}
+
+const hourly = Waits { ..waits, gap: 1h }
+
+test "a gap outranks the longest wait, but not a mention that's still owed" {
+  var inbox = Inbox { last_delivery: noon }
+  inbox.add("a", :reaction, 1m)
+  expect inbox.decide("ann", Map(), hourly, noon + 20m) == :ask_again_at(noon + 1h)
+
+  inbox.add("m", :mention, 20m)
+  (mention, longest, at) = each((30s, 15m, 30s), (15m, 5m, 5m), (10m, 15m, 10m))
+  chosen = Waits { ..hourly, mention, longest }
+  expect inbox.decide("ann", Map(), chosen, noon + 20m) == :ask_again_at(noon + 20m + at)
+  expect inbox.decide("ann", Map(), chosen, noon + 20m + at) is :send(sent)
+    and sent.ids == ["a", "m"]
+
+  inbox.mark_seen(["m"], noon + 20m)
+  expect inbox.decide("ann", Map(), chosen, noon + 40m) == :ask_again_at(noon + 1h)
+}
+
+test "once the gap has passed, or with no earlier delivery, the waits still count" {
+  var inbox = Inbox { last_delivery: each(none, noon - 59m) }
+  inbox.add("a", :reaction, 0s)
+  expect inbox.decide("ann", Map(), hourly, noon) == :ask_again_at(noon + 2m)
+}
+
+test "without a gap, not even a delivery in the future holds anything back" {
+  var inbox = Inbox { last_delivery: noon + 1h }
+  inbox.add("a", :reaction, 0s)
+  expect inbox.ask(2m) is :send(_)
 }

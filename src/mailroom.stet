@@ -164,8 +164,9 @@ pub fn Mailroom.apply(edit self, change: Change, now: Moment) {
       edit inbox = @inboxes.get_or_insert(receipt.person, Inbox())
       inbox.mark_seen(receipt.ids, now)
       inbox.drop_dismissed(@retracted)
+      inbox.note_delivery(now)
     }
-    :forget(cutoff) => @forget(cutoff)
+    :forget(cutoff) => @forget(cutoff, now)
     :restarted => @restart()
     :clock_set_back => @pull_back_arrivals(now)
   }
@@ -214,7 +215,7 @@ fn Mailroom.pull_back_arrivals(edit self, now: Moment) {
   for _, edit inbox in @inboxes { inbox.pull_back_arrivals(now) }
 }
 
-fn Mailroom.forget(edit self, cutoff: Moment) {
+fn Mailroom.forget(edit self, cutoff: Moment, now: Moment) {
   claim every person: PersonId, id: Text { @owes(person, id) == (old self).owes(person, id) }
   claim every person: PersonId { @quiet_hours(person) == (old self).quiet_hours(person) }
   claim every person: PersonId, waits: Waits, at: Moment {
@@ -243,7 +244,7 @@ fn Mailroom.forget(edit self, cutoff: Moment) {
   }
 
   @retracted.retain((_, at) => at >= cutoff)
-  @inboxes.retain((_, inbox) => not inbox.is_unused())
+  @inboxes.retain((_, inbox) => not inbox.is_unused(now))
 }
 
 pub fn Mailroom.decide(self, person: PersonId, waits: Waits, now: Moment) -> Verdict {
@@ -272,6 +273,12 @@ pub fn Mailroom.decide(self, person: PersonId, waits: Waits, now: Moment) -> Ver
 
   inbox = @inboxes.get(person) else return :nothing_owed
   inbox.decide(person, @retracted, waits, now)
+}
+
+// When an activity that arrives now would be due, quiet hours aside, if nothing else were owed.
+pub fn Mailroom.deadline_for_new(self, activity: Activity, waits: Waits, now: Moment) -> Moment {
+  inbox = @inboxes.get(activity.to) else return Inbox().deadline(activity.kind, now, now, waits)
+  inbox.deadline(activity.kind, now, now, waits)
 }
 
 // Whether this activity would be ignored, as a repeat or for being dismissed.

@@ -91,3 +91,11 @@ test "however events are fed again, the newest setting that has been read is obe
     if is_quiet or not may_doubt { expect room.ids_for("ann").is_empty() == is_quiet }
   }
 }
+
+test "a delivery is remembered for the longest gap, whatever the cutoff, and then nothing is left" {
+  var room = after([reaction("a", "ann"), :delivered(Receipt { person: "ann", ids: ["a"] })])
+  room.apply(:forget(noon + 1h), noon + 168h - 1us)
+  expect room.inboxes["ann"].last_delivery == noon
+  room.apply(:forget(noon + 1h), noon + 168h)
+  expect room.inboxes.is_empty()
+}

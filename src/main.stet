@@ -3,6 +3,7 @@ import io
 import sockets
 import ./dispatcher
 import ./inbox { Wait, Waits }
+import ./pace { Gap }
 import ./senders
 import ./worker
 
@@ -13,6 +14,7 @@ data Arguments {
   settle: Wait = 2m,       // send once there's been no activity for this long
   longest: Wait = 15m,     // the longest that any activity waits
   mention: Wait = 30s,     // the longest that a mention waits
+  gap: Gap = 0s,           // the least time from a delivery to that person's next digest
   remember: Wait = 168h,   // how long to remember what was read, retracted or sent
   jobs: Jobs = 4,          // how many senders may run at once
   timeout: Timeout = 30s,  // the time limit for each sender
@@ -33,7 +35,12 @@ fn main() -> u8 {
   given = cli.read<Arguments>("digests") catch e { return cli.report(e) }
   options = worker.Options {
     state: given.state.path(),
-    waits: Waits { settle: given.settle, longest: given.longest, mention: given.mention },
+    waits: Waits {
+      settle: given.settle,
+      longest: given.longest,
+      mention: given.mention,
+      gap: given.gap,
+    },
     remember: given.remember,
     awaits_caught_up: given.await_caught_up,
     senders: senders.Options {

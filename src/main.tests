@@ -874,3 +874,59 @@ test "with --await-caught-up, each run waits for its feeder, and that loses noth
 ) with scenarios, Post = Deliveries {} {
   play_story(steps, is_flaky, awaits: true)
 }
+
+test "--gap folds a trickle" with scenarios, Post = Deliveries {} {
+  at_noon(() => {
+    process = start_command("--state s --sender send --gap 1h")
+    for index in 0..40 {
+      process.type_text(did("fan{index}"))
+      wait(6m)
+    }
+
+    process.close_input()
+    expect process.wait_for_exit(1h) == 0
+    expect Post.all() == [
+      "12:02:00 ann: fan0 reacted to Trip",
+      "13:02:00 ann: fan1 and 9 others reacted to Trip",
+      "14:02:00 ann: fan11 and 9 others reacted to Trip",
+      "15:02:00 ann: fan21 and 9 others reacted to Trip",
+      "16:02:00 ann: fan31 and 8 others reacted to Trip",
+    ]
+  })
+}
+
+test "a gap counts from a delivery in an earlier run, and a mention starts it afresh"
+    with scenarios, Post = Deliveries {} {
+  command = "--state s --sender send --remember 0s"
+  at_noon(() => {
+    expect run_command(command, input: did("cy")).exit_code == 0
+    for input in [did("dee"), did("eve") + did("fay", "mention"), did("gus")] {
+      scenarios.power_loss()
+      expect run_command("{command} --gap 20m", input: input) == CommandResult {}
+    }
+
+    expect Post.all() == [
+      "12:02:00 ann: cy reacted to Trip",
+      "12:22:00 ann: dee reacted to Trip",
+      "12:22:30 ann: fay mentioned you in Trip; eve reacted to Trip",
+      "12:42:30 ann: gus reacted to Trip",
+    ]
+  })
+}
+
+test "a sender that fails starts no gap" with scenarios, Post = Deliveries {} {
+  at_noon(() => {
+    expect run_command("--state s --sender flaky --gap 1h", input: did("cy")).exit_code == 0
+    expect Post.all() == ["12:03:10 ann: cy reacted to Trip"]
+  })
+}
+
+test "--gap is from 0s to 168h" with scenarios, Post = Deliveries {} {
+  at_noon(() => {
+    for gap in ["0s", "168h"] { expect run_command("{with_cat} --gap {gap}").exit_code == 0 }
+    for gap in ["169h", "168h1ms", "-1s", "soon"] {
+      ended = run_command("{with_cat} --gap {gap}")
+      expect ended.exit_code == 2 and ended.stderr.contains("--gap")
+    }
+  })
+}

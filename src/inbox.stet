@@ -178,6 +178,17 @@ pub fn Inbox.mark_seen(edit self, ids: [ActivityId], now: Moment) {
 
 pub fn Inbox.note_delivery(edit self, now: Moment) { @last_delivery = now }
 
+// Whether the gap, if there's one, has begun by this time.
+pub spec fn Inbox.was_delivered_by(self, at: Moment) -> Bool { (@last_delivery else at) <= at }
+
+// Has a delivery that lies in the future count as having been made now.
+pub fn Inbox.pull_back_delivery(edit self, now: Moment) {
+  claim identical(self, Inbox { ..old self, last_delivery: @last_delivery })
+  claim @last_delivery == (old @last_delivery).map(at => min(at, now))
+
+  if @last_delivery is some(at) and now < at { @last_delivery = now }
+}
+
 // Frees the activities that will never be sent.
 pub fn Inbox.drop_dismissed(edit self, retracted: Dismissals) {
   claim every id: Text { @held.has(id) == (old self).owes(id, retracted) }

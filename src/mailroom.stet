@@ -46,9 +46,10 @@ pub spec fn Mailroom.is_due(self, person: PersonId, waits: Waits, now: Moment) -
   @inboxes.get(person) is some(inbox) and inbox.is_due(@retracted, waits, now)
 }
 
+// A gap counts from a delivery as a wait does from an arrival, so these two cover both.
 pub spec fn Mailroom.has_arrived_by(self, at: Moment) -> Bool {
   opaque
-  every _, inbox in @inboxes { inbox.has_arrived_by(at) }
+  every _, inbox in @inboxes { inbox.has_arrived_by(at) and inbox.was_delivered_by(at) }
 }
 
 pub fn Mailroom.latest_arrival(self) -> Moment? {
@@ -56,7 +57,9 @@ pub fn Mailroom.latest_arrival(self) -> Moment? {
     if (result else at) <= at { @has_arrived_by(at) }
   }
 
-  @inboxes.filter_map((_, inbox) => inbox.latest_arrival()).max()
+  arrivals = @inboxes.filter_map((_, inbox) => inbox.latest_arrival())
+  deliveries = @inboxes.filter_map((_, inbox) => inbox.last_delivery)
+  (arrivals + deliveries).max()
 }
 
 pub spec fn Change.brings(self, person: PersonId, id: Text) -> Bool {
@@ -212,7 +215,10 @@ fn Mailroom.pull_back_arrivals(edit self, now: Moment) {
     }
   }
 
-  for _, edit inbox in @inboxes { inbox.pull_back_arrivals(now) }
+  for _, edit inbox in @inboxes {
+    inbox.pull_back_arrivals(now)
+    inbox.pull_back_delivery(now)
+  }
 }
 
 fn Mailroom.forget(edit self, cutoff: Moment, now: Moment) {

@@ -930,3 +930,23 @@ test "--gap is from 0s to 168h" with scenarios, Post = Deliveries {} {
     }
   })
 }
+
+test "a delivery in the future counts from when that's noticed, even with nothing waiting"
+    with scenarios, Post = Deliveries {} {
+  command = "--state s --sender send --settle 0s --gap 10m"
+  restarts = each(false, true)
+  at_noon(() => {
+    var process = start_command(command)
+    process.type_text(did("cy"))
+    wait(10s)
+    if restarts { scenarios.power_loss() }
+    move_clock(-1h)
+    if restarts { process = start_command(command) } else { process.type_text("\n") }
+    wait(3m)
+
+    // Another restart doesn't begin the gap again.
+    crash(process)
+    expect run_command(command, input: did("dee")) == CommandResult {}
+    expect Post.all() == ["12:00:00 ann: cy reacted to Trip", "11:10:10 ann: dee reacted to Trip"]
+  })
+}

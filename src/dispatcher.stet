@@ -104,6 +104,7 @@ pub fn Dispatcher.apply(edit self, change: Change, now: Moment) {
     :received(:activity(activity)) =>
       @agenda.look_by(activity.to, @room.deadline_for_new(activity, @waits, now))
     :received(:preference(chosen)) => @agenda.look_by(chosen.person, now)
+    :received(:pace(chosen)) => @agenda.look_by(chosen.person, now)
     :received(:retraction(_)) | :received(:receipt(_)) => {}  // These can only delay a digest.
     :delivered(receipt) => {
       @sending.swap_remove(receipt.person)

@@ -1,6 +1,9 @@
 // The worker's input, which has one JSON object on each line.
+import error
 import json { Json }
+import time
 import ./activity { Activity, ActivityId, Kind, Label, PersonId, PostId }
+import ./pace { Gap, Pace }
 import ./quiet { QuietHours }
 
 pub type Event =
@@ -9,10 +12,12 @@ pub type Event =
   | receipt(Receipt)
   | preference(Preference)
   | caught_up  // Every event up to the present has been fed.
+  | pace(PaceChoice)
 
 pub data Retraction { id: ActivityId }
 pub data Receipt { person: PersonId, ids: List<ActivityId> }
 pub data Preference { person: PersonId, hours: QuietHours? }
+pub data PaceChoice { person: PersonId, pace: Pace? }
 
 type EventType =
   | comment
@@ -22,6 +27,8 @@ type EventType =
   | read
   | quiet_hours
   | no_quiet_hours
+  | pace
+  | no_pace
   | caught_up
 
 data Header { event_type: EventType }
@@ -38,9 +45,12 @@ data RawActivity {
   title: Text?,
 }
 
+data RawPace { gap: Text, hold_mentions: Bool? }
+
 Header is Json { event_type as "type" }
 Subject is Json
 RawActivity is Json { kind as "type" }
+RawPace is Json
 Retraction is Json
 Receipt is Json
 
@@ -51,6 +61,8 @@ pub fn parse(line: [u8]) -> Event {
     :read => :receipt(json.decode<Receipt>(line))
     :quiet_hours => preference(line, json.decode<QuietHours>(line))
     :no_quiet_hours => preference(line, none)
+    :pace => pace_choice(line, parse_pace(line))
+    :no_pace => pace_choice(line, none)
     :caught_up => :caught_up
   }
 }
@@ -64,4 +76,16 @@ fn label(take text: Text?) -> Label? { Label.of(try text) }
 
 fn preference(line: [u8], take hours: QuietHours?) -> Event {
   :preference(Preference { person: json.decode<Subject>(line).person, hours })
+}
+
+fn parse_pace(line: [u8]) -> Pace {
+  raw = json.decode<RawPace>(line)
+  gap = parse_gap(raw.gap) else fail error.other(`"gap": must be a length of time from 0s to 168h`)
+  Pace { gap, holds_mentions: raw.hold_mentions else false }
+}
+
+fn parse_gap(text: Str) -> Gap? { Gap.of(try time.parse_duration(text)) }
+
+fn pace_choice(line: [u8], take chosen: Pace?) -> Event {
+  :pace(PaceChoice { person: json.decode<Subject>(line).person, pace: chosen })
 }

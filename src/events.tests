@@ -54,3 +54,24 @@ test "a bad event is refused, with the reason" {
   expect complaint(start + `"until":"25:00","zone":"UTC"}`)
     == `"until": must be a time of day, such as 09:30`
 }
+
+fn pace_line(members: Str) -> Text { `{"type":"pace","person":"ann",` + members + "}" }
+
+fn anns_choice(chosen: Pace?) -> Event { :pace(PaceChoice { person: "ann", pace: chosen }) }
+
+test "a gap is written like the waits in the options" {
+  (text, gap) = each(("0s", 0s), ("250ms", 250ms), ("1h30m", 90m), ("168h", 168h), ("7d", 168h))
+  expect parse(pace_line("\"gap\":\"{text}\"")) == anns_choice(Pace { gap })
+}
+
+test "a pace may hold mentions, and may be removed" {
+  expect parse(pace_line(`"gap":"1h","hold_mentions":true`))
+    == anns_choice(Pace { gap: 1h, holds_mentions: true })
+  expect parse(`{"type":"no_pace","person":"ann"}`) == anns_choice(none)
+}
+
+test "a bad gap is refused" {
+  gap = each("", "soon", "60", "-1s", "168h1ms", "169h")
+  expect complaint(pace_line("\"gap\":\"{gap}\""))
+    == `"gap": must be a length of time from 0s to 168h`
+}

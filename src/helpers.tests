@@ -1,7 +1,8 @@
 import time { TimeOfDay }
 import ./activity { Activity, ActivityId, PersonId }
-import ./events { Preference, Receipt, Retraction }
+import ./events { PaceChoice, Preference, Receipt, Retraction }
 import ./mailroom { Change }
+import ./pace { Pace }
 import ./quiet { QuietHours, ZoneName }
 
 pub fn utc(text: Str) -> Moment { time.parse("{text}Z") else panic("not a time") }
@@ -25,6 +26,10 @@ pub fn receipt(id: ActivityId, person: PersonId) -> Change {
 
 pub fn setting(person: PersonId, chosen: QuietHours?) -> Change {
   :received(:preference(Preference { person, hours: chosen }))
+}
+
+pub fn choose_pace(person: PersonId, chosen: Pace?) -> Change {
+  :received(:pace(PaceChoice { person, pace: chosen }))
 }
 
 // A slow model of a digest's lines, which shares no code with the real one.

@@ -2,14 +2,15 @@
 import bytes { Bytes }
 import ./activity { Activity, ActivityId, Kind, PersonId }
 import ./digest { Digest }
-import ./pace { Gap, longest_gap }
+import ./pace { Gap, Pace, longest_gap }
 import ./quiet { QuietHours }
 import ./replay { ReplayGuard }
 
 pub type Wait = Duration where it >= 0s, "can't be negative"
 
 // A digest is due `settle` after the latest activity, `longest` after the earliest, or `mention`
-// after the earliest mention, whichever comes first. Only a mention gets ahead of `gap`.
+// after the earliest mention, whichever comes first. `gap` is the pace of anyone who hasn't chosen
+// one.
 pub data Waits { settle: Wait, longest: Wait, mention: Wait, gap: Gap = 0s }
 
 pub fn Waits.longest_for(self, kind: Kind) -> Duration {
@@ -31,6 +32,7 @@ pub type Inbox {
   last_arrival: Moment = Moment.epoch(),
   pub readonly quiet_hours: QuietHours? = none,
   guard: ReplayGuard = ReplayGuard(),
+  pub readonly pace: Pace? = none,
   pub readonly last_delivery: Moment? = none,
 }
   claim every id, item in @held { item.activity.id == id }
@@ -42,7 +44,7 @@ pub fn Inbox.new() -> Inbox { Inbox {} }
 pub fn Inbox.holds_any(self) -> Bool { not @held.is_empty() }
 
 pub fn Inbox.is_unused(self, now: Moment) -> Bool {
-  if @last_delivery is some(at) and now < at + longest_gap { return false }
+  if @pace is not none or (@last_delivery is some(at) and now < at + longest_gap) { return false }
   @held.is_empty() and @seen.is_empty() and @quiet_hours is none and @guard.is_unused()
 }
 
@@ -141,6 +143,8 @@ pub fn Inbox.set_quiet_hours(edit self, hours: QuietHours?, now: Moment) {
   @guard.note_setting(hours, now)
 }
 
+pub fn Inbox.set_pace(edit self, chosen: Pace?) { @pace = chosen }
+
 pub fn Inbox.restart(edit self) {
   claim identical(self, Inbox { ..old self, guard: @guard })
   claim every at: Moment { @is_quiet(at) == (old self).is_quiet(at) }
@@ -204,6 +208,7 @@ pub spec fn Inbox.is_tidied(self, was: Inbox, retracted: Dismissals) -> Bool {
   @quiet_hours == was.quiet_hours
     and (was.keeps_old_hours() or not @keeps_old_hours())
     and @last_arrival == was.last_arrival
+    and @pace == was.pace
     and @last_delivery == was.last_delivery
     and (every id: Text { @held.has(id) == was.owes(id, retracted) })
     and (every id, item in @held { was.held.get(id) == item and not @seen.has(id) })
@@ -238,9 +243,12 @@ pub spec fn Inbox.has_waited(
 ) -> Bool {
   has_waited_longest = now >= arrived + waits.longest
   is_urgent = kind is :mention and (has_waited_longest or now >= arrived + waits.mention)
-  is_urgent
-    or (@has_gap_passed(waits.gap, now) and (has_waited_longest or now >= latest + waits.settle))
+  has_run_out = is_urgent or has_waited_longest or now >= latest + waits.settle
+  (is_urgent and not @holds_mentions())
+    or (has_run_out and @has_gap_passed(@pace?.gap else waits.gap, now))
 }
+
+fn Inbox.holds_mentions(self) -> Bool { @pace is some(chosen) and chosen.holds_mentions }
 
 spec fn Inbox.has_gap_passed(self, gap: Gap, now: Moment) -> Bool {
   delivered = @last_delivery else return true
@@ -254,8 +262,8 @@ pub fn Inbox.deadline(self, kind: Kind, arrived: Moment, latest: Moment, waits: 
   }
 
   overdue = arrived + waits.longest_for(kind)
-  paced = @after_gap(waits.gap, min(overdue, latest + waits.settle))
-  if kind is :mention { min(paced, overdue) } else { paced }
+  paced = @after_gap(@pace?.gap else waits.gap, min(overdue, latest + waits.settle))
+  if kind is :mention and not @holds_mentions() { min(paced, overdue) } else { paced }
 }
 
 // A gap of 0s holds nothing back, even if the last delivery lies in the future.

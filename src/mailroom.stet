@@ -71,7 +71,7 @@ pub spec fn Change.dismisses(self, person: PersonId, id: Text) -> Bool {
     :received(:retraction(retraction)) => retraction.id == id
     :received(:receipt(receipt)) | :delivered(receipt) =>
       receipt.person == person and receipt.ids.any(each => each == id)
-    :received(:activity(_) | :preference(_) | :caught_up)
+    :received(:activity(_) | :preference(_) | :pace(_) | :caught_up)
       | :forget(_)
       | :restarted
       | :clock_set_back => false
@@ -145,6 +145,7 @@ pub fn Mailroom.apply(edit self, change: Change, now: Moment) {
           and (at >= now + min(waits.settle, waits.longest_for(activity.kind))
             or ((old self).keeps_old_hours(person) and not @keeps_old_hours(person)))
         :received(:preference(chosen)) => chosen.person == person
+        :received(:pace(chosen)) => chosen.person == person
         :received(:caught_up) | :forget(_) => (old self).keeps_old_hours(person)
         :clock_set_back => at >= now + min(waits.settle, waits.longest_for(:mention))
         else => false
@@ -162,6 +163,7 @@ pub fn Mailroom.apply(edit self, change: Change, now: Moment) {
       @inboxes.get_or_insert(receipt.person, Inbox()).mark_seen(receipt.ids, now)
     :received(:preference(chosen)) =>
       @inboxes.get_or_insert(chosen.person, Inbox()).set_quiet_hours(chosen.hours, now)
+    :received(:pace(chosen)) => @inboxes.get_or_insert(chosen.person, Inbox()).set_pace(chosen.pace)
     :received(:caught_up) => @catch_up()
     :delivered(receipt) => {
       edit inbox = @inboxes.get_or_insert(receipt.person, Inbox())

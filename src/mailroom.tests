@@ -1,5 +1,6 @@
 import random
-import ./helpers { hours, reaction, receipt, retraction, setting, utc }
+import ./pace { Pace }
+import ./helpers { choose_pace, hours, reaction, receipt, retraction, setting, utc }
 
 const noon = utc("2027-01-06T12:00:00")
 
@@ -98,4 +99,18 @@ test "a delivery is remembered for the longest gap, whatever the cutoff, and the
   expect room.inboxes["ann"].last_delivery == noon
   room.apply(:forget(noon + 1h), noon + 168h)
   expect room.inboxes.is_empty()
+}
+
+test "a pace is kept until it's removed" {
+  var room = after([choose_pace("ann", Pace { gap: 1h })])
+  room.apply(:forget(noon + 9000h), noon + 9000h)
+  expect room.inboxes["ann"].pace == Pace { gap: 1h }
+  for change in [choose_pace("ann", none), :forget(noon)] { room.apply(change, noon + 9000h) }
+  expect room.inboxes.is_empty()
+}
+
+test "choosing or removing a pace doesn't end the quiet hours that are kept from a restart" {
+  (lift, hush) = (setting("ann", none), setting("ann", hours("11:00", "19:00")))
+  chosen = choose_pace("ann", each(none, Pace { gap: 0s }))
+  expect after([lift, hush, reaction("a", "ann"), :restarted, lift, chosen]).ids_for("ann") == ""
 }

@@ -950,3 +950,57 @@ test "a delivery in the future counts from when that's noticed, even with nothin
     expect Post.all() == ["12:00:00 ann: cy reacted to Trip", "11:10:10 ann: dee reacted to Trip"]
   })
 }
+
+fn pace_for(person: Str, members: Str) -> Text {
+  `{"type":"pace","person":` + json.quote(person) + ",{members}}\n"
+}
+
+fn no_pace_for(person: Str) -> Text {
+  json.object().put("type", "no_pace").put("person", person).finish() + "\n"
+}
+
+test "a pace applies at once to what's waiting, and wholly replaces the earlier one"
+    with scenarios, Post = Deliveries {} {
+  (later, at) = each(
+    ("", "13:00:30"),
+    (pace_for("ann", `"gap":"20m","hold_mentions":true`), "12:20:30"),
+    (pace_for("ann", `"gap":"5m","hold_mentions":true`), "12:11:00"),
+    (pace_for("ann", `"gap":"1h"`), "12:11:00"),
+    (no_pace_for("ann"), "12:11:00"),
+    (no_pace_for("bob"), "13:00:30"),
+  )
+  at_noon(() => {
+    process = start_command("--state s --sender send")
+    process.type_text(did("cy", "mention"))
+    wait(1m)
+    process.type_text(pace_for("ann", `"gap":"1h","hold_mentions":true`) + did("dee", "mention"))
+    wait(10m)
+    process.type_text(later)
+    process.close_input()
+    expect process.wait_for_exit(1h) == 0
+    expect Post.all()[1..] == ["{at} ann: dee mentioned you in Trip"]
+  })
+}
+
+test "an old pace that's fed again releases a digest, unless the feeder is awaited"
+    with scenarios, Post = Deliveries {} {
+  (option, at) = each(("", "12:10:10"), (" --await-caught-up", "13:02:00"))
+  hourly = pace_for("ann", `"gap":"1h"`)
+  at_noon(() => {
+    first = start_command("--state s --sender send")
+    first.type_text(no_pace_for("ann") + hourly + did("cy"))
+    wait(3m)
+    first.type_text(did("dee"))
+    wait(7m)
+    scenarios.power_loss()
+
+    process = start_command("--state s --sender send{option}")
+    wait(10s)
+    process.type_text(no_pace_for("ann"))
+    wait(5s)
+    process.type_text(hourly + caught_up)
+    process.close_input()
+    expect process.wait_for_exit(1h) == 0
+    expect Post.all()[1..] == ["{at} ann: dee reacted to Trip"]
+  })
+}

@@ -4,11 +4,16 @@ import ./events { PaceChoice, Preference, Receipt, Retraction }
 import ./mailroom { Change }
 import ./pace { Pace }
 import ./quiet { QuietHours, ZoneName }
+import ./set_times { Day, SetTimes }
 
 pub fn utc(text: Str) -> Moment { time.parse("{text}Z") else panic("not a time") }
 
 pub fn hours(from: Str, until: Str, zone: ZoneName = "UTC") -> QuietHours {
   QuietHours { from: time_of_day(from), until: time_of_day(until), zone }
+}
+
+pub fn set_times(times: [Text], days: [Day] = Day.all, zone: ZoneName = "UTC") -> SetTimes {
+  SetTimes(times.map(text => time_of_day(text)), copy days, zone)
 }
 
 fn time_of_day(text: Str) -> TimeOfDay { TimeOfDay.parse(text) else panic("not a time of day") }

@@ -15,7 +15,7 @@ pub QuietHours is Json
 const ms_per_day = 86_400_000
 
 pub fn QuietHours.covers(self, now: Moment) -> Bool {
-  @covers_time_of_day(@load_zone().to_local(now).time)
+  @covers_time_of_day(load_zone(@zone).to_local(now).time)
 }
 
 fn QuietHours.covers_time_of_day(self, shown: TimeOfDay) -> Bool {
@@ -39,15 +39,15 @@ pub fn QuietHours.next_boundary(self, now: Moment) -> Moment {
     if is_in_calendar(later) and now <= later < result { @covers(later) == @covers(now) }
   }
 
-  place = @load_zone()
+  place = load_zone(@zone)
   shown = place.to_local(now).time
   edge = if @covers_time_of_day(shown) { @until } else { @from }
   at_edge = now.round_down(1ms) + Duration.from_ms(ms_forward(shown, edge))
   if place.next_change(now) is some(change) { min(change, at_edge) } else { at_edge }
 }
 
-fn QuietHours.load_zone(self) -> Zone {
-  tzdata.load(@zone) else panic("a ZoneName is in the database")
+pub fn load_zone(name: ZoneName) -> Zone {
+  tzdata.load(name) else panic("a ZoneName is in the database")
 }
 
 // How far a clock has to move on from `start` to show `end`.

@@ -3,8 +3,9 @@ import error
 import json { Json }
 import time
 import ./activity { Activity, ActivityId, Kind, Label, PersonId, PostId }
-import ./pace { Gap, Pace }
-import ./quiet { QuietHours }
+import ./pace { Gap, Pace, Rhythm }
+import ./quiet { QuietHours, ZoneName }
+import ./set_times { Day, Days, SetTimes, Times }
 
 pub type Event =
   | activity(Activity)
@@ -45,7 +46,7 @@ data RawActivity {
   title: Text?,
 }
 
-data RawPace { gap: Text, hold_mentions: Bool? }
+data RawPace { gap: Text?, at: Times?, days: Days?, zone: ZoneName?, hold_mentions: Bool? }
 
 Header is Json { event_type as "type" }
 Subject is Json
@@ -80,8 +81,21 @@ fn preference(line: [u8], take hours: QuietHours?) -> Event {
 
 fn parse_pace(line: [u8]) -> Pace {
   raw = json.decode<RawPace>(line)
-  gap = parse_gap(raw.gap) else fail error.other(`"gap": must be a length of time from 0s to 168h`)
-  Pace { gap, holds_mentions: raw.hold_mentions else false }
+  Pace { rhythm: raw.rhythm(), holds_mentions: raw.hold_mentions else false }
+}
+
+fn RawPace.rhythm(self) -> Rhythm {
+  match (@gap, @at) {
+    (some(text), none) => {
+      if @days is not none { fail error.other(`"days" needs "at"`) }
+      :gap(parse_gap(text) else fail error.other(`"gap": must be a length of time from 0s to 168h`))
+    }
+    (none, some(times)) => {
+      zone = @zone else fail error.other(`"at" needs "zone"`)
+      :set_times(SetTimes(times, @days else Day.all, zone))
+    }
+    else => fail error.other(`a pace has either "gap" or "at"`)
+  }
 }
 
 fn parse_gap(text: Str) -> Gap? { Gap.of(try time.parse_duration(text)) }

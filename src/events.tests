@@ -1,5 +1,5 @@
 import ./activity { Kind }
-import ./helpers { hours }
+import ./helpers { hours, set_times }
 
 fn complaint(line: Str) -> Text {
   _ = parse(line) catch e { return "{e}" }
@@ -61,12 +61,12 @@ fn anns_choice(chosen: Pace?) -> Event { :pace(PaceChoice { person: "ann", pace:
 
 test "a gap is written like the waits in the options" {
   (text, gap) = each(("0s", 0s), ("250ms", 250ms), ("1h30m", 90m), ("168h", 168h), ("7d", 168h))
-  expect parse(pace_line("\"gap\":\"{text}\"")) == anns_choice(Pace { gap })
+  expect parse(pace_line("\"gap\":\"{text}\"")) == anns_choice(Pace { rhythm: :gap(gap) })
 }
 
 test "a pace may hold mentions, and may be removed" {
   expect parse(pace_line(`"gap":"1h","hold_mentions":true`))
-    == anns_choice(Pace { gap: 1h, holds_mentions: true })
+    == anns_choice(Pace { rhythm: :gap(1h), holds_mentions: true })
   expect parse(`{"type":"no_pace","person":"ann"}`) == anns_choice(none)
 }
 
@@ -74,4 +74,39 @@ test "a bad gap is refused" {
   gap = each("", "soon", "60", "-1s", "168h1ms", "169h")
   expect complaint(pace_line("\"gap\":\"{gap}\""))
     == `"gap": must be a length of time from 0s to 168h`
+}
+
+test "set times are read in any order, and are daily unless there are days" {
+  expect parse(
+    pace_line(`"at":["18:00","08:00:30","18:00"],"zone":"UTC","days":["fri","mon","fri"]`)
+  ) == anns_choice(Pace { rhythm: :set_times(set_times(["08:00:30", "18:00"], [:mon, :fri])) })
+  expect parse(pace_line(`"at":["08:00"],"zone":"UTC"`))
+    == anns_choice(Pace { rhythm: :set_times(set_times(["08:00"])) })
+}
+
+test "a gap may come with a zone, and with members that are null" {
+  rest = each(`"zone":"UTC"`, `"at":null,"zone":null,"days":null,"hold_mentions":null`)
+  expect parse(pace_line(`"gap":"1h",` + rest)) == anns_choice(Pace { rhythm: :gap(1h) })
+}
+
+test "a bad pace is refused, with the reason" {
+  for (members, reason) in [
+    (`"gap":"1h","at":["08:00"],"zone":"UTC"`, `a pace has either "gap" or "at"`),
+    (`"zone":"UTC"`, `a pace has either "gap" or "at"`),
+    (`"at":["08:00"]`, `"at" needs "zone"`),
+    (`"gap":"1h","days":["mon"]`, `"days" needs "at"`),
+    (`"at":[],"zone":"UTC"`, `"at": can't be empty`),
+    (`"at":["08:00"],"zone":"UTC","days":[]`, `"days": can't be empty`),
+    (`"at":["08:00"],"zone":"UTC","days":["Mon"]`, `"days[0]": must be mon,`),
+    (`"at":["24:00"],"zone":"UTC"`, `"at[0]": must be a time of day`),
+    (`"at":"08:00","zone":"UTC"`, `"at": must be`),
+    (`"at":["08:00"],"zone":"Mars"`, `"zone": isn't a known time zone`),
+    (`"gap":"1h","zone":"Mars"`, `"zone": isn't a known time zone`),
+    (`"gap":3600`, `"gap": must be`),
+    (`"gap":"1h","hold_mentions":"yes"`, `"hold_mentions": must be`),
+  ] {
+    expect complaint(pace_line(members)).starts_with(reason)
+  }
+
+  expect complaint(`{"type":"pace","gap":"1h"}`) == `"person": is needed`
 }

@@ -2,7 +2,7 @@
 import bytes { Bytes }
 import ./activity { Activity, ActivityId, Kind, PersonId }
 import ./digest { Digest }
-import ./pace { Gap, Pace, longest_gap }
+import ./pace { Gap, Pace, Rhythm, longest_gap }
 import ./quiet { QuietHours }
 import ./replay { ReplayGuard }
 
@@ -243,9 +243,12 @@ pub spec fn Inbox.has_waited(
 ) -> Bool {
   has_waited_longest = now >= arrived + waits.longest
   is_urgent = kind is :mention and (has_waited_longest or now >= arrived + waits.mention)
-  has_run_out = is_urgent or has_waited_longest or now >= latest + waits.settle
-  (is_urgent and not @holds_mentions())
-    or (has_run_out and @has_gap_passed(@pace?.gap else waits.gap, now))
+  if is_urgent and not @holds_mentions() { return true }
+  match @pace?.rhythm else Rhythm.gap(waits.gap) {
+    :gap(gap) => @has_gap_passed(gap, now)
+      and (is_urgent or has_waited_longest or now >= latest + waits.settle)
+    :set_times(times) => times.has_come(arrived, now)
+  }
 }
 
 fn Inbox.holds_mentions(self) -> Bool { @pace is some(chosen) and chosen.holds_mentions }
@@ -262,7 +265,11 @@ pub fn Inbox.deadline(self, kind: Kind, arrived: Moment, latest: Moment, waits: 
   }
 
   overdue = arrived + waits.longest_for(kind)
-  paced = @after_gap(@pace?.gap else waits.gap, min(overdue, latest + waits.settle))
+  paced = match @pace?.rhythm else Rhythm.gap(waits.gap) {
+    :gap(gap) => @after_gap(gap, min(overdue, latest + waits.settle))
+    :set_times(times) => times.next_after(arrived)
+  }
+
   if kind is :mention and not @holds_mentions() { min(paced, overdue) } else { paced }
 }
 
@@ -331,10 +338,19 @@ pub fn Inbox.decide(
   }
 
   owed = @held.values().filter(item => not is_dismissed(item.activity.id, @seen, retracted))
-  deadlines = owed.map(item => @deadline(item.activity.kind, item.arrived, @last_arrival, waits))
-  due = deadlines.min() else return :nothing_owed
+  due = @first_deadline(owed, waits) else return :nothing_owed
   if now < due { return :ask_again_at(due) }
   :send(digest.compose(to, owed.map(item => item.activity)))
+}
+
+// Working out a set time is slow, and nothing is due before both the oldest and the oldest mention.
+fn Inbox.first_deadline(self, owed: [Held], waits: Waits) -> Moment? {
+  oldest = try owed.min_by(item => item.arrived)
+  due = @deadline(oldest.activity.kind, oldest.arrived, @last_arrival, waits)
+  mentions =
+    owed.filter_map(item => if item.activity.kind is :mention { item.arrived } else { none })
+  mentioned = mentions.min() else return due
+  min(due, @deadline(:mention, mentioned, @last_arrival, waits))
 }
 
 fn is_dismissed(id: Str, seen: Dismissals, retracted: Dismissals) -> Bool {

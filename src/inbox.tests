@@ -1,4 +1,4 @@
-import ./helpers { hours, utc }
+import ./helpers { hours, set_times, utc }
 
 const waits = Waits { settle: 2m, longest: 15m, mention: 30s }
 const noon = utc("2027-01-06T12:00:00")
@@ -93,4 +93,36 @@ test "without a gap, not even a delivery in the future holds anything back" {
   var inbox = Inbox { last_delivery: noon + 1h }
   inbox.add("a", :reaction, 0s)
   expect inbox.ask(2m) is :send(_)
+}
+
+fn on_the_hour(holds_mentions: Bool = false) -> Inbox {
+  Inbox {
+    pace: Pace { rhythm: :set_times(set_times(["12:00", "13:00", "14:00"])), holds_mentions },
+  }
+}
+
+test "set times take the place of the waits and the gap" {
+  var inbox = on_the_hour()
+  inbox.note_delivery(noon + 30m)
+  inbox.add("a", :reaction, 0s)
+  expect inbox.decide("ann", Map(), hourly, noon + 40m) == :ask_again_at(noon + 1h)
+  inbox.add("b", :reaction, 1h)
+  expect inbox.decide("ann", Map(), hourly, noon + 1h) is :send(sent) and sent.ids == ["a", "b"]
+}
+
+test "a set time only counts for what's still owed" {
+  var inbox = on_the_hour()
+  inbox.add("a", :reaction, 1m)
+  inbox.add("b", :reaction, 61m)
+  expect inbox.ask(62m) is :send(_)
+  expect inbox.ask(62m, retracted: ["a"]) == :ask_again_at(noon + 2h)
+}
+
+test "a mention gets ahead of a set time, unless it's held or retracted" {
+  holds_mentions = each(false, true)
+  var inbox = on_the_hour(holds_mentions)
+  inbox.add("a", :reaction, 0s)
+  inbox.add("m", :mention, 5m)
+  expect inbox.ask(5m) == :ask_again_at(noon + if holds_mentions { 1h } else { 330s })
+  expect inbox.ask(6m, retracted: ["m"]) == :ask_again_at(noon + 1h)
 }

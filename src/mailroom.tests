@@ -102,15 +102,15 @@ test "a delivery is remembered for the longest gap, whatever the cutoff, and the
 }
 
 test "a pace is kept until it's removed" {
-  var room = after([choose_pace("ann", Pace { gap: 1h })])
+  var room = after([choose_pace("ann", Pace { rhythm: :gap(1h) })])
   room.apply(:forget(noon + 9000h), noon + 9000h)
-  expect room.inboxes["ann"].pace == Pace { gap: 1h }
+  expect room.inboxes["ann"].pace == Pace { rhythm: :gap(1h) }
   for change in [choose_pace("ann", none), :forget(noon)] { room.apply(change, noon + 9000h) }
   expect room.inboxes.is_empty()
 }
 
 test "choosing or removing a pace doesn't end the quiet hours that are kept from a restart" {
   (lift, hush) = (setting("ann", none), setting("ann", hours("11:00", "19:00")))
-  chosen = choose_pace("ann", each(none, Pace { gap: 0s }))
+  chosen = choose_pace("ann", each(none, Pace { rhythm: :gap(0s) }))
   expect after([lift, hush, reaction("a", "ann"), :restarted, lift, chosen]).ids_for("ann") == ""
 }

@@ -1004,3 +1004,59 @@ test "an old pace that's fed again releases a digest, unless the feeder is await
     expect Post.all()[1..] == ["{at} ann: dee reacted to Trip"]
   })
 }
+
+const thrice_from_noon = `"at":["13:05","13:10","13:15"],"zone":"Europe/Berlin"`
+
+test "a set time with nothing owed isn't saved up, and one that's near doesn't wait for settling"
+    with scenarios, Post = Deliveries {} {
+  at_noon(() => {
+    process = start_command("--state s --sender send")
+    process.type_text(pace_for("ann", thrice_from_noon))
+    wait(590s)
+    process.type_text(did("cy"))
+    wait(11s)
+    process.type_text(did("dee"))
+    process.close_input()
+    expect process.wait_for_exit(10m) == 0
+    expect Post.all() == ["12:10:00 ann: cy reacted to Trip", "12:15:00 ann: dee reacted to Trip"]
+  })
+}
+
+test "set times that are missed in quiet hours or downtime give one digest"
+    with scenarios, Post = Deliveries {} {
+  is_down = each(false, true)
+  at_noon(() => {
+    var process = start_command("--state s --sender send")
+    process.type_text(pace_for("ann", thrice_from_noon) + did("cy") + did("dee"))
+    wait(1m)
+    if is_down { scenarios.power_loss() } else { process.type_text(ann_is_quiet("12:00", "12:12")) }
+    wait(10m)
+    wait(1m)
+    if is_down { process = start_command("--state s --sender send") }
+    process.close_input()
+    expect process.wait_for_exit(1m) == 0
+    expect Post.all() == ["12:12:00 ann: cy and 1 other reacted to Trip"]
+  })
+}
+
+test "set times that a failing sender misses give one digest" with scenarios, Post = Deliveries {} {
+  at_noon(() => {
+    input = pace_for("ann", `"at":["12:01","12:02"],"zone":"UTC"`) + did("cy")
+    expect run_command("--state s --sender flaky", input: input).exit_code == 0
+    expect Post.all() == ["12:03:30 ann: cy reacted to Trip"]
+  })
+}
+
+test "what's read or retracted stays out of a digest that waits for longer than --remember"
+    with scenarios, Post = Deliveries {} {
+  at_noon(() => {
+    process = start_command("--state s --sender send --remember 10m")
+    process.type_text(pace_for("ann", `"at":["08:00"],"zone":"UTC","days":["fri"]`))
+    process.type_text(did("cy") + did("dee") + did("eve") + retracts("cy") + ann_reads("dee"))
+    wait(43h, jumps: 50)
+    expect Post.all() == []
+    process.close_input()
+    expect process.wait_for_exit(2h) == 0
+    expect Post.all() == ["08:00:00 ann: eve reacted to Trip"]
+  })
+}

@@ -1,7 +1,10 @@
 import random
 import time
 import ./activity { Activity, ActivityId, Kind }
-import ./helpers { hours, plain_lines, reaction, receipt, retraction, setting, utc }
+import ./helpers {
+  choose_pace, hours, plain_lines, reaction, receipt, retraction, set_times, setting, utc,
+}
+import ./pace { Pace, Rhythm }
 import ./quiet { QuietHours }
 
 const noon = utc("2027-01-06T12:00:00")
@@ -48,6 +51,9 @@ test "new activity releases a digest that only the hours from before a restart h
 // Quiet hours, in minutes from noon.
 data Span { from: Int, until: Int }
 
+// A pace in minutes. Set times come whenever the minutes from noon are a multiple of `step`.
+type Habit = gap(Int) | set_times(step: Int)
+
 // What the model knows of one person. It has no alarms, and works everything out again each minute.
 data History {
   arrivals: List<(Int, Activity)> = [],
@@ -59,6 +65,9 @@ data History {
   failures: Int = 0,
   retry_delay: Duration = 0s,
   retry_at: Moment = noon,
+  habit: Habit? = none,
+  holds_mentions: Bool = false,
+  last_delivery: Int? = none,
 }
 
 const people: List<PersonId> = ["ann", "bob"]
@@ -93,12 +102,13 @@ fn History.restart(edit self) {
 
 fn History.set_back(edit self, minute: Int) {
   for edit each in @arrivals { each.0 = min(each.0, minute) }
+  @last_delivery = @last_delivery.map(at => min(at, minute))
   @retry_at = min(@retry_at, noon + 1m * minute + @retry_delay)
 }
 
 fn History.end_delivery(edit self) { (@sending, @failures, @retry_at) = (none, 0, noon) }
 
-fn History.due(self, person: PersonId, minute: Int) -> Digest? {
+fn History.due(self, person: PersonId, minute: Int, usual_gap: Int) -> Digest? {
   if @sending is not none or noon + 1m * minute < @retry_at { return none }
   for at, chosen in @settings {
     is_in_force = at + 1 == @settings.size or @restarts.has(at + 1)
@@ -107,13 +117,44 @@ fn History.due(self, person: PersonId, minute: Int) -> Digest? {
 
   has_settled = @arrivals.all(((at, _)) => minute - at >= 3)
   is_overdue = @owed().any(((at, each)) => minute - at >= if each.kind is :mention { 1 } else { 5 })
+  is_time = match @habit else Habit.gap(usual_gap) {
+    :gap(gap) => (has_settled or is_overdue) and minute - (@last_delivery else -999) >= gap
+    :set_times(step) => @owed().any(((at, _)) => at < minute / step * step)
+  }
+
+  has_mention = @owed().any(((at, each)) => each.kind is :mention and minute - at >= 1)
   owed = @owed().map(((_, each)) => each)
-  if owed.is_empty() or not (has_settled or is_overdue) { return none }
+  if owed.is_empty() or not (is_time or (has_mention and not @holds_mentions)) { return none }
   Digest { to: person, lines: plain_lines(owed), ids: owed.map(each => each.id) }
 }
 
 fn Span.hours(self) -> QuietHours {
   hours("{time.time_of_day(noon + 1m * @from)}", "{time.time_of_day(noon + 1m * @until)}")
+}
+
+fn Habit.rhythm(self) -> Rhythm {
+  match self {
+    :gap(gap) => :gap(1m * gap)
+    :set_times(step) => {
+      times = List.filled_by(120 / step, index => "{time.time_of_day(noon + 1m * step * index)}")
+      :set_times(set_times(times))
+    }
+  }
+}
+
+// Gives the model a random pace or none, and returns the change that does the same.
+fn History.choose_any_pace(edit self, edit rng: random.Rng, person: PersonId) -> Change {
+  @habit = match rng.below(5) {
+    0 => none
+    1 | 2 => Habit.gap(rng.below(15))
+    else => Habit.set_times(2 + rng.below(12))
+  }
+
+  @holds_mentions = @habit is not none and rng.below(2) == 0
+  choose_pace(person, @habit.map(habit => Pace {
+    rhythm: habit.rhythm(),
+    holds_mentions: @holds_mentions,
+  }))
 }
 
 // Makes the same random change to both.
@@ -150,7 +191,7 @@ fn change_both(
     }
     9 | 10 => {
       for edit each in model { each.restart() }
-      dispatcher = Dispatcher(dispatcher.room, waits, now)
+      dispatcher = Dispatcher(dispatcher.room, dispatcher.waits, now)
       :restarted
     }
     11..=13 => {
@@ -165,6 +206,7 @@ fn change_both(
     14..=17 => {
       for sent in model[who].sending.take() else return { model[who].dismissed.push(sent) }
       model[who].end_delivery()
+      model[who].last_delivery = minute
       :delivered(dispatcher.sending[person])
     }
     18 => {
@@ -182,10 +224,9 @@ fn change_both(
   dispatcher.apply(change, now)
 }
 
-test "sends the same digests in the same minute as a plain model, through failures and restarts" (
-  seed: u64,
-) {
-  var rng = random.new(seed), dispatcher = Dispatcher(Mailroom(), waits, noon)
+fn compare_with_model(seed: u64, usual_gap: Int, has_paces: Bool) {
+  var rng = random.new(seed)
+  var dispatcher = Dispatcher(Mailroom(), Waits { ..waits, gap: 1m * usual_gap }, noon)
   var model = people.map(_ => History {}), minute = -1
   for _ in 0..90 {
     minute += 1
@@ -197,6 +238,10 @@ test "sends the same digests in the same minute as a plain model, through failur
 
     now = noon + 1m * minute
     for _ in 0..rng.below(5) { change_both(edit rng, edit dispatcher, edit model, minute) }
+    if has_paces and rng.below(6) == 0 {
+      who = rng.below(people.size)
+      dispatcher.apply(model[who].choose_any_pace(edit rng, people[who]), now)
+    }
 
     // Like the worker, this only asks when an alarm rings.
     var sent = List<Digest>()
@@ -206,11 +251,23 @@ test "sends the same digests in the same minute as a plain model, through failur
 
     var expected = List<Digest>()
     for who, person in people {
-      digest = model[who].due(person, minute) else continue
+      digest = model[who].due(person, minute, usual_gap) else continue
       model[who].sending = digest.ids
       expected.push(digest)
     }
 
     expect sent.sorted_by(digest => digest.to[..]) == expected
   }
+}
+
+test "sends the same digests in the same minute as a plain model, through failures and restarts" (
+  seed: u64,
+) {
+  compare_with_model(seed, usual_gap: 0, has_paces: false)
+}
+
+type Minutes = Int where 0 <= it <= 12
+
+test "does the same with --gap, and paces that change" (seed: u64, usual_gap: Minutes) {
+  compare_with_model(seed, usual_gap, has_paces: true)
 }

@@ -1060,3 +1060,53 @@ test "what's read or retracted stays out of a digest that waits for longer than 
     expect Post.all() == ["08:00:00 ann: eve reacted to Trip"]
   })
 }
+
+type Beat = act | mention | undo_latest | idle | crash
+type Beats = List<Beat> where it.size <= 24
+
+// Something happens every 10 s, and the set times and each wait end halfway between two of those.
+test "only a mention that's let through gets ahead of a pace, and nothing is lost" (
+  beats: Beats,
+  has_gap: Bool,
+  holds_mentions: Bool,
+) with scenarios, Post = Deliveries {} {
+  command = "--state s --sender send --settle 5s --mention 15s --remember 0s"
+  times = List.filled_by(6, minute => "12:0{minute}:45")
+  rhythm = if has_gap { `"gap":"60s"` } else { `"zone":"UTC","at":` + json.encode(times) }
+  at_noon(() => {
+    var process = start_command(command), owed = List<Text>(), told = List<Text>(), last_sent = -99
+    process.type_text(pace_for("ann", "{rhythm},\"hold_mentions\":{holds_mentions}"))
+
+    // The first beat lets the worker read the pace.
+    for index, beat in [Beat.idle] + beats + List.filled(7, Beat.idle) {
+      id = "<{index}>"
+      match beat {
+        :act | :mention => {
+          process.type_text(did(id, if beat is :act { "reaction" } else { "mention" }, post: id))
+          owed.push(id)
+        }
+        :undo_latest => if owed.pop() is some(undone) { process.type_text(retracts(undone)) }
+        :idle => {}
+        :crash => {
+          scenarios.power_loss()
+          process = start_command(command)
+        }
+      }
+
+      sent_before = Post.all().size
+      wait(10s)
+      if Post.all().size == sent_before { continue }
+      entry = Post.all()[sent_before]
+      is_on_pace = if has_gap { index - last_sent >= 6 } else { index % 6 == 4 }
+      expect is_on_pace or (not holds_mentions and entry.contains("mentioned"))
+      told.append(replace(edit owed, []))
+      last_sent = index
+    }
+
+    expect owed == []
+    for index in 1..=beats.size {
+      expect Post.all().count(entry => entry.contains("<{index}>"))
+        == if told.has("<{index}>") { 1 } else { 0 }
+    }
+  })
+}

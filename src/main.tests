@@ -2,7 +2,7 @@
 import json
 import tasks
 import server/scenarios { CommandResult, HostProcess, move_clock, run_command, start_command, wait }
-import ./activity { Activity, Kind }
+import ./activity { Activity, ActivityId, Kind }
 import ./digest { Digest }
 import ./helpers { plain_lines, utc }
 
@@ -540,8 +540,8 @@ test "a signal stops a worker that awaits its feeder, even if the feeder stops w
 
 const with_cat = "--state s --sender cat --settle 100ms --jobs 1"
 
-fn on_photos(kind: Str, number: Int, name: Str) -> Text {
-  event = json.object().put("type", kind).put("id", "{number}").put("to", "ann").put("name", name)
+fn on_photos(kind: Str, number: Int, name: Str, to: Str = "ann") -> Text {
+  event = json.object().put("type", kind).put("id", "{number}").put("to", to).put("name", name)
   event.put("actor", "u{number}").put("post", "p1").put("title", "Trip photos").finish() + "\n"
 }
 
@@ -1108,5 +1108,128 @@ test "only a mention that's let through gets ahead of a pace, and nothing is los
       expect Post.all().count(entry => entry.contains("<{index}>"))
         == if told.has("<{index}>") { 1 } else { 0 }
     }
+  })
+}
+
+fn digest_for(to: Str, lines: List<Text>, ids: List<ActivityId>) -> Text {
+  json.encode(Digest { to, lines, ids }) + "\n"
+}
+
+fn expect_digests(options: Str, lines: [Text], digests: [Text]) {
+  sent_before = Post.all().size
+  expect run_command("{with_cat} {options}".trim(), input: lines.join("")).exit_code == 0
+  expect Post.all()[sent_before..] == digests
+}
+
+test "a gap lasts from run to run, and replaces --gap" with scenarios, Post = Deliveries {} {
+  at_noon(() => {
+    expect_digests(
+      "",
+      [pace_for("ann", `"gap":"1h"`), on_photos("reaction", 1, "Bob")],
+      [digest_for("ann", ["Bob reacted to Trip photos"], ["1"])],
+    )
+
+    expect_digests(
+      "--mention 2s",
+      [
+        on_photos("reaction", 2, "Cy"),
+        on_photos("mention", 3, "Dee"),
+        on_photos("comment", 4, "Bob", "eve"),
+      ],
+      [
+        digest_for("eve", ["Bob commented on Trip photos"], ["4"]),
+        digest_for(
+          "ann",
+          ["Dee mentioned you in Trip photos", "Cy reacted to Trip photos"],
+          ["2", "3"],
+        ),
+      ],
+    )
+
+    expect_digests(
+      "--mention 50ms --remember 0s",
+      [
+        pace_for("ann", `"gap":"5s","hold_mentions":true`),
+        on_photos("mention", 5, "Bob"),
+        on_photos("comment", 6, "Cy", "fay"),
+      ],
+      [
+        digest_for("fay", ["Cy commented on Trip photos"], ["6"]),
+        digest_for("ann", ["Bob mentioned you in Trip photos"], ["5"]),
+      ],
+    )
+
+    expect_digests(
+      "--gap 9s",
+      [
+        pace_for("ann", `"gap":"0s"`),
+        on_photos("reaction", 7, "Bob", "fay"),
+        on_photos("reaction", 8, "Dee"),
+      ],
+      [
+        digest_for("ann", ["Dee reacted to Trip photos"], ["8"]),
+        digest_for("fay", ["Bob reacted to Trip photos"], ["7"]),
+      ],
+    )
+  })
+}
+
+test "a mention takes all that's owed ahead of a set time" with scenarios, Post = Deliveries {} {
+  lines: List<Text> = ["Dee mentioned you in Trip photos", "Bob and 1 other reacted to Trip photos"]
+  at_noon(() => {
+    expect_digests(
+      "--mention 2s",
+      [
+        pace_for("ann", `"at":["18:00","08:00"],"zone":"Europe/Berlin","days":["mon","fri"]`),
+        on_photos("reaction", 1, "Bob"),
+        on_photos("reaction", 2, "Cy"),
+        on_photos("mention", 3, "Dee"),
+        on_photos("comment", 4, "Bob", "eve"),
+      ],
+      [
+        digest_for("eve", ["Bob commented on Trip photos"], ["4"]),
+        digest_for("ann", lines, ["1", "2", "3"]),
+      ],
+    )
+  })
+}
+
+test "the worker doesn't stay up for a set time once nothing waits for it"
+    with scenarios, Post = Deliveries {} {
+  at_eight = `"at":["08:00"],"zone":"Europe/Berlin"`
+  at_noon(() => {
+    expect_digests(
+      "",
+      [
+        pace_for("ann", at_eight),
+        pace_for("eve", at_eight + `,"hold_mentions":true`),
+        on_photos("mention", 1, "Bob"),
+        on_photos("reaction", 2, "Cy", "eve"),
+        retracts("1"),
+        no_pace_for("eve"),
+      ],
+      [digest_for("eve", ["Cy reacted to Trip photos"], ["2"])],
+    )
+
+    expect Clock.now() < noon + 1s
+  })
+}
+
+test "a bad pace is skipped, and changes nothing" with scenarios, Post = Deliveries {} {
+  bad: List<Text> = [
+    pace_for("ann", `"gap":"1h","at":["08:00"],"zone":"Europe/Berlin"`),
+    `{"type":"pace","person":"ann"}` + "\n",
+    pace_for("ann", `"at":["08:00"]`),
+    pace_for("ann", `"at":[],"zone":"Europe/Berlin"`),
+    pace_for("ann", `"at":["08:00"],"zone":"Europe/Berlin","days":[]`),
+    pace_for("ann", `"at":["08:00"],"zone":"Europe/Berlin","days":["someday"]`),
+    pace_for("ann", `"gap":"1h","days":["mon"]`),
+    pace_for("ann", `"gap":"169h"`),
+  ]
+  at_noon(() => {
+    ended = run_command(with_cat, input: bad.join("") + on_photos("reaction", 1, "Bob"))
+    expect ended.exit_code == 1 and Clock.now() < noon + 1s
+    for number in 1..=8 { expect ended.stderr.contains("skipped line {number}:") }
+    expect Post.all() == [digest_for_ann("Bob reacted to Trip photos", `["1"]`)]
   })
 }

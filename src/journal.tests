@@ -1,11 +1,15 @@
+import codec
 import system { FakeDisk, FakeLog }
-import ./events { Preference }
-import ./helpers { hours, reaction, receipt, retraction, utc }
+import ./events { Preference, Receipt }
+import ./inbox { Waits }
+import ./pace { Pace }
+import ./helpers { choose_pace, hours, reaction, receipt, retraction, set_times, utc }
 
 with Fs, Disk, FileInfo, FileControl = FakeDisk.new(), Log = FakeLog.new()
 
 test "a snapshot and the changes after it rebuild the same mailroom" {
   night = Preference { person: "ann", hours: hours("22:00", "07:00", "Europe/Berlin") }
+  mornings = set_times(["08:00"], [:mon, :fri], "Europe/Berlin")
   var (journal, room) = open("state")
   journal.log.set_checkpoint_size(1)
   for minute in 0..20 {
@@ -15,6 +19,9 @@ test "a snapshot and the changes after it rebuild the same mailroom" {
       receipt("{minute * 2}", "ann"),
       retraction("{minute * 3}"),
       :received(:preference(night)),
+      choose_pace("ann", Pace { rhythm: :gap(1m * minute), holds_mentions: true }),
+      choose_pace("to {minute}", Pace { rhythm: :set_times(mornings) }),
+      :delivered(Receipt { person: "to {minute}", ids: ["sent"] }),
       :received(:caught_up),
       :forget(now - 5m),
       :restarted,
@@ -42,4 +49,26 @@ fn append_unreadable_record() {
 test "a record that can't be read stops the worker, since it may hold a retraction" {
   append_unreadable_record()
   expect open("state") fails _
+}
+
+// The build before paces wrote these at noon. Ann has been sent a, is owed b, and is quiet until
+// 13:00. Then c comes.
+const old_snapshot =
+  "wS6hgi+yyOZgYkNhbm6FGiH+Sb9KL5YPoB4AsFR2ZWQGg7gV+pvX3xuAP1wCG4AcygJDVVRDg3AI8qmu"
+    + "y2BgoQLLBSD9g7gV+pvX3xuAP1wCG4AcygJDVVRDHgCwVHZlZAZiQWEeALBUdmVkBmJBYoLFcCD9h2EK"
+    + "bC3fMFA72F2gczbZQ2FubuDgwA+QQWJEVHJpcEFiHgCwVHZlZAY="
+
+const old_changes =
+  "wmPsY8EeNsHFcIdhCmwt3zBQO9hdoHM22UNhbm7g4MAPkEFjRFRyaXBBY8EeNsCZZ8Dkjh4AsFR2ZWQG"
+
+test "records from before there were paces can still be read" {
+  var room = Mailroom()
+  for saved in [old_snapshot, old_changes] {
+    expect replay(edit room, codec.from_base64(saved) else panic("not base64"))
+  }
+
+  waits = Waits { settle: 2m, longest: 15m, mention: 30s }
+  one = utc("2027-01-06T13:00:00")
+  expect room.decide("ann", waits, one - 1m) == :ask_again_at(one)
+  expect room.decide("ann", waits, one) is :send(sent) and sent.ids == ["b", "c"]
 }

@@ -12,6 +12,10 @@ pub data QuietHours { from: TimeOfDay, until: TimeOfDay, zone: ZoneName }
 
 pub QuietHours is Json
 
+// These are parsed at build time, since each activity of someone with set times needs one.
+const zones: Map<Text, Zone> =
+  Map.of(tzdata.names(), name => (name, tzdata.load(name) else panic("it's in the database")))
+
 const ms_per_day = 86_400_000
 
 pub fn QuietHours.covers(self, now: Moment) -> Bool {
@@ -46,8 +50,8 @@ pub fn QuietHours.next_boundary(self, now: Moment) -> Moment {
   if place.next_change(now) is some(change) { min(change, at_edge) } else { at_edge }
 }
 
-pub fn load_zone(name: ZoneName) -> Zone {
-  tzdata.load(name) else panic("a ZoneName is in the database")
+pub fn load_zone(name: ZoneName) -> read Zone {
+  zones.get(name) else panic("a ZoneName is in the database")
 }
 
 // How far a clock has to move on from `start` to show `end`.

@@ -45,12 +45,10 @@ pub fn SetTimes.next_after(self, after: Moment) -> Moment {
   shown = reading_at(place, after)
   for day in time.date(shown).day_number()..=last_day {
     if not @is_on(day) { continue }
-    for each in @times {
-      wanted = reading_for(day, each)
-      if wanted <= shown { continue }
-
+    passed = @times.partition_point(each => reading_for(day, each) <= shown)
+    for each in @times[passed..] {
       // If the clocks have gone back, a time that they don't show yet may have come already.
-      comes = first_reaching(place, wanted)
+      comes = first_reaching(place, reading_for(day, each))
       if after < comes { return comes }
     }
   }

@@ -123,7 +123,7 @@ pub fn Inbox.latest_arrival(self) -> Moment? {
 }
 
 // Has each arrival that lies in the future count as having come now.
-pub fn Inbox.pull_back_arrivals(edit self, now: Moment) {
+fn Inbox.pull_back_arrivals(edit self, now: Moment) {
   claim identical(self, Inbox { ..old self, held: @held, last_arrival: @last_arrival })
   claim @held.keys() == (old @held).keys()
   claim every id, item in old @held {
@@ -136,6 +136,29 @@ pub fn Inbox.pull_back_arrivals(edit self, now: Moment) {
     for _, edit item in @held { item.arrived = min(item.arrived, now) }
     @last_arrival = now
   }
+}
+
+// Does the same for the last delivery too.
+pub fn Inbox.pull_back(edit self, now: Moment) {
+  claim identical(self, Inbox {
+    ..old self,
+    held: @held,
+    last_arrival: @last_arrival,
+    last_delivery: @last_delivery,
+  })
+
+  claim @held.keys() == (old @held).keys()
+  claim @has_arrived_by(now) and @last_delivery == (old @last_delivery).map(at => min(at, now))
+  claim every retracted: Dismissals, waits: Waits, at: Moment {
+    if @is_due(retracted, waits, at) {
+      (old self).is_due(retracted, waits, at)
+        or at >= now + min(waits.settle, waits.longest_for(:mention))
+        or ((@pace is not none or waits.gap > 0s) and at > now)
+    }
+  }
+
+  @pull_back_arrivals(now)
+  if @last_delivery is some(at) and now < at { @last_delivery = now }
 }
 
 pub fn Inbox.set_quiet_hours(edit self, hours: QuietHours?, now: Moment) {
@@ -184,14 +207,6 @@ pub fn Inbox.note_delivery(edit self, now: Moment) { @last_delivery = now }
 
 // Whether the gap, if there's one, has begun by this time.
 pub spec fn Inbox.was_delivered_by(self, at: Moment) -> Bool { (@last_delivery else at) <= at }
-
-// Has a delivery that lies in the future count as having been made now.
-pub fn Inbox.pull_back_delivery(edit self, now: Moment) {
-  claim identical(self, Inbox { ..old self, last_delivery: @last_delivery })
-  claim @last_delivery == (old @last_delivery).map(at => min(at, now))
-
-  if @last_delivery is some(at) and now < at { @last_delivery = now }
-}
 
 // Frees the activities that will never be sent.
 pub fn Inbox.drop_dismissed(edit self, retracted: Dismissals) {
@@ -264,6 +279,15 @@ pub fn Inbox.deadline(self, kind: Kind, arrived: Moment, latest: Moment, waits: 
     @has_waited(kind, arrived, latest, waits, at) == (result <= at)
   }
 
+  // No activity that came later is due any sooner, unless only it is a mention.
+  claim every other: Kind, later: Moment, at: Moment {
+    if arrived <= later
+        and (kind is :mention or other is not :mention)
+        and @has_waited(other, later, latest, waits, at) {
+      result <= at
+    }
+  }
+
   overdue = arrived + waits.longest_for(kind)
   paced = match @pace?.rhythm else Rhythm.gap(waits.gap) {
     :gap(gap) => @after_gap(gap, min(overdue, latest + waits.settle))
@@ -288,11 +312,61 @@ pub proof fn waits_no_longer_than_new(
   require inbox.has_arrived_by(now)
   claim every at: Moment {
     every id, item in inbox.held {
-      if inbox.owes(id, retracted)
-          and at >= now + min(waits.settle, waits.longest_for(item.activity.kind)) {
+      if inbox.owes(id, retracted) and inbox.has_waited(item.activity.kind, now, now, waits, at) {
         inbox.is_quiet(at) or inbox.is_due(retracted, waits, at)
       }
     }
+  }
+}
+
+// Only a mention that's let through gets ahead of a pace.
+pub proof fn keeps_to_pace(inbox: Inbox, retracted: Dismissals, waits: Waits, now: Moment) {
+  require inbox.is_due(retracted, waits, now)
+  require every id, item in inbox.held {
+    if inbox.owes(id, retracted) and item.activity.kind is :mention {
+      inbox.pace?.holds_mentions == true or now < item.arrived + min(waits.mention, waits.longest)
+    }
+  }
+
+  claim match inbox.pace?.rhythm else Rhythm.gap(waits.gap) {
+    :gap(gap) => if gap > 0s and inbox.last_delivery is some(at) { at + gap <= now }
+    :set_times(times) => any id, item in inbox.held {
+      inbox.owes(id, retracted) and times.has_come(item.arrived, now)
+    }
+  }
+}
+
+// Outside quiet hours, a pace holds nothing back for longer than it says.
+pub proof fn pace_holds_no_longer(inbox: Inbox, retracted: Dismissals, waits: Waits, now: Moment) {
+  require not inbox.is_quiet(now) and not inbox.is_due(retracted, waits, now)
+  claim every id, item in inbox.held {
+    if inbox.owes(id, retracted) {
+      match inbox.pace?.rhythm else Rhythm.gap(waits.gap) {
+        :gap(gap) => (inbox.last_delivery is some(at) and now < at + gap)
+          or now < min(
+            item.arrived + waits.longest_for(item.activity.kind),
+            inbox.last_arrival + waits.settle,
+          )
+        :set_times(times) => not times.has_come(item.arrived, now)
+      }
+    }
+  }
+
+  claim every id, item in inbox.held {
+    if inbox.owes(id, retracted) and item.activity.kind is :mention {
+      inbox.pace?.holds_mentions == true or now < item.arrived + min(waits.mention, waits.longest)
+    }
+  }
+}
+
+// With no pace and no gap, only the three waits count.
+pub proof fn only_waits_count(inbox: Inbox, retracted: Dismissals, waits: Waits, now: Moment) {
+  require inbox.pace is none and waits.gap == 0s and not inbox.is_quiet(now)
+  claim inbox.is_due(retracted, waits, now) == any id, item in inbox.held {
+    inbox.owes(id, retracted)
+      and (now >= inbox.last_arrival + waits.settle
+        or now >= item.arrived + waits.longest
+        or (item.activity.kind is :mention and now >= item.arrived + waits.mention))
   }
 }
 
@@ -345,6 +419,15 @@ pub fn Inbox.decide(
 
 // Working out a set time is slow, and nothing is due before both the oldest and the oldest mention.
 fn Inbox.first_deadline(self, owed: [Held], waits: Waits) -> Moment? {
+  claim (result is none) == owed.is_empty()
+  claim if result is some(due) {
+    every at: Moment {
+      (due <= at) == any item in owed {
+        @has_waited(item.activity.kind, item.arrived, @last_arrival, waits, at)
+      }
+    }
+  }
+
   oldest = try owed.min_by(item => item.arrived)
   due = @deadline(oldest.activity.kind, oldest.arrived, @last_arrival, waits)
   mentions =

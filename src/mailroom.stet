@@ -4,6 +4,7 @@ import ./activity { Activity, PersonId }
 import ./digest
 import ./events { Event, Receipt }
 import ./inbox { Dismissals, Inbox, Verdict, Waits }
+import ./pace { Pace }
 import ./quiet { QuietHours }
 
 pub type Change =
@@ -115,6 +116,36 @@ pub fn Mailroom.apply(edit self, change: Change, now: Moment) {
       }
   }
 
+  // The pace that was fed last is in force, and doesn't end any quiet hours.
+  claim every person: PersonId {
+    @pace(person)
+      == if change is :received(:pace(chosen)) and chosen.person == person {
+        chosen.pace
+      } else {
+        (old self).pace(person)
+      }
+  } by {
+    cases change
+  }
+
+  claim if change is :received(:pace(_)) {
+    every person: PersonId, at: Moment { @is_quiet(person, at) == (old self).is_quiet(person, at) }
+  }
+
+  // Only a delivery starts a gap, and it's remembered for as long as any gap could last.
+  claim every person: PersonId {
+    earlier = (old self).last_delivery(person)
+    match change {
+      :delivered(receipt) if receipt.person == person => @last_delivery(person) == now
+      :clock_set_back => @last_delivery(person) == earlier.map(at => min(at, now))
+      :forget(_) if earlier is some(at) and at + 168h <= now =>
+        @last_delivery(person) == earlier or @last_delivery(person) is none
+      else => @last_delivery(person) == earlier
+    }
+  } by {
+    cases change
+  }
+
   // From when the feeder has caught up until a restart, only the latest setting holds a digest
   // back.
   claim every person: PersonId {
@@ -136,18 +167,23 @@ pub fn Mailroom.apply(edit self, change: Change, now: Moment) {
     cases change
   }
 
-  // A digest is only brought forward by its person's activity or preference, their old hours
-  // ending, or a wait that begins again after the clock was set back.
+  // A digest is only brought forward by its person's activity, preference or pace, their old hours
+  // ending, or a wait or a gap that begins again after the clock was set back.
   claim every person: PersonId, waits: Waits, at: Moment {
     if @is_due(person, waits, at) and not (old self).is_due(person, waits, at) {
       match change {
         :received(:activity(activity)) => activity.to == person
-          and (at >= now + min(waits.settle, waits.longest_for(activity.kind))
+          and (@has_waited_since(activity, waits, now, at)
             or ((old self).keeps_old_hours(person) and not @keeps_old_hours(person)))
         :received(:preference(chosen)) => chosen.person == person
         :received(:pace(chosen)) => chosen.person == person
         :received(:caught_up) | :forget(_) => (old self).keeps_old_hours(person)
         :clock_set_back => at >= now + min(waits.settle, waits.longest_for(:mention))
+          or (@is_paced(person, waits) and at > now)
+        :delivered(receipt) => receipt.person == person
+          and @is_paced(person, waits)
+          and (old self).last_delivery(person) is some(earlier)
+          and earlier > now
         else => false
       }
     }
@@ -214,13 +250,11 @@ fn Mailroom.pull_back_arrivals(edit self, now: Moment) {
     if @is_due(person, waits, at) {
       (old self).is_due(person, waits, at)
         or at >= now + min(waits.settle, waits.longest_for(:mention))
+        or (@is_paced(person, waits) and at > now)
     }
   }
 
-  for _, edit inbox in @inboxes {
-    inbox.pull_back_arrivals(now)
-    inbox.pull_back_delivery(now)
-  }
+  for _, edit inbox in @inboxes { inbox.pull_back(now) }
 }
 
 fn Mailroom.forget(edit self, cutoff: Moment, now: Moment) {
@@ -283,8 +317,24 @@ pub fn Mailroom.decide(self, person: PersonId, waits: Waits, now: Moment) -> Ver
   inbox.decide(person, @retracted, waits, now)
 }
 
+// Whether an activity has waited enough, if it was the latest to arrive.
+pub spec fn Mailroom.has_waited_since(
+  self,
+  activity: Activity,
+  waits: Waits,
+  arrived: Moment,
+  at: Moment,
+) -> Bool {
+  opaque
+  (@inboxes.get(activity.to) else Inbox()).has_waited(activity.kind, arrived, arrived, waits, at)
+}
+
 // When an activity that arrives now would be due, quiet hours aside, if nothing else were owed.
 pub fn Mailroom.deadline_for_new(self, activity: Activity, waits: Waits, now: Moment) -> Moment {
+  claim every at: Moment {
+    @has_waited_since(activity, waits, now, at) == (result <= at)
+  }
+
   inbox = @inboxes.get(activity.to) else return Inbox().deadline(activity.kind, now, now, waits)
   inbox.deadline(activity.kind, now, now, waits)
 }
@@ -300,6 +350,17 @@ pub fn Mailroom.knows(self, activity: Activity) -> Bool {
 // The hours that a person chose last.
 pub spec fn Mailroom.quiet_hours(self, person: PersonId) -> QuietHours? {
   (try @inboxes.get(person)).quiet_hours
+}
+
+// The pace that a person chose last.
+pub spec fn Mailroom.pace(self, person: PersonId) -> Pace? { (try @inboxes.get(person)).pace }
+
+pub spec fn Mailroom.is_paced(self, person: PersonId, waits: Waits) -> Bool {
+  @pace(person) is not none or waits.gap > 0s
+}
+
+pub spec fn Mailroom.last_delivery(self, person: PersonId) -> Moment? {
+  (try @inboxes.get(person)).last_delivery
 }
 
 // Whether the quiet hours that a person had at a restart are still in force.

@@ -50,8 +50,10 @@ pub fn QuietHours.next_boundary(self, now: Moment) -> Moment {
   if place.next_change(now) is some(change) { min(change, at_edge) } else { at_edge }
 }
 
+pub fn find_zone(name: ZoneName) -> read Zone? { zones.get(name) }
+
 pub fn load_zone(name: ZoneName) -> read Zone {
-  zones.get(name) else panic("a ZoneName is in the database")
+  find_zone(name) else panic("a ZoneName is in the database")
 }
 
 // How far a clock has to move on from `start` to show `end`.

@@ -30,7 +30,20 @@ Standard input has one JSON object on each line.
 | `read` | `person`, `ids` | That person has seen those activities |
 | `quiet_hours` | `person`, `from`, `until`, `zone` | Sets daily quiet hours, such as `22:00`, `07:00` and `Europe/Berlin` |
 | `no_quiet_hours` | `person` | Removes them |
+| `pace` | `person`, either `gap` or `at` with `zone` and optionally `days`, and optionally `hold_mentions` | Sets how often that person hears, in place of any earlier pace |
+| `no_pace` | `person` | Removes it |
 | `caught_up` | | Every event up to the present has been fed. From then on, only each person's latest setting is in force |
+
+## Paces
+```json
+{"type":"pace","person":"ann","gap":"1h"}
+{"type":"pace","person":"ann","at":["08:00","18:00"],"zone":"Europe/Berlin","days":["mon","fri"],"hold_mentions":true}
+```
+
+A pace applies at once to what's waiting, and outranks `--longest`. Quiet hours still outrank it.
+- **With a gap,** from `0s` to `168h`, a digest goes once one of the three waits has run out and the gap has passed since that person's last delivery. That delivery counts after a restart, whatever `--remember` is.
+- **With set times,** a digest goes once one has come after the arrival of something that's still owed. They replace `--settle`, `--longest` and `--gap`. `days` defaults to all of `mon` to `sun`. Times that are missed give one digest. A time that daylight saving skips comes when the clocks jump, and one that it repeats comes only the first time.
+- **A mention** gets through after `--mention`, or `--longest` if that's shorter, and takes all that's owed with it. With `"hold_mentions":true` it waits like the rest.
 
 ## Options
 | Option | Default | Meaning |
@@ -40,6 +53,7 @@ Standard input has one JSON object on each line.
 | `--settle` | 2m | A digest goes when a person has had no activity for this long, |
 | `--longest` | 15m | or when its oldest activity has waited this long, |
 | `--mention` | 30s | or when a mention in it has waited this long |
+| `--gap` | 0s | The gap of anyone who has no pace, up to 168h |
 | `--remember` | 168h | How long to remember the ids that were read, retracted or sent |
 | `--jobs` | 4 | How many senders may run at once |
 | `--timeout` | 30s | The time limit for each sender |
@@ -57,6 +71,7 @@ After a crash, feed it the recent events again, in order. Begin no later than wh
 Without them the worker has to guess when it has caught up, and the guess has limits:
 - An overdue digest can overtake a retraction, a receipt or quiet hours if the feeding starts over a second late, pauses for a second, or has over 5 seconds of missed events. Only the option and the event together prevent that.
 - A real change of quiet hours can be taken for an old setting, if that person has made it before. Their digest then waits out the hours that they had at the restart. The event alone ends that.
+- The pace that was fed last is in force, even if it's an old one that's fed again. So without `--await-caught-up`, an old pace can release a digest early.
 
 ## What's proved
 The numbers are those of the rules in NOTES.md. The proofs are about the events that the worker has read and still remembers.
@@ -65,12 +80,15 @@ The numbers are those of the rules in NOTES.md. The proofs are about the events 
 2. A digest covers no activity that's recorded as read, retracted or delivered, whichever event came first. Forgetting old ids never brings back or loses an activity that's held. Unless the clock is set back, an activity that comes again isn't taken for new until the worker forgets up to a time after it last came. Working out that time is only tested. The event loop goes round at least once for each digest. That it reads its input each time, and a backlog before composing, is only tested.
 3. A digest has at least one line.
 4. A digest has just one line for each kind of activity on each post. That line names the first person, and gives the number of distinct others, down to its text. The order of the lines, the three verbs and the JSON are only tested.
-5. No digest is composed until one of the three waits has run out. Asking for a digest gives one whenever someone's is due, unless they're waiting for a sender or a retry, and the next alarm is never later than that. This covers the years 1970 to 9998, and assumes that working out local time doesn't panic. No event, delivery or forgetting makes a waiting person's alarm later. That the worker wakes for the alarm and asks, once it has a free job and isn't waiting for its feeder, is only tested. So is that other events never push the waits back.
+5. No digest is composed until it's due, by the three waits or as in 10. Asking for a digest gives one whenever someone's is due, unless they're waiting for a sender or a retry, and the next alarm is never later than that. This covers the years 1970 to 9998, and assumes that working out local time doesn't panic. No event, delivery or forgetting makes a waiting person's alarm later. That the worker wakes for the alarm and asks, once it has a free job and isn't waiting for its feeder, is only tested. So is that other events never push the waits back.
 6. A digest covers all that its recipient is owed. Anyone who's owed anything has an alarm or a running sender, and a retry is never more than 15 minutes away. Only a signal or an error ends the worker while anything is owed. An event or a delivery is added to the journal before it's acted on. Recording how a sender ended is only tested, and so is recovery from crashes and failing disks. "Only once" depends on both.
 7. With `--await-caught-up`, no digest is composed until this run has parsed a line as `caught_up`. That digests go once it has is only tested.
 8. With that option, the worker only ends without an error if it has read `caught_up` or a signal has come. Events are saved meanwhile, as in 6. That no id is forgotten meanwhile, and that the next run sends what was kept, are only tested.
-9. The worker never goes to sleep with an arrival that's later than the time which it read at the start of that round. So, outside quiet hours, whatever is owed is due no later than if it had arrived then. Moving an inbox's arrivals back leaves its other arrivals' times, and their order, as they were. A retry is never further away than its own delay. That the worker looks at the clock within a minute, and that the wait for a backlog doesn't grow, are only tested.
+9. The worker never goes to sleep with an arrival or a delivery that's later than the time which it read at the start of that round. So, outside quiet hours, whatever is owed is due no later than if it had arrived then. Moving an inbox's arrivals back leaves its other arrivals' times, and their order, as they were. A retry is never further away than its own delay. That the worker looks at the clock within a minute, and that the wait for a backlog doesn't grow, are only tested.
+10. Unless a mention that's owed and let through has had its wait, no digest is composed before the gap has passed since the last recorded delivery, or a set time has come after the arrival of something that's owed. Only a person's own `pace` or `no_pace` changes their pace, and neither ends any quiet hours. Only a delivery starts a gap, and it's remembered for 168 hours. That paces and deliveries come back after a restart is only tested.
+11. Outside quiet hours, a digest is due as soon as its pace allows, or a mention that's let through has had its wait. It's then sent as in 5 and 6. The next set time is the first at which the zone's clocks show a listed time of a listed day, or jump past it. The zones' rules are taken on trust.
+12. With no pace and no gap, a digest is due just when one of the three waits has run out, outside quiet hours.
 
 That a person has one sender process at a time is checked at run time, whenever one starts.
 
-Parsing, options, signals and the doubling of retries are also only tested. The tests compare the lines with a plain model's, and do the same for whole digests and their times, through failed senders, restarts and a clock that's set back. They also run the whole worker through power cuts, events that are fed again, and feeders that are late or die.
+Parsing, options, signals and the doubling of retries are also only tested. The tests compare the lines with a plain model's, and do the same for whole digests and their times, through changes of pace, failed senders, restarts and a clock that's set back. They also run the whole worker through power cuts, events that are fed again, and feeders that are late or die.

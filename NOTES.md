@@ -6,16 +6,21 @@
 3. I never get an empty digest.
 4. A count is of distinct people, however many times each one acted.
 5. My digest is held while activity goes on, but no longer than the longest wait, or the shorter one if I was mentioned. A pace or `--gap` comes before this.
-6. I hear of everything else, and only once, unless a sender failed or was cut off, or the worker went down before it had recorded a delivery. A repeated digest is better than a lost one.
+6. I hear of everything else, in its own line or the closing one, and only once, unless a sender failed or was cut off, or the worker went down before it had recorded a delivery. A repeated digest is better than a lost one.
 7. With `--await-caught-up`, nothing is sent until the feeder has said, in this run, that it has caught up. That comes before rule 5.
 8. Waiting for the feeder loses nothing, even if the feeder or the worker dies.
 9. Once the worker has noticed that the clock went back, nothing waits longer than it would if it had just arrived.
 10. Only a mention that I let through gets ahead of my pace. No other digest is composed before my gap has passed or a set time has come for it, even across restarts.
 11. A pace loses nothing, and holds nothing back for longer than it says. Rules 1 and 7 come before this.
 12. With no pace and no `--gap`, only the three waits decide when my digest is due.
+13. No digest has more lines than `--max-lines`.
+14. The limit changes only a digest's lines. I get my digests at the same times, and with the same `ids`, as I would without it.
+15. With no limit, or a digest that fits, I get every line in full.
 
 ## Other rules
 - A digest has a line for each kind of activity on each post: mentions, then comments, then reactions, each in order of arrival. A line takes its name and title from its earliest activity.
+- A digest that's over the limit keeps its first lines, and one closing line stands for the rest. That counts the people and posts of the left-out activity by their ids, each once, even if a kept line has them too.
+- The limit isn't saved. A digest has that of the run which composes it, even if an earlier run tried to send it.
 - Control characters in names and titles are replaced, so that they can't forge a line.
 - An activity with the same id and recipient as an earlier one is a repeat, and is ignored even if the rest differs. So a comment that mentions its recipient should come as a mention.
 - Whoever writes the events chooses the recipients. The worker doesn't filter out a person's own activity.

@@ -7,7 +7,9 @@ import ./activity { Activity, ActivityId, Kind, PersonId, PostId }
 pub data Digest { to: PersonId, lines: List<Text>, ids: List<ActivityId> }
 pub Digest is Json
 
-// A digest has one line for each topic.
+pub type LineLimit = Int where 2 <= it <= 1000
+
+// A digest has one line for each topic, if they fit.
 data Topic { kind: Kind, post: PostId }
 
 // Everyone who acted on a topic, and the earliest of their activities.
@@ -70,15 +72,19 @@ pub spec fn summarizes(lines: [Text], activities: [Activity]) -> Bool {
 }
 
 // `activities` are in the order that they arrived.
-pub fn compose(to: PersonId, activities: [Activity]) -> Digest {
+pub fn compose(to: PersonId, activities: [Activity], max_lines: LineLimit? = none) -> Digest {
   claim result.to == to and result.ids == activities.map(activity => activity.id)
   claim result.lines.is_empty() == activities.is_empty()
-  claim summarizes(result.lines, activities)
+  claim if max_lines is none { summarizes(result.lines, activities) }
 
   var crowds = gather(activities).values()
   spec gathered = crowds
   crowds.sort_by(crowd => Int(crowd.first.kind))
-  lines = crowds.map(describe)
+  lines = if max_lines is some(limit) and crowds.size > limit {
+    crowds[..limit - 1].map(describe) + [sum_up(crowds[limit - 1..])]
+  } else {
+    crowds.map(describe)
+  }
 
   spec firsts = crowds.map(crowd => crowd.first)
   prove gathered.map(crowd => crowd.first) == openers(activities)
@@ -148,4 +154,15 @@ fn describe(crowd: Crowd) -> Text {
 
   // People choose names and titles, and a line break in one could forge another line.
   printf.replace_control_chars(line)
+}
+
+// The closing line, which stands for the crowds that get no line of their own.
+fn sum_up(left_out: [Crowd]) -> Text {
+  var people = Set<Text>(), posts = Set<Text>()
+  for crowd in left_out {
+    people.add_all(crowd.people)
+    posts.add(crowd.first.post)
+  }
+
+  "And more from {people.size.with_noun("person", "people")} on {posts.size.with_noun("post")}"
 }

@@ -4,7 +4,9 @@ fn did(actor: PersonId, kind: Kind, post: PostId = "Trip") -> Activity {
   Activity { id: "{actor}-{kind}-{post}", kind, to: "ann", actor, post }
 }
 
-fn lines(activities: [Activity]) -> List<Text> { compose("ann", activities).lines }
+fn lines(activities: [Activity], max_lines: LineLimit? = none) -> List<Text> {
+  compose("ann", activities, max_lines).lines
+}
 
 test "a line names the first person, and counts the others" {
   crowd = List.filled_by(40, index => did("fan{index}", :reaction))
@@ -45,16 +47,56 @@ test "a name or a title can't forge a line" {
   expect lines([did("a\nb", :comment, "c\rd")]) == ["a�b commented on c�d"]
 }
 
+test "a digest that fits is left alone, and a longer one leaves out its mentions last" {
+  activities = [did("bob", :reaction), did("cy", :comment, "Lunch"), did("dee", :mention)]
+  expect lines(activities, each(3, 4, 1000)) == lines(activities)
+  expect lines(activities, 2) == ["dee mentioned you in Trip", "And more from 2 people on 2 posts"]
+}
+
+test "the closing line counts each person and post once, even if a kept line has them too" {
+  bobs = [did("bob", :mention), did("bob", :comment), did("bob", :reaction), did("bob", :reaction)]
+  expect lines(bobs, 2) == ["bob mentioned you in Trip", "And more from 1 person on 1 post"]
+}
+
+test "the closing line goes by ids, and doesn't count what only a kept line has" {
+  sam = Activity { ..did("u1", :comment, "p1"), name: "Sam", title: "Lunch" }
+  activities = [
+    sam,
+    Activity { ..sam, actor: "u2", post: "p2" },
+    Activity { ..sam, actor: "u3", post: "p3" },
+    Activity { ..sam, actor: "u4" },
+  ]
+  expect lines(activities, 2)
+    == ["Sam and 1 other commented on Lunch", "And more from 2 people on 2 posts"]
+}
+
+test "the closing line writes large numbers with commas" {
+  activities = List.filled_by(4400, index => did("fan{index}", :reaction, "p{index / 2}"))
+  short = lines(activities, 1000)
+  expect short == lines(activities)[..999] + ["And more from 2,402 people on 1,201 posts"]
+}
+
 // With only three of each, drawn activities often share an actor, a post or a name.
 type OneOfThree = a | b | c
 data Act { kind: Kind, actor: OneOfThree, post: OneOfThree, name: OneOfThree?, title: OneOfThree? }
 
-test "the lines are those of a plain model" (acts: List<Act>) {
-  activities = acts.map(act => Activity {
-    ..did("u-{act.actor}", act.kind, "p-{act.post}"),
-    name: act.name.map(name => "Name {name}"),
-    title: act.title.map(title => "Title {title}"),
-  })
+fn Act.activity(self) -> Activity {
+  Activity {
+    ..did("u-{@actor}", @kind, "p-{@post}"),
+    name: @name.map(name => "Name {name}"),
+    title: @title.map(title => "Title {title}"),
+  }
+}
 
+test "the lines are those of a plain model" (acts: List<Act>) {
+  activities = acts.map(act => act.activity())
   expect lines(activities) == plain_lines(activities)
+}
+
+test "so are those under a limit, which leaves the ids alone" (acts: List<Act>) {
+  activities = acts.map(act => act.activity())
+  for limit in 2..=10 {
+    expect compose("ann", activities, limit)
+      == Digest { ..compose("ann", activities), lines: plain_lines(activities, limit) }
+  }
 }

@@ -38,8 +38,8 @@ pub fn choose_pace(person: PersonId, chosen: Pace?) -> Change {
 }
 
 // A slow model of a digest's lines, which shares no code with the real one.
-pub fn plain_lines(activities: [Activity]) -> List<Text> {
-  var lines = List<Text>()
+pub fn plain_lines(activities: [Activity], max_lines: Int? = none) -> List<Text> {
+  var lines = List<Text>(), covered = List<List<Activity>>()
   for (kind, verb) in [
     ("mention", "mentioned you in"),
     ("comment", "commented on"),
@@ -60,9 +60,24 @@ pub fn plain_lines(activities: [Activity]) -> List<Text> {
       }
 
       lines.push("{first.name else first.actor}{others} {verb} {first.title else first.post}")
+      covered.push(left.filter(each => each.post == first.post))
       left.retain(each => each.post != first.post)
     }
   }
 
-  lines
+  limit = max_lines else return lines
+  if lines.size <= limit { return lines }
+
+  var people = List<Text>(), posts = List<Text>()
+  while lines.size >= limit {
+    lines.pop()
+    for each in covered[lines.size] {
+      people.push_unique(each.actor)
+      posts.push_unique(each.post)
+    }
+  }
+
+  from = if people.size == 1 { "1 person" } else { "{people.size} people" }
+  on = if posts.size == 1 { "1 post" } else { "{posts.size} posts" }
+  lines + ["And more from {from} on {on}"]
 }

@@ -3,7 +3,7 @@
 import backoff
 import ./activity { PersonId }
 import ./alarms { Alarms }
-import ./digest { Digest, summarizes }
+import ./digest { Digest, LineLimit, summarizes }
 import ./events { Receipt }
 import ./inbox { Waits }
 import ./mailroom { Change, Mailroom }
@@ -116,7 +116,7 @@ pub fn Dispatcher.apply(edit self, change: Change, now: Moment) {
 }
 
 // Composes a digest that's due. Report how it went with a `:delivered` change or `retry_later`.
-pub fn Dispatcher.next_digest(edit self, now: Moment) -> Digest? {
+pub fn Dispatcher.next_digest(edit self, now: Moment, max_lines: LineLimit? = none) -> Digest? {
   claim identical(@room, old @room)
 
   // There's a digest whenever anyone's is ready, and never before it's due.
@@ -169,7 +169,7 @@ pub fn Dispatcher.next_digest(edit self, now: Moment) -> Digest? {
     }
 
     if @sending.has(person) { continue }  // The end of that delivery sets another alarm.
-    match @room.decide(person, @waits, now) {
+    match @room.decide(person, @waits, now, max_lines) {
       :nothing_owed => @agenda.retries.swap_remove(person)
       :ask_again_at(later) => @agenda.alarms.ring_by(person, later)
       :send(digest) => {

@@ -108,7 +108,7 @@ fn History.set_back(edit self, minute: Int) {
 
 fn History.end_delivery(edit self) { (@sending, @failures, @retry_at) = (none, 0, noon) }
 
-fn History.due(self, person: PersonId, minute: Int, usual_gap: Int) -> Digest? {
+fn History.due(self, person: PersonId, minute: Int, usual_gap: Int, max_lines: Int?) -> Digest? {
   if @sending is not none or noon + 1m * minute < @retry_at { return none }
   for at, chosen in @settings {
     is_in_force = at + 1 == @settings.size or @restarts.has(at + 1)
@@ -125,7 +125,7 @@ fn History.due(self, person: PersonId, minute: Int, usual_gap: Int) -> Digest? {
   has_mention = @owed().any(((at, each)) => each.kind is :mention and minute - at >= 1)
   owed = @owed().map(((_, each)) => each)
   if owed.is_empty() or not (is_time or (has_mention and not @holds_mentions)) { return none }
-  Digest { to: person, lines: plain_lines(owed), ids: owed.map(each => each.id) }
+  Digest { to: person, lines: plain_lines(owed, max_lines), ids: owed.map(each => each.id) }
 }
 
 fn Span.hours(self) -> QuietHours {
@@ -224,7 +224,7 @@ fn change_both(
   dispatcher.apply(change, now)
 }
 
-fn compare_with_model(seed: u64, usual_gap: Int, has_paces: Bool) {
+fn compare_with_model(seed: u64, usual_gap: Int, has_paces: Bool, max_lines: LineLimit? = none) {
   var rng = random.new(seed)
   var dispatcher = Dispatcher(Mailroom(), Waits { ..waits, gap: 1m * usual_gap }, noon)
   var model = people.map(_ => History {}), minute = -1
@@ -246,12 +246,12 @@ fn compare_with_model(seed: u64, usual_gap: Int, has_paces: Bool) {
     // Like the worker, this only asks when an alarm rings.
     var sent = List<Digest>()
     while dispatcher.next_alarm() is some(alarm) and alarm <= now {
-      if dispatcher.next_digest(now) is some(digest) { sent.push(digest) }
+      if dispatcher.next_digest(now, max_lines) is some(digest) { sent.push(digest) }
     }
 
     var expected = List<Digest>()
     for who, person in people {
-      digest = model[who].due(person, minute, usual_gap) else continue
+      digest = model[who].due(person, minute, usual_gap, max_lines) else continue
       model[who].sending = digest.ids
       expected.push(digest)
     }
@@ -270,4 +270,8 @@ type Minutes = Int where 0 <= it <= 12
 
 test "does the same with --gap, and paces that change" (seed: u64, usual_gap: Minutes) {
   compare_with_model(seed, usual_gap, has_paces: true)
+}
+
+test "does the same with a limit on the lines" (seed: u64, usual_gap: Minutes) {
+  compare_with_model(seed, usual_gap, has_paces: true, max_lines: each(2, 3))
 }

@@ -1,7 +1,7 @@
 // What's held for one person, and when it's due to be sent.
 import bytes { Bytes }
 import ./activity { Activity, ActivityId, Kind, PersonId }
-import ./digest { Digest }
+import ./digest { Digest, LineLimit }
 import ./pace { Gap, Pace, Rhythm, longest_gap }
 import ./quiet { QuietHours }
 import ./replay { ReplayGuard }
@@ -376,6 +376,7 @@ pub fn Inbox.decide(
   retracted: Dismissals,
   waits: Waits,
   now: Moment,
+  max_lines: LineLimit? = none,
 ) -> Verdict {
   claim (result is :send(_)) == @is_due(retracted, waits, now)
 
@@ -414,7 +415,7 @@ pub fn Inbox.decide(
   owed = @held.values().filter(item => not is_dismissed(item.activity.id, @seen, retracted))
   due = @first_deadline(owed, waits) else return :nothing_owed
   if now < due { return :ask_again_at(due) }
-  :send(digest.compose(to, owed.map(item => item.activity)))
+  :send(digest.compose(to, owed.map(item => item.activity), max_lines))
 }
 
 // Working out a set time is slow, and nothing is due before both the oldest and the oldest mention.

@@ -1,7 +1,7 @@
 // Everyone's inboxes, and every way in which they can change.
 import bytes { Bytes }
 import ./activity { Activity, PersonId }
-import ./digest
+import ./digest { LineLimit }
 import ./events { Event, Receipt }
 import ./inbox { Dismissals, Inbox, Verdict, Waits }
 import ./pace { Pace }
@@ -289,7 +289,13 @@ fn Mailroom.forget(edit self, cutoff: Moment, now: Moment) {
   @inboxes.retain((_, inbox) => not inbox.is_unused(now))
 }
 
-pub fn Mailroom.decide(self, person: PersonId, waits: Waits, now: Moment) -> Verdict {
+pub fn Mailroom.decide(
+  self,
+  person: PersonId,
+  waits: Waits,
+  now: Moment,
+  max_lines: LineLimit? = none,
+) -> Verdict {
   claim (result is :send(_)) == @is_due(person, waits, now)
   claim every at: Moment {
     if quiet.is_in_calendar(at) and now <= at and @is_due(person, waits, at) {
@@ -314,7 +320,7 @@ pub fn Mailroom.decide(self, person: PersonId, waits: Waits, now: Moment) -> Ver
   }
 
   inbox = @inboxes.get(person) else return :nothing_owed
-  inbox.decide(person, @retracted, waits, now)
+  inbox.decide(person, @retracted, waits, now, max_lines)
 }
 
 // Whether an activity has waited enough, if it was the latest to arrive.

@@ -1,6 +1,7 @@
 import cli
 import io
 import sockets
+import ./digest { LineLimit }
 import ./dispatcher
 import ./inbox { Wait, Waits }
 import ./pace { Gap }
@@ -15,6 +16,7 @@ data Arguments {
   longest: Wait = 15m,     // the longest that any activity waits
   mention: Wait = 30s,     // the longest that a mention waits
   gap: Gap = 0s,           // the least time from a delivery to that person's next digest
+  max_lines: LineLimit?,   // the most lines in a digest, with the last standing for the rest
   remember: Wait = 168h,   // how long to remember what was read, retracted or sent
   jobs: Jobs = 4,          // how many senders may run at once
   timeout: Timeout = 30s,  // the time limit for each sender
@@ -43,6 +45,7 @@ fn main() -> u8 {
     },
     remember: given.remember,
     awaits_caught_up: given.await_caught_up,
+    max_lines: given.max_lines,
     senders: senders.Options {
       program: given.sender,
       max_running: given.jobs,

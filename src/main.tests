@@ -1233,3 +1233,42 @@ test "a bad pace is skipped, and changes nothing" with scenarios, Post = Deliver
     expect Post.all() == [digest_for_ann("Bob reacted to Trip photos", `["1"]`)]
   })
 }
+
+test "--max-lines is a whole number from 2 to 1000" with scenarios, Post = Deliveries {} {
+  at_noon(() => {
+    for limit in ["2", "1000"] {
+      expect run_command("{with_cat} --max-lines {limit}").exit_code == 0
+    }
+
+    for limit in ["1", "0", "-2", "1001", "2.5", "1e2", "many", "99999999999999999999"] {
+      ended = run_command("{with_cat} --max-lines {limit}")
+      expect ended.exit_code == 2 and ended.stderr.contains("--max-lines")
+    }
+  })
+}
+
+test "the closing line leaves out what's read or retracted, even between tries"
+    with scenarios, Post = Deliveries {} {
+  at_noon(() => {
+    process = start_command("--state s --sender flaky --max-lines 2")
+    for name in ["bob", "cy", "dee", "eve", "fay"] { process.type_text(did(name, post: name)) }
+    wait(150s)
+    process.type_text(retracts("bob") + ann_reads("fay"))
+    process.close_input()
+    expect process.wait_for_exit(5m) == 0
+    expect Post.all() == ["12:03:10 ann: cy reacted to cy; And more from 2 people on 2 posts"]
+  })
+}
+
+test "an earlier run's limit doesn't outlast it" with scenarios, Post = Deliveries {} {
+  at_noon(() => {
+    process = start_command("--state s --sender flaky --max-lines 2")
+    for name in ["bob", "cy", "dee"] { process.type_text(did(name, post: name)) }
+    wait(125s)
+    expect process.stderr().contains("exited with 7")
+    crash(process)
+
+    lines: List<Text> = ["bob reacted to bob", "cy reacted to cy", "dee reacted to dee"]
+    expect_digests("", [], [digest_for("ann", lines, ["bob", "cy", "dee"])])
+  })
+}

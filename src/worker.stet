@@ -3,6 +3,7 @@ import error
 import sockets { SignalQueue }
 import tasks
 import ./activity { PersonId }
+import ./digest { LineLimit }
 import ./dispatcher { Dispatcher }
 import ./events { Event }
 import ./inbox { Waits }
@@ -17,6 +18,7 @@ pub data Options {
   waits: Waits,
   remember: Duration,
   awaits_caught_up: Bool,
+  max_lines: LineLimit?,
   senders: senders.Options,
 }
 
@@ -38,6 +40,7 @@ type Worker {
   input: Input,
   remember: Duration,
   awaits_caught_up: Bool,
+  max_lines: LineLimit?,
   next_sweep: Moment,
   backlog_until: MonotonicTime?,
   // After a restart, old events are fed again before any that were missed. So the worker catches up
@@ -52,12 +55,12 @@ type Worker {
 // senders have finished. Returns false if it skipped a line. Fails if a feeder that it awaits dies.
 pub fn run(options: Options, signals: SignalQueue) -> Bool {
   // Starting a sender takes time, so there's a look at the input for each digest that's composed.
-  claim before Dispatcher.next_digest(_, _) {
+  claim before Dispatcher.next_digest(_, _, _) {
     Dispatcher.next_digest.calls.size < Worker.take_input.calls.size
   }
 
   // If it's to await the feeder, it composes nothing until this run's input has said `caught_up`.
-  claim before Dispatcher.next_digest(_, _) {
+  claim before Dispatcher.next_digest(_, _, _) {
     not options.awaits_caught_up or events.parse returned :caught_up
   }
 
@@ -84,6 +87,7 @@ pub fn run(options: Options, signals: SignalQueue) -> Bool {
     input: Input(),
     remember: options.remember,
     awaits_caught_up: options.awaits_caught_up,
+    max_lines: options.max_lines,
     next_sweep: Clock.now() + sweep_interval,
     backlog_until: Clock.monotonic() + backlog_pause,
     catch_up_until: Clock.monotonic(),
@@ -217,10 +221,10 @@ fn Worker.note_repeats(edit self, arrived: [Event]) -> Bool {
 
 fn Worker.start_due_digest(edit self) {
   // The clock is read afresh, since handling events takes time.
-  claim before Dispatcher.next_digest(_, now) { last Clock.now returned now }
+  claim before Dispatcher.next_digest(_, now, _) { last Clock.now returned now }
 
   if @next_start() is some(start) and start <= Clock.now() {
-    @senders.start(@dispatcher.next_digest(Clock.now()) else return)
+    @senders.start(@dispatcher.next_digest(Clock.now(), @max_lines) else return)
   }
 }
 

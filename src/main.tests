@@ -1272,3 +1272,85 @@ test "an earlier run's limit doesn't outlast it" with scenarios, Post = Deliveri
     expect_digests("", [], [digest_for("ann", lines, ["bob", "cy", "dee"])])
   })
 }
+
+// Something that user `actor` did to post `post`, for Ann.
+fn named(kind: Str, id: Int, actor: Int, post: Int) -> Text {
+  names = ["Bob", "Cy", "Dee", "Eve", "Fay", "Gus", "Hal"]
+  titles = ["Trip photos", "Plans", "Recipe", "Garden", "Quiz"]
+  head = json.object().put("type", kind).put("id", "{id}").put("to", "ann")
+  event = head.put("actor", "u{actor}").put("name", names[actor - 1])
+  event.put("post", "p{post}").put("title", titles[post - 1]).finish() + "\n"
+}
+
+fn one_on_each_post(kind: Str, posts: Size) -> List<Text> {
+  List.filled_by(posts, index => named(kind, index + 1, index + 1, index + 1))
+}
+
+test "a digest of just --max-lines lines stays as it is" with scenarios, Post = Deliveries {} {
+  lines: List<Text> = ["Bob reacted to Trip photos", "Cy reacted to Plans", "Dee reacted to Recipe"]
+  at_noon(() => {
+    expect_digests("--max-lines 3", one_on_each_post("reaction", 3), [
+      digest_for("ann", lines, ["1", "2", "3"]),
+    ])
+  })
+}
+
+test "with one line too many, the closing line stands for two"
+    with scenarios, Post = Deliveries {} {
+  lines: List<Text> = [
+    "Bob reacted to Trip photos",
+    "Cy reacted to Plans",
+    "And more from 2 people on 2 posts",
+  ]
+  at_noon(() => {
+    expect_digests("--max-lines 3", one_on_each_post("reaction", 4), [
+      digest_for("ann", lines, ["1", "2", "3", "4"]),
+    ])
+  })
+}
+
+test "a mention that came last keeps its line" with scenarios, Post = Deliveries {} {
+  input: List<Text> = [
+    named("reaction", id: 1, actor: 4, post: 3),
+    named("reaction", id: 2, actor: 5, post: 3),
+    named("reaction", id: 3, actor: 6, post: 4),
+    named("reaction", id: 4, actor: 7, post: 5),
+    named("comment", id: 5, actor: 2, post: 1),
+    named("comment", id: 6, actor: 1, post: 1),
+    named("mention", id: 7, actor: 3, post: 2),
+  ]
+  lines: List<Text> = [
+    "Dee mentioned you in Plans",
+    "Cy and 1 other commented on Trip photos",
+    "And more from 4 people on 3 posts",
+  ]
+  ids: List<ActivityId> = ["1", "2", "3", "4", "5", "6", "7"]
+  at_noon(() => expect_digests("--max-lines 3", input, [digest_for("ann", lines, ids)]))
+}
+
+test "a post with two lines left out is counted once" with scenarios, Post = Deliveries {} {
+  input: List<Text> = [
+    on_photos("reaction", 1, "Bob"),
+    on_photos("reaction", 2, "Cy"),
+    on_photos("comment", 3, "Dee"),
+    on_photos("mention", 4, "Eve"),
+  ]
+  lines: List<Text> = ["Eve mentioned you in Trip photos", "And more from 3 people on 1 post"]
+  at_noon(() => {
+    expect_digests("--max-lines 2", input, [digest_for("ann", lines, ["1", "2", "3", "4"])])
+  })
+}
+
+test "the limit is that of the run which composes, and what it left out isn't sent again"
+    with scenarios, Post = Deliveries {} {
+  mentions = one_on_each_post("mention", 3)
+  lines: List<Text> = ["Bob mentioned you in Trip photos", "And more from 2 people on 2 posts"]
+  at_noon(() => {
+    command = "{with_cat} --await-caught-up --max-lines 1000"
+    expect run_command(command, input: mentions.join("")).exit_code == 3 and Post.all().is_empty()
+    expect_digests("--max-lines 2", [], [digest_for("ann", lines, ["1", "2", "3"])])
+    expect_digests("--max-lines 2", mentions + [named("comment", id: 4, actor: 4, post: 4)], [
+      digest_for("ann", ["Eve commented on Garden"], ["4"]),
+    ])
+  })
+}

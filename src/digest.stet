@@ -59,15 +59,58 @@ spec fn reads_as(line: Text, words: [u8]) -> Bool {
   is_utf8(words) and words.size <= 1 << 48 and line == printf.replace_control_chars(words)
 }
 
-// Whether there's just one line for each kind of activity on each post, with the right count.
-pub spec fn summarizes(lines: [Text], activities: [Activity]) -> Bool {
+spec fn closing_wording(people: Int, posts: Int) -> [u8] {
   opaque
-  any firsts: List<Activity> {
-    is_permutation(firsts, openers(activities))
-      and lines.size == firsts.size
-      and every at, first in firsts {
-        reads_as(lines[at], wording(first, head_count(first, activities)))
-      }
+  "And more from ".bytes
+    + decimal_with_commas(people)
+    + (if people == 1 { " person on ".bytes } else { " people on ".bytes })
+    + decimal_with_commas(posts)
+    + (if posts == 1 { " post".bytes } else { " posts".bytes })
+}
+
+spec fn distinct_count(ids: [Text]) -> Int {
+  last = ids.last() else return 0
+  earlier = ids[..ids.size - 1]
+  distinct_count(earlier) + if earlier.has(last) { 0 } else { 1 }
+}
+
+// The closing line counts just the activities that share a line with none of `kept`.
+spec fn closing_line(kept: [Activity], activities: [Activity]) -> [u8] {
+  opaque
+  left_out = activities.filter(each => not kept.any(first => share_a_line(first, each)))
+  closing_wording(
+    distinct_count(left_out.map(each => each.actor)),
+    distinct_count(left_out.map(each => each.post)),
+  )
+}
+
+// Whether there's just one line for each kind of activity on each post, with the right count. If
+// those are over the limit, the last line stands for all that have no room. Mentions come first.
+pub spec fn summarizes(lines: [Text], activities: [Activity], max_lines: LineLimit?) -> Bool {
+  opaque
+  any firsts: List<Activity> { lays_out(lines, firsts, activities, max_lines) }
+}
+
+spec fn lays_out(
+  lines: [Text],
+  firsts: [Activity],
+  activities: [Activity],
+  max_lines: LineLimit?,
+) -> Bool {
+  kept = if max_lines is some(limit) and firsts.size > limit { limit - 1 } else { firsts.size }
+  is_permutation(firsts, openers(activities))
+    and has_mentions_first(firsts)
+    and lines.size == min(firsts.size, max_lines else firsts.size)
+    and (kept == firsts.size or lines[kept].bytes == closing_line(firsts[..kept], activities))
+    and every at in 0..kept {
+      reads_as(lines[at], wording(firsts[at], head_count(firsts[at], activities)))
+    }
+}
+
+spec fn has_mentions_first(firsts: [Activity]) -> Bool {
+  opaque
+  every at in 1..firsts.size {
+    firsts[at - 1].kind is :mention or firsts[at].kind is not :mention
   }
 }
 
@@ -75,24 +118,53 @@ pub spec fn summarizes(lines: [Text], activities: [Activity]) -> Bool {
 pub fn compose(to: PersonId, activities: [Activity], max_lines: LineLimit? = none) -> Digest {
   claim result.to == to and result.ids == activities.map(activity => activity.id)
   claim result.lines.is_empty() == activities.is_empty()
-  claim if max_lines is none { summarizes(result.lines, activities) }
+  claim summarizes(result.lines, activities, max_lines)
+  claim if max_lines is some(limit) { result.lines.size <= limit }
 
-  var crowds = gather(activities).values()
-  spec gathered = crowds
-  crowds.sort_by(crowd => Int(crowd.first.kind))
+  // No line but the closing one depends on the limit.
+  claim if max_lines is some(limit) and in_order(activities).size > limit {
+    result.lines.size == limit
+      and result.lines[..limit - 1] == in_order(activities)[..limit - 1].map(describe)
+  } else {
+    result.lines == in_order(activities).map(describe)
+  }
+
+  crowds = in_order(activities)
   lines = if max_lines is some(limit) and crowds.size > limit {
-    crowds[..limit - 1].map(describe) + [sum_up(crowds[limit - 1..])]
+    kept = crowds[..limit - 1]
+    prove kept.map(crowd => crowd.first) == crowds.map(crowd => crowd.first)[..limit - 1]
+    kept.map(describe) + [sum_up(kept, activities)]
   } else {
     crowds.map(describe)
   }
 
   spec firsts = crowds.map(crowd => crowd.first)
-  prove gathered.map(crowd => crowd.first) == openers(activities)
-  prove is_permutation(firsts, openers(activities))
-
-  prove every crowd in crowds { crowd.people.size == head_count(crowd.first, activities) }
+  prove lays_out(lines, firsts, activities, max_lines)
 
   Digest { to, lines, ids: activities.map(activity => activity.id) }
+}
+
+// A limit leaves a digest that fits as it is, and all but the last line of one that doesn't.
+pub proof fn limit_only_cuts(to: PersonId, activities: [Activity], limit: LineLimit) {
+  spec (whole, short) = (compose(to, activities), compose(to, activities, limit))
+  claim short.to == whole.to and short.ids == whole.ids
+  claim if whole.lines.size <= limit {
+    short.lines == whole.lines
+  } else {
+    short.lines.size == limit and short.lines[..limit - 1] == whole.lines[..limit - 1]
+  }
+}
+
+fn in_order(activities: [Activity]) -> List<Crowd> {
+  claim result.is_empty() == activities.is_empty()
+  claim is_permutation(result.map(crowd => crowd.first), openers(activities))
+  claim has_mentions_first(result.map(crowd => crowd.first))
+  claim every crowd in result { crowd.people.size == head_count(crowd.first, activities) }
+
+  var crowds = gather(activities).values()
+  prove crowds.map(crowd => crowd.first) == openers(activities)
+  crowds.sort_by(crowd => Int(crowd.first.kind))
+  crowds
 }
 
 fn gather(activities: [Activity]) -> Map<Topic, Crowd> {
@@ -156,13 +228,35 @@ fn describe(crowd: Crowd) -> Text {
   printf.replace_control_chars(line)
 }
 
-// The closing line, which stands for the crowds that get no line of their own.
-fn sum_up(left_out: [Crowd]) -> Text {
-  var people = Set<Text>(), posts = Set<Text>()
-  for crowd in left_out {
-    people.add_all(crowd.people)
-    posts.add(crowd.first.post)
+// The closing line, which stands for the activities that are in none of the `kept` crowds.
+fn sum_up(kept: [Crowd], activities: [Activity]) -> Text {
+  claim result.bytes == closing_line(kept.map(crowd => crowd.first), activities)
+
+  topics = Set.of(kept.map(crowd => topic_of(crowd.first)))
+  left_out = activities.filter(activity => not topics.has(topic_of(activity)))
+  spec firsts = kept.map(crowd => crowd.first)
+  prove every each: Activity {
+    topics.has(topic_of(each)) == firsts.any(first => share_a_line(first, each))
   }
 
-  "And more from {people.size.with_noun("person", "people")} on {posts.size.with_noun("post")}"
+  prove left_out == activities.filter(each => not firsts.any(first => share_a_line(first, each)))
+  people = count_distinct(left_out.map(activity => activity.actor))
+  posts = count_distinct(left_out.map(activity => activity.post))
+  line = "And more from {people.with_noun("person", "people")} on {posts.with_noun("post")}"
+  prove line.bytes == closing_wording(people, posts)
+  line
+}
+
+fn count_distinct(ids: [Text]) -> Int {
+  claim result == distinct_count(ids)
+
+  var seen = Set<Text>()
+  for at, id in ids {
+    invariant seen.size == distinct_count(ids[..at])
+    invariant every each: Text { seen.has(each) == ids[..at].has(each) }
+
+    seen.add(id)
+  }
+
+  seen.size
 }

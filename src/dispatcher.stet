@@ -129,6 +129,8 @@ pub fn Dispatcher.next_digest(edit self, now: Moment, max_lines: LineLimit? = no
     not @room.is_quiet(sent.to, now) and not sent.lines.is_empty()
   }
 
+  claim if result is some(sent) and max_lines is some(limit) { sent.lines.size <= limit }
+
   // It tells of all that's owed, and of nothing else.
   claim if result is some(sent) {
     every id in sent.ids { @room.owes(sent.to, id) }
@@ -136,7 +138,7 @@ pub fn Dispatcher.next_digest(edit self, now: Moment, max_lines: LineLimit? = no
 
   claim if result is some(sent) {
     sent.ids == @room.owed(sent.to).map(activity => activity.id)
-      and summarizes(sent.lines, @room.owed(sent.to))
+      and summarizes(sent.lines, @room.owed(sent.to), max_lines)
   }
 
   // Just that is noted as being with a sender.

@@ -389,6 +389,7 @@ pub fn Inbox.decide(
 
   claim if result is :ask_again_at(later) and quiet.is_in_calendar(now) { now < later }
   claim if result is :send(sent) { sent.to == to and not sent.lines.is_empty() }
+  claim if result is :send(sent) and max_lines is some(limit) { sent.lines.size <= limit }
   claim if result is :send(sent) {
     every id in sent.ids { @owes(id, retracted) }
   }
@@ -399,7 +400,7 @@ pub fn Inbox.decide(
     }
   }
 
-  claim if result is :send(sent) { digest.summarizes(sent.lines, @owed(retracted)) }
+  claim if result is :send(sent) { digest.summarizes(sent.lines, @owed(retracted), max_lines) }
   claim if result is :send(sent) { sent.ids == @owed(retracted).map(activity => activity.id) }
   claim if result is :nothing_owed {
     every id, _ in @held { not @owes(id, retracted) }

@@ -310,13 +310,14 @@ pub fn Mailroom.decide(
 
   claim if @is_quiet(person, now) { result is not :send(_) }
   claim if result is :send(sent) { sent.to == person and not sent.lines.is_empty() }
+  claim if result is :send(sent) and max_lines is some(limit) { sent.lines.size <= limit }
   claim if result is :send(sent) {
     every id in sent.ids { @owes(person, id) and not @has_dismissed(person, id) }
   }
 
   claim if result is :send(sent) {
     sent.ids == @owed(person).map(activity => activity.id)
-      and digest.summarizes(sent.lines, @owed(person))
+      and digest.summarizes(sent.lines, @owed(person), max_lines)
   }
 
   inbox = @inboxes.get(person) else return :nothing_owed

@@ -59,6 +59,13 @@ pub fn run(options: Options, signals: SignalQueue) -> Bool {
     Dispatcher.next_digest.calls.size < Worker.take_input.calls.size
   }
 
+  // No sender is given more lines than this run's limit, and no other limit is ever used.
+  claim before Senders.start(_, sent) {
+    if options.max_lines is some(limit) { sent.lines.size <= limit }
+  }
+
+  claim before Dispatcher.next_digest(_, _, max_lines) { max_lines == options.max_lines }
+
   // If it's to await the feeder, it composes nothing until this run's input has said `caught_up`.
   claim before Dispatcher.next_digest(_, _, _) {
     not options.awaits_caught_up or events.parse returned :caught_up
@@ -101,6 +108,7 @@ pub fn run(options: Options, signals: SignalQueue) -> Bool {
 
   while not worker.is_done() {
     invariant not worker.input.has_caught_up or events.parse returned :caught_up
+    invariant worker.max_lines == options.max_lines
     invariant not worker.is_stopping or SignalQueue.next returned some(_)
 
     worker.handle_next_events(signals)

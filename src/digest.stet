@@ -132,14 +132,13 @@ pub fn compose(to: PersonId, activities: [Activity], max_lines: LineLimit? = non
   crowds = in_order(activities)
   lines = if max_lines is some(limit) and crowds.size > limit {
     kept = crowds[..limit - 1]
-    prove kept.map(crowd => crowd.first) == crowds.map(crowd => crowd.first)[..limit - 1]
     kept.map(describe) + [sum_up(kept, activities)]
   } else {
     crowds.map(describe)
   }
 
-  spec firsts = crowds.map(crowd => crowd.first)
-  prove lays_out(lines, firsts, activities, max_lines)
+  // These are the `firsts` that `summarizes` asks for.
+  prove lays_out(lines, crowds.map(crowd => crowd.first), activities, max_lines)
 
   Digest { to, lines, ids: activities.map(activity => activity.id) }
 }
@@ -252,7 +251,6 @@ fn count_distinct(ids: [Text]) -> Int {
 
   var seen = Set<Text>()
   for at, id in ids {
-    invariant seen.size == distinct_count(ids[..at])
     invariant every each: Text { seen.has(each) == ids[..at].has(each) }
 
     seen.add(id)

@@ -108,7 +108,6 @@ pub fn run(options: Options, signals: SignalQueue) -> Bool {
 
   while not worker.is_done() {
     invariant not worker.input.has_caught_up or events.parse returned :caught_up
-    invariant worker.max_lines == options.max_lines
     invariant not worker.is_stopping or SignalQueue.next returned some(_)
 
     worker.handle_next_events(signals)

@@ -45,6 +45,17 @@ A pace applies at once to what's waiting, and outranks `--longest`. Quiet hours 
 - **With set times,** a digest goes once one has come after the arrival of something that's still owed. They replace `--settle`, `--longest` and `--gap`. `days` defaults to all of `mon` to `sun`. Times that are missed give one digest. A time that daylight saving skips comes when the clocks jump, and one that it repeats comes only the first time.
 - **A mention** gets through after `--mention`, or `--longest` if that's shorter, and takes all that's owed with it. With `"hold_mentions":true` it waits like the rest.
 
+## Long digests
+With `--max-lines N`, a digest of more than N lines keeps its first N − 1, so mentions are the last to be left out. One closing line stands for the rest. With `--max-lines 3`:
+
+```
+Dee mentioned you in Plans
+Cy and 1 other commented on Trip photos
+And more from 7 people on 3 posts
+```
+
+Those are the distinct people and posts of the left-out activity alone. `ids` still lists every activity, and all of it counts as delivered. The limit is that of the run which composes the digest.
+
 ## Options
 | Option | Default | Meaning |
 |-|-|-|
@@ -54,6 +65,7 @@ A pace applies at once to what's waiting, and outranks `--longest`. Quiet hours 
 | `--longest` | 15m | or when its oldest activity has waited this long, |
 | `--mention` | 30s | or when a mention in it has waited this long |
 | `--gap` | 0s | The gap of anyone who has no pace, up to 168h |
+| `--max-lines` | no limit | The most lines in a digest, from 2 to 1000 |
 | `--remember` | 168h | How long to remember the ids that were read, retracted or sent |
 | `--jobs` | 4 | How many senders may run at once |
 | `--timeout` | 30s | The time limit for each sender |
@@ -79,7 +91,7 @@ The numbers are those of the rules in NOTES.md. The proofs are about the events 
 1. Every digest that's handed to a sender was composed outside the quiet hours that its recipient chose last, by the latest reading of the clock. From when `caught_up` is acted on until a restart, no earlier hours are in force. Keeping their earlier hours while events are fed again is only tested. So are converting to local time, and stopping a sender when quiet hours begin.
 2. A digest covers no activity that's recorded as read, retracted or delivered, whichever event came first. Forgetting old ids never brings back or loses an activity that's held. Unless the clock is set back, an activity that comes again isn't taken for new until the worker forgets up to a time after it last came. Working out that time is only tested. The event loop goes round at least once for each digest. That it reads its input each time, and a backlog before composing, is only tested.
 3. A digest has at least one line.
-4. A digest has just one line for each kind of activity on each post. That line names the first person, and gives the number of distinct others, down to its text. The order of the lines, the three verbs and the JSON are only tested.
+4. A digest that fits has just one line for each kind of activity on each post. That line names the first person, and gives the number of distinct others, down to its text. A longer one has as many of those lines as there's room for, and a closing line with the numbers of distinct people and posts in just the activity that got no line, also down to its text. Mentions come first, and are left out last. The rest of the order, the three verbs and the JSON are only tested.
 5. No digest is composed until it's due, by the three waits or as in 10. Asking for a digest gives one whenever someone's is due, unless they're waiting for a sender or a retry, and the next alarm is never later than that. This covers the years 1970 to 9998, and assumes that working out local time doesn't panic. No event, delivery or forgetting makes a waiting person's alarm later. That the worker wakes for the alarm and asks, once it has a free job and isn't waiting for its feeder, is only tested. So is that other events never push the waits back.
 6. A digest covers all that its recipient is owed. Anyone who's owed anything has an alarm or a running sender, and a retry is never more than 15 minutes away. Only a signal or an error ends the worker while anything is owed. An event or a delivery is added to the journal before it's acted on. Recording how a sender ended is only tested, and so is recovery from crashes and failing disks. "Only once" depends on both.
 7. With `--await-caught-up`, no digest is composed until this run has parsed a line as `caught_up`. That digests go once it has is only tested.
@@ -88,7 +100,10 @@ The numbers are those of the rules in NOTES.md. The proofs are about the events 
 10. Unless a mention that's owed and let through has had its wait, no digest is composed before the gap has passed since the last recorded delivery, or a set time has come after the arrival of something that's owed. Only a person's own `pace` or `no_pace` changes their pace, and neither ends any quiet hours. Only a delivery starts a gap, and it's remembered for 168 hours. That paces and deliveries come back after a restart is only tested.
 11. Outside quiet hours, a digest is due as soon as its pace allows, or a mention that's let through has had its wait. It's then sent as in 5 and 6. The next set time is the first at which the zone's clocks show a listed time of a listed day, or jump past it. The zones' rules are taken on trust.
 12. With no pace and no gap, a digest is due just when one of the three waits has run out, outside quiet hours.
+13. No sender is given more lines than the limit that the worker was started with. That `--max-lines` sets it is only tested.
+14. Whatever the limit, a digest is due as in 5 and 10 to 12, and its `ids` are all that's owed, in order of arrival. What's only tested in 5 and 6 is only tested here too.
+15. A digest that fits has the same lines as with no limit, and a longer one has the same first N − 1.
 
 That a person has one sender process at a time is checked at run time, whenever one starts.
 
-Parsing, options, signals and the doubling of retries are also only tested. The tests compare the lines with a plain model's, and do the same for whole digests and their times, through changes of pace, failed senders, restarts and a clock that's set back. They also run the whole worker through power cuts, events that are fed again, and feeders that are late or die.
+Parsing, options, signals and the doubling of retries are also only tested. The tests compare the lines with a plain model's, and do the same for whole digests and their times, with and without a limit, through changes of pace, failed senders, restarts and a clock that's set back. They also run the whole worker through power cuts, events that are fed again, and feeders that are late or die.

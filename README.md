@@ -86,24 +86,31 @@ Without them the worker has to guess when it has caught up, and the guess has li
 - The pace that was fed last is in force, even if it's an old one that's fed again. So without `--await-caught-up`, an old pace can release a digest early.
 
 ## What's proved
-The numbers are those of the rules in NOTES.md. The proofs are about the events that the worker has read and still remembers.
+The numbers are those of the rules in NOTES.md. Several rules depend on these five jobs, which are only tested:
+- **Taking events in.** The proofs are about the events that the worker has acted on and still remembers. They don't show that it reads its input before composing, or acts on each event in it. A worker that holds a lot can miss a retraction or a receipt that came just before (see REVIEWS.md).
+- **Keeping activity in order of arrival.** That decides whose name a line shows, the order of `ids` and of the lines of each kind, and so which lines a limit leaves out.
+- **Working out the local time and day of the week.** The zones' rules are taken on trust.
+- **Getting back what was saved,** after a restart, a crash or a failing disk.
+- **Talking to the outside:** parsing, options, signals, exit codes, the JSON that a sender gets, and recording how a sender ended.
 
-1. Every digest that's handed to a sender was composed outside the quiet hours that its recipient chose last, by the latest reading of the clock. From when `caught_up` is acted on until a restart, no earlier hours are in force. Keeping their earlier hours while events are fed again is only tested. So are converting to local time, and stopping a sender when quiet hours begin.
-2. A digest covers no activity that's recorded as read, retracted or delivered, whichever event came first. Forgetting old ids never brings back or loses an activity that's held. Unless the clock is set back, an activity that comes again isn't taken for new until the worker forgets up to a time after it last came. Working out that time is only tested. The event loop goes round at least once for each digest. That it reads its input each time, and a backlog before composing, is only tested.
+Given those:
+
+1. No digest is composed during the quiet hours that its recipient chose last. From `caught_up` until a restart, no earlier hours are in force. Keeping earlier hours while events are fed again is only tested, and so is stopping a sender when quiet hours begin.
+2. A digest covers no activity that's recorded as read, retracted or delivered, whichever event came first. Forgetting old ids never brings back or loses an activity that's held. Unless the clock is set back, an activity that comes again isn't taken for new until its id is forgotten. That this takes `--remember` is only tested.
 3. A digest has at least one line.
-4. A digest that fits has just one line for each kind of activity on each post. That line names the first person, and gives the number of distinct others, down to its text. A longer one has as many of those lines as there's room for, and a closing line with the numbers of distinct people and posts in just the activity that got no line, also down to its text. Mentions come first, and are left out last. The rest of the order, the three verbs and the JSON are only tested.
-5. No digest is composed until it's due, by the three waits or as in 10. Asking for a digest gives one whenever someone's is due, unless they're waiting for a sender or a retry, and the next alarm is never later than that. This covers the years 1970 to 9998, and assumes that working out local time doesn't panic. No event, delivery or forgetting makes a waiting person's alarm later. That the worker wakes for the alarm and asks, once it has a free job and isn't waiting for its feeder, is only tested. So is that other events never push the waits back.
-6. A digest covers all that its recipient is owed. Anyone who's owed anything has an alarm or a running sender, and a retry is never more than 15 minutes away. Only a signal or an error ends the worker while anything is owed. An event or a delivery is added to the journal before it's acted on. Recording how a sender ended is only tested, and so is recovery from crashes and failing disks. "Only once" depends on both.
-7. With `--await-caught-up`, no digest is composed until this run has parsed a line as `caught_up`. That digests go once it has is only tested.
-8. With that option, the worker only ends without an error if it has read `caught_up` or a signal has come. Events are saved meanwhile, as in 6. That no id is forgotten meanwhile, and that the next run sends what was kept, are only tested.
-9. The worker never goes to sleep with an arrival or a delivery that's later than the time which it read at the start of that round. So, outside quiet hours, whatever is owed is due no later than if it had arrived then. Moving an inbox's arrivals back leaves its other arrivals' times, and their order, as they were. A retry is never further away than its own delay. That the worker looks at the clock within a minute, and that the wait for a backlog doesn't grow, are only tested.
-10. Unless a mention that's owed and let through has had its wait, no digest is composed before the gap has passed since the last recorded delivery, or a set time has come after the arrival of something that's owed. Only a person's own `pace` or `no_pace` changes their pace, and neither ends any quiet hours. Only a delivery starts a gap, and it's remembered for 168 hours. That paces and deliveries come back after a restart is only tested.
-11. Outside quiet hours, a digest is due as soon as its pace allows, or a mention that's let through has had its wait. It's then sent as in 5 and 6. The next set time is the first at which the zone's clocks show a listed time of a listed day, or jump past it. The zones' rules are taken on trust.
+4. A digest that fits has one line for each kind of activity on each post, which names one person and counts the distinct others. A longer one ends with a line that counts the distinct people and posts of just the left-out activity. Mentions come first, and are left out last. The wording is proved too. The three verbs, and that comments come before reactions, are only tested.
+5. No digest is composed until it's due, by the three waits or as in 10. When the worker looks for a digest, it finds one if anyone's is due, unless they're waiting for a sender or a retry. The time that it sets for its next look is never too late, and no event, delivery or forgetting puts off a waiting person's turn. That it does wake and look is only tested, and so is that other events never push the waits back. This covers the years 1970 to 9998.
+6. A digest covers all that its recipient is owed. Anyone who's owed anything has a running sender or a turn to come, and a retry is never more than 15 minutes away. Only a signal or an error ends the worker while anything is owed. An event or a delivery is handed to the journal before it's acted on. "Only once" and the doubling of retries are only tested.
+7. With `--await-caught-up`, no digest is composed until this run has read `caught_up`. That digests go once it has is only tested.
+8. With that option, the worker only ends without an error if it has read `caught_up` or a signal has come. That events are saved while it waits, that no id is forgotten meanwhile, and that the next run sends what was kept, are only tested.
+9. Before the worker sleeps, any arrival or delivery that lies in the future is moved to the present. So, outside quiet hours, whatever is owed is due no later than if it had just arrived. Other arrivals keep their times, and a retry is never further away than its own delay. That the worker looks at the clock within a minute, and that the wait for a backlog doesn't grow, are only tested.
+10. No digest is composed before the gap has passed since the last recorded delivery, or before a set time has come for something that's owed. The one exception is for a mention that's let through and has had its wait. Only a person's own `pace` or `no_pace` changes their pace, and neither ends any quiet hours. Only a delivery starts a gap, and it's remembered for 168 hours.
+11. Outside quiet hours, a digest is due as soon as a set time has come for it, or both the gap and one of the three waits have run out, or a mention that's let through has had its wait. It's then sent as in 5 and 6. A set time comes when local time first shows it or jumps past it.
 12. With no pace and no gap, a digest is due just when one of the three waits has run out, outside quiet hours.
-13. No sender is given more lines than the limit that the worker was started with. That `--max-lines` sets it is only tested.
-14. Whatever the limit, a digest is due as in 5 and 10 to 12, and its `ids` are all that's owed, in order of arrival. What's only tested in 5 and 6 is only tested here too.
-15. A digest that fits has the same lines as with no limit, and a longer one has the same first N − 1.
+13. No sender is given more lines than the worker's limit.
+14. Whatever the limit, a digest is due as in 5 and 10 to 12, and its `ids` are just those that are owed.
+15. Given the same activity in the same order, a digest that fits has the same lines as with no limit, and a longer one has the same first N − 1.
 
 That a person has one sender process at a time is checked at run time, whenever one starts.
 
-Parsing, options, signals and the doubling of retries are also only tested. The tests compare the lines with a plain model's, and do the same for whole digests and their times, with and without a limit, through changes of pace, failed senders, restarts and a clock that's set back. They also run the whole worker through power cuts, events that are fed again, and feeders that are late or die.
+The tests compare the lines with a plain model's, and do the same for whole digests and their times, with and without a limit, through changes of pace, failed senders, restarts and a clock that's set back. They also run the whole worker through power cuts, events that are fed again, and feeders that are late or die.

@@ -45,3 +45,73 @@ README.md or NOTES.md allows each of these. I saw each one, and each could hurt 
 - **Size:** a 100 MB title, a 1.2 GB folder, a receipt of 500,000 ids, 1,440 set times and 300,000 settings each took under 30 s. So did digests for 20,000 people.
 
 I didn't try setting the clock, a real change of daylight saving time, a power cut or the hourly forgetting.
+
+## 2027-01-07, a second review, at 13b0054
+
+I looked where the first review didn't, mostly by tracing the built worker and answering its clock calls with a made-up time. The machine's own clock was never set. The bugs are worst first.
+
+### Bug 1: a restart takes minutes once the worker has been up for some weeks
+**Input.** Give 1,000,000 people `quiet_hours`. Leave the worker up with its default options, and feed it 40 comments for 5 of them each hour. Then restart it with `--mention 0s --await-caught-up`, and feed it a mention and `caught_up`.
+
+**Right answer.** The mention goes after about as long as it takes to load that much. A folder that got the same settings and as many comments and digests within minutes opened in 16 s.
+
+**What it did.** Nobody got anything for over three minutes, and nothing was logged. The next restart was just as slow.
+
+| Days up, by the made-up clock | 0 | 30 | 60 | 90 |
+|-|-|-|-|-|
+| Real seconds until the mention went | 13 | 66 | 138 | 199 |
+
+With 300,000 people and no activity at all, 90 days took a restart from 4 s to 63 s. Short runs show it too, on a small scale and with the real clock. This bash script takes five minutes. Its last run took 0.88 s and its first 0.16 s, though nothing was added between them.
+
+```sh
+seq 20000 | sed 's/.*/{"type":"quiet_hours","person":"p&","from":"22:00","until":"07:00","zone":"UTC"}/' |
+  "$PROGRAM" --state s --sender cat
+run() { echo '{"type":"caught_up"}' | "$PROGRAM" --state s --sender cat; }
+time run; for _ in $(seq 600); do run; done; time run
+```
+
+### Bug 2: a busy worker lets a digest into quiet hours, and repeats one that was delivered before them
+**Input.** Run this in an empty folder. It takes a minute, by the real clock. Bob's sender needs 1 s, and starts 0.5 s before his quiet hours. Ann's large digest is due just after it has started.
+
+```sh
+printf '#!/bin/sh\nto=$(cut -c8-10); sleep 1; date -u +"sent to $to at %%T.%%3N"\n' > send; chmod +x send
+t=$(($(date +%s) + 40)); at() { date -u -d "@$((t + $1)).$2" +%T.%3N; }
+quiet=$(at 1 0); echo "quiet from $quiet"
+{ echo '{"type":"pace","person":"bob","zone":"UTC","at":["'$(at 0 5)'"]}'
+  echo '{"type":"pace","person":"ann","zone":"UTC","at":["'$(at 0 8)'"]}'
+  echo '{"type":"quiet_hours","person":"bob","zone":"UTC","from":"'$quiet'","until":"'$(at 9 0)'"}'
+  echo '{"type":"comment","id":"c","to":"bob","actor":"cy","post":"q"}'
+  seq 3000000 | sed 's/.*/{"type":"reaction","id":"&","to":"ann","actor":"u&","post":"p"}/'
+} | "$PROGRAM" --state s --sender ./send
+```
+
+**Right answer.** Bob's sender is killed when his quiet hours begin, and he gets one digest after them (SPEC.md, and rule 1 of NOTES.md). With `quiet=$(at 2 0)`, it exits with 0 half a second before they begin, so he gets just that digest (rule 6).
+
+**What it did.** It delivered to Bob 0.5 s into his quiet hours, and again after them. With `quiet=$(at 2 0)`, it logged `the sender for bob was stopped` of a sender that had already succeeded, and he got the digest twice. Each happened both times that I ran it, and the first also with 2,000,000 reactions. The first was right with 1,000,000, and both were with 1,000.
+
+### Bug 3: the hourly forgetting stops after the clock is set back
+**Input.** Start with `--remember 1h`, and set the clock back a day. Two minutes later feed `{"type":"retraction","id":"1"}`, and five hours after that a comment with that id.
+
+**Right answer.** The comment is sent, as it is when the clock is left alone. NOTES.md says that old ids are forgotten "after each hour of running", and that an activity then counts as new.
+
+**What it did.** It dropped the comment, and logged nothing. It did the same with the default `--remember`, a step back of 30 days and a comment 9 days later. The harm is small, unless ids are used again or memory is short.
+
+### For the owner to decide
+README.md or NOTES.md allows each of these, or doesn't cover it. I saw each one.
+
+11. **A clock that's wrong for a moment ends every pace's wait.** I restarted the worker with `--await-caught-up` and the clock in 2020, and put the clock right 10 s later, before `caught_up`. A digest with a gap of 168h went 19 minutes after the last one, and a Monday digest went on a Thursday. Should a large step back be treated as a fault?
+12. **A clock that jumps 8 days ahead and back wipes the remembered ids.** An activity that was delivered 12 minutes earlier was sent again when it was fed again.
+13. **Forgetting can end the quiet hours that were kept from a restart.** With `--remember 3h`, feed `no_quiet_hours` at 20:00, hours of 22:00 to 07:00 at 20:01, and a comment at 22:01. Restart at 22:15 without `--await-caught-up`, with a feeder that dies after repeating the first event. The digest went at 23:15. README.md says that an old setting doesn't lift quiet hours, but NOTES.md allows this.
+14. **A sender isn't stopped for quiet hours while the worker is paused,** as by Ctrl-Z. Nor is it stopped for hours that are fed after SIGTERM. It delivered during them in both cases.
+15. **A sender that's missing for a moment, as in a deploy, ends the worker with 3.** That cuts off the other senders, so one that had delivered but not yet exited was repeated in the next run.
+16. **A worker that's stopped by a signal more often than hourly never forgets.** After seven runs of 50 minutes with `--remember 1h`, it still dropped an activity that was retracted in the first.
+
+### What else I tried, and found no bug in
+- **Daylight saving:** 2,380 digests matched a model of my own in their ids, and to 0.1 s in their times. The 150 drawn runs had quiet hours, gaps and set times close to a change of the clocks, with kills, restarts and snapshots. They drew from 18 dates in 12 zones, with changes of 30 minutes, of 2 hours, at midnight and in 2041, a leap day and January 2038.
+- **Setting the clock:** back during a wait or a retry, back into and out of quiet hours, and forward into them while a sender runs.
+- **Forgetting:** just before and after 168h, and while a pace holds activity for longer than `--remember`.
+- **The disk:** 516 runs with a kill, a full disk or an I/O error at a chosen write, sync or truncation, including those of a snapshot. Each folder opened again, and feeding the events again lost nothing and sent nothing that was retracted.
+- **Older folders:** those of five earlier builds, with and without a snapshot, gave the right digest at the right time.
+- **Running it:** 2,000 jobs, more jobs than open files, SIGTERM in a flood of input, a pause that outlasts `--timeout`, a closed input or output, and the sender's environment. Also Unicode line separators in names, and odd times and zones.
+
+I didn't try a real power cut, or settle the 13 zones that the first review left open.

@@ -1,7 +1,9 @@
 // These tests run the real main on a simulated machine, with `fake_sender` as its sender.
 import json
 import tasks
-import server/scenarios { CommandResult, HostProcess, move_clock, run_command, start_command, wait }
+import server/scenarios {
+  CommandResult, HostProcess, move_clock, run_command, set_disk_fault, start_command, wait,
+}
 import ./activity { Activity, ActivityId, Kind }
 import ./digest { Digest }
 import ./helpers { plain_lines, utc }
@@ -1352,5 +1354,36 @@ test "the limit is that of the run which composes, and what it left out isn't se
     expect_digests("--max-lines 2", mentions + [named("comment", id: 4, actor: 4, post: 4)], [
       digest_for("ann", ["Eve commented on Garden"], ["4"]),
     ])
+  })
+}
+
+test "what's dismissed while the worker records a delivery stays out of the next digest"
+    with scenarios, Post = Deliveries {} {
+  dismissal = each(retracts("cy"), ann_reads("cy"))
+  at_noon(() => {
+    process = start_command("--state s --sender slow --jobs 1 --settle 0s")
+    process.type_text(did("dee", to: "al") + did("cy"))
+    wait(19s)
+    set_disk_fault(:slow(2s))
+    wait(2s)
+    process.type_text(dismissal)
+    wait(1m)
+    expect Post.all() == ["12:00:20 al: dee reacted to Trip"]
+  })
+}
+
+const backlog = retracts("x".repeat(200_000))
+
+test "a pause doesn't use up the wait for a backlog" with scenarios, Post = Deliveries {} {
+  at_noon(() => {
+    process = start_command("--state s --sender send --settle 1s")
+    process.type_text(did("cy"))
+    wait(500ms)
+    process.signal(:stop)
+    process.type_text(backlog + retracts("cy"))
+    wait(7s)
+    process.signal(:cont)
+    wait(1m)
+    expect Post.all() == []
   })
 }

@@ -1,5 +1,6 @@
 // These tests run the real main on a simulated machine, with `fake_sender` as its sender.
 import json
+import sim
 import tasks
 import server/scenarios {
   CommandResult, HostProcess, move_clock, run_command, set_disk_fault, start_command, wait,
@@ -1385,5 +1386,64 @@ test "a pause doesn't use up the wait for a backlog" with scenarios, Post = Deli
     process.signal(:cont)
     wait(1m)
     expect Post.all() == []
+  })
+}
+
+type Tenths = Int where 0 <= it <= 80
+
+type Jolt =
+  | act(to_ann: Bool)
+  | retract(u8)
+  | read(u8)
+  | idle(Tenths)
+  | pause
+  | resume
+  | disk(Tenths)
+
+type Jolts = List<Jolt> where it.size <= 16
+
+// One backlog comes before the dismissals from `backlog_at` on. It's too short to be a flood.
+test "however the worker is held up, nothing that's been dismissed is sent, and all else is" (
+  jolts: Jolts,
+  backlog_at: Tenths,
+  settles: Bool,
+) with scenarios, Post = Deliveries {} {
+  sim.set_max_delay(0ms)  // A sender then has its digest in the instant that it's composed.
+  at_noon(() => {
+    settle = if settles { 2s } else { 0s }
+    process = start_command("--state s --sender cat --jobs 1 --settle {settle}")
+    var story = Story {}, has_backlog = true
+    wait(2s)
+    for index, jolt in [Jolt.act(false), Jolt.act(true)] + jolts {
+      match jolt {
+        :act(to_ann) => {
+          id = "<{story.ids.size}>"
+          story.ids.push(id)
+          process.type_text(did(id, to: if to_ann { "ann" } else { "al" }, post: id))
+        }
+        :retract(which) | :read(which) => {
+          id = story.ids[Int(which) % story.ids.size]
+          _ = story.dismissed.get_or_insert(id, times_told(id))
+          if has_backlog and index >= backlog_at {
+            process.type_text(backlog)
+            has_backlog = false
+          }
+
+          receipts = ann_reads(id) + ann_reads(id).replace("ann", "al")
+          process.type_text(if jolt is :read(_) { receipts } else { retracts(id) })
+        }
+        :idle(tenths) => wait(100ms * tenths)
+        :pause => process.signal(:stop)
+        :resume => process.signal(:cont)
+        :disk(tenths) => set_disk_fault(:slow(100ms * tenths), optional: true)
+      }
+
+      wait(103ms)  // It's odd so that no line comes in that instant.
+    }
+
+    process.signal(:cont)
+    process.close_input()
+    expect process.wait_for_exit(10m) == 0
+    for id in story.ids { expect times_told(id) == (story.dismissed.get(id) else 1) }
   })
 }

@@ -2,7 +2,7 @@
 
 ## Rules that must always hold
 1. Nothing is sent to me during my quiet hours, not even a mention.
-2. A digest never tells me of something that I had read, or that was retracted, before it was composed.
+2. A digest never tells me of something that I had read, or that was retracted, before it was composed, however busy the worker is. Once it has caught up, a flood is the only exception.
 3. I never get an empty digest.
 4. A count is of distinct people, however many times each one acted.
 5. My digest is held while activity goes on, but no longer than the longest wait, or the shorter one if I was mentioned. A pace or `--gap` comes before this.
@@ -43,6 +43,8 @@
 - When every job is busy, people wait their turn, and a mention doesn't jump the queue. A restart begins that queue afresh.
 - A person has one sender at a time. What arrives meanwhile goes in their next digest.
 - A failed digest is composed afresh after 10 seconds. That doubles with each failure, up to 15 minutes, and the worker never gives up. A restart tries at once.
-- A digest that's due waits up to 5 more seconds while a backlog of input is being read, since that may retract part of it. For 5 seconds after a restart with digests waiting, any input counts as a backlog until it pauses for a second. Each old activity that's fed again starts those 5 seconds afresh, until a new one comes. After `caught_up`, only a real backlog counts. With `--await-caught-up`, what's overdue by then gets its 5 seconds from then.
+- A digest allows for every event that was waiting in the input before it was composed, so one that's due waits while a backlog is read. A flood is a backlog that lasts for 5 seconds of reading, counted from when the worker was to look at that person's inbox. The digest then goes, after one more read.
+- Those seconds include saving the events, and waiting for more of a backlog. Other work doesn't count. No one step counts for more than 0.1 s, so nor does a pause.
+- After 4 KB has come at once, there's a backlog until a smaller piece comes or the input pauses for a second. There's also one while events that bear on the next digest come faster than they can be saved. For 5 seconds after a restart with digests waiting, any input counts as a backlog until it pauses for a second. Each old activity that's fed again starts those 5 seconds afresh, until a new one comes. After `caught_up`, only a real backlog counts. With `--await-caught-up`, what's overdue by then gets its 5 seconds from then.
 - Blank lines and unknown members are ignored. A bad line is logged with its number.
 - Only one worker can use a state folder at a time.

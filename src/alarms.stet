@@ -17,6 +17,10 @@ pub fn Alarms.new() -> Alarms {
 
 pub fn Alarms.time_for(self, person: PersonId) -> Moment? { @by_person.get(person) }
 
+pub fn Alarms.has_rung(self, person: PersonId, now: Moment) -> Bool {
+  @time_for(person) is some(at) and at <= now
+}
+
 // Sets a person's alarm, unless they have an earlier one.
 pub fn Alarms.ring_by(edit self, person: PersonId, at: Moment) {
   claim @time_for(person) == min(at, (old self).time_for(person) else at)
@@ -51,22 +55,11 @@ pub fn Alarms.earliest(self) -> Moment? {
   (try @by_time.first()).key.0
 }
 
-// Removes the earliest alarm if it's due, and returns whose it was.
-pub fn Alarms.pop_due(edit self, now: Moment) -> PersonId? {
-  claim if result is some(person) { (old self).time_for(person) is some(at) and at <= now }
+// Whose alarm is the earliest.
+pub fn Alarms.first_in_line(self) -> PersonId? {
   claim every person: PersonId {
-    @time_for(person) == if result == person { none } else { (old self).time_for(person) }
+    if @time_for(person) is some(at) { result is some(first) and @has_rung(first, at) }
   }
 
-  // An alarm that's due is only passed over for one that's at least as early.
-  claim every person: PersonId {
-    if @time_for(person) is some(at) and at <= now {
-      result is some(chosen) and (old self).time_for(chosen) is some(first) and first <= at
-    }
-  }
-
-  if (try @earliest()) > now { return none }
-  (_, person) = (try @by_time.pop_first()).key
-  @by_person.swap_remove(person)
-  person
+  (try @by_time.first()).key.1
 }

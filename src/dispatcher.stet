@@ -52,6 +52,13 @@ spec fn Dispatcher.is_ready(self, person: PersonId, at: Moment) -> Bool {
     and not (@agenda.retries.get(person) is some(retry) and at < retry.at)
 }
 
+spec fn Dispatcher.is_first_ready(self, at: Moment) -> Bool {
+  @first_in_line() is some(person)
+    and @room.is_due(person, @waits, at)
+    and not @sending.has(person)
+    and @agenda.alarms.has_rung(person, at)
+}
+
 pub fn Dispatcher.new(take room: Mailroom, waits: Waits, now: Moment) -> Dispatcher {
   claim identical(result.room, old room) and result.waits == waits
   claim result.sending.is_empty() and result.agenda.retries.is_empty()
@@ -115,14 +122,27 @@ pub fn Dispatcher.apply(edit self, change: Change, now: Moment) {
   }
 }
 
-// Composes a digest that's due. Report how it went with a `:delivered` change or `retry_later`.
+// Whose alarm is the earliest.
+pub fn Dispatcher.first_in_line(self) -> PersonId? { @agenda.alarms.first_in_line() }
+
+// Composes the digest of whoever is first in line, if it's due. Report how it went with a
+// `:delivered` change or `retry_later`. Otherwise it only moves the line on, since that can take
+// long enough for a retraction to come.
 pub fn Dispatcher.next_digest(edit self, now: Moment, max_lines: LineLimit? = none) -> Digest? {
   claim identical(@room, old @room)
 
-  // There's a digest whenever anyone's is ready, and never before it's due.
-  claim every person: PersonId {
-    if is_in_calendar(now) and (old self).is_ready(person, now) { result is not none }
+  // Whenever anyone's digest is ready, this call or the next gives one, and never before it's due.
+  claim if is_in_calendar(now) and old @clock <= now and (old self).is_first_ready(now) {
+    result is not none
   }
+
+  claim every person: PersonId {
+    if is_in_calendar(now) and (old self).is_ready(person, now) {
+      result is not none or (@clock == now and @is_first_ready(now))
+    }
+  }
+
+  claim if result is some(sent) { (old self).first_in_line() == sent.to }
 
   claim if result is some(sent) { @room.is_due(sent.to, @waits, now) }
   claim if result is some(sent) {
@@ -151,9 +171,12 @@ pub fn Dispatcher.next_digest(edit self, now: Moment, max_lines: LineLimit? = no
     }
   }
 
+  var is_first = @clock <= now  // A clock that's set back may change the order.
   @set_clock(now)
   spec before = self
-  while @agenda.alarms.pop_due(now) is some(person) {
+  while @first_in_line() is some(person) and @agenda.alarms.has_rung(person, now) {
+    invariant is_first or old @clock > now or not (old self).is_first_ready(now)
+    invariant if is_first { identical(@agenda, old @agenda) }
     invariant every other: PersonId {
       if before.is_ready(other, now) { @is_ready(other, now) }
     }
@@ -170,11 +193,24 @@ pub fn Dispatcher.next_digest(edit self, now: Moment, max_lines: LineLimit? = no
       }
     }
 
-    if @sending.has(person) { continue }  // The end of that delivery sets another alarm.
-    match @room.decide(person, @waits, now, max_lines) {
-      :nothing_owed => @agenda.retries.swap_remove(person)
-      :ask_again_at(later) => @agenda.alarms.ring_by(person, later)
+    may_compose = replace(edit is_first, false)
+    if @sending.has(person) {
+      @agenda.alarms.cancel(person)  // The end of that delivery sets another alarm.
+      continue
+    }
+
+    match @room.decide(person, @waits, now, max_lines, may_compose) {
+      :nothing_owed => {
+        @agenda.alarms.cancel(person)
+        @agenda.retries.swap_remove(person)
+      }
+      :ask_again_at(later) => {
+        @agenda.alarms.cancel(person)
+        @agenda.alarms.ring_by(person, later)
+      }
+      :due => return none
       :send(digest) => {
+        @agenda.alarms.cancel(person)
         @sending[person] = Receipt { person, ids: digest.ids }
         return digest
       }

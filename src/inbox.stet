@@ -20,7 +20,8 @@ pub fn Waits.longest_for(self, kind: Kind) -> Duration {
 // The ids of activities that are not to be sent, each with the time at which that became known.
 pub type Dismissals = Map<Text, Moment>
 
-pub type Verdict = nothing_owed | ask_again_at(Moment) | send(Digest)
+// `:due` takes the place of `:send` for a caller that doesn't want the digest composed yet.
+pub type Verdict = nothing_owed | ask_again_at(Moment) | due | send(Digest)
 
 data Held { activity: Activity, arrived: Moment }
 
@@ -47,6 +48,8 @@ pub fn Inbox.is_unused(self, now: Moment) -> Bool {
   if @pace is not none or (@last_delivery is some(at) and now < at + longest_gap) { return false }
   @held.is_empty() and @seen.is_empty() and @quiet_hours is none and @guard.is_unused()
 }
+
+pub fn Inbox.holds(self, id: Str) -> Bool { @held.has(id) }
 
 pub fn Inbox.has_seen(self, id: Str) -> Bool { @seen.has(id) }
 
@@ -377,8 +380,10 @@ pub fn Inbox.decide(
   waits: Waits,
   now: Moment,
   max_lines: LineLimit? = none,
+  may_compose: Bool = true,
 ) -> Verdict {
-  claim (result is :send(_)) == @is_due(retracted, waits, now)
+  claim (result is :send(_)) == (may_compose and @is_due(retracted, waits, now))
+  claim (result is :due) == (not may_compose and @is_due(retracted, waits, now))
 
   // There's no need to ask any sooner than it says.
   claim if result is :ask_again_at(later) {
@@ -416,6 +421,7 @@ pub fn Inbox.decide(
   owed = @held.values().filter(item => not is_dismissed(item.activity.id, @seen, retracted))
   due = @first_deadline(owed, waits) else return :nothing_owed
   if now < due { return :ask_again_at(due) }
+  if not may_compose { return :due }
   :send(digest.compose(to, owed.map(item => item.activity), max_lines))
 }
 

@@ -295,11 +295,13 @@ pub fn Mailroom.decide(
   waits: Waits,
   now: Moment,
   max_lines: LineLimit? = none,
+  may_compose: Bool = true,
 ) -> Verdict {
-  claim (result is :send(_)) == @is_due(person, waits, now)
+  claim (result is :send(_)) == (may_compose and @is_due(person, waits, now))
+  claim (result is :due) == (not may_compose and @is_due(person, waits, now))
   claim every at: Moment {
     if quiet.is_in_calendar(at) and now <= at and @is_due(person, waits, at) {
-      result is :send(_) or (result is :ask_again_at(later) and later <= at)
+      result is :send(_) | :due or (result is :ask_again_at(later) and later <= at)
     }
   }
 
@@ -321,7 +323,7 @@ pub fn Mailroom.decide(
   }
 
   inbox = @inboxes.get(person) else return :nothing_owed
-  inbox.decide(person, @retracted, waits, now, max_lines)
+  inbox.decide(person, @retracted, waits, now, max_lines, may_compose)
 }
 
 // Whether an activity has waited enough, if it was the latest to arrive.
@@ -352,6 +354,23 @@ pub fn Mailroom.knows(self, activity: Activity) -> Bool {
 
   @retracted.has(activity.id)
     or (@inboxes.get(activity.to) is some(inbox) and inbox.knows(activity.id))
+}
+
+// Whether this event could change what a person is told, or when.
+pub fn Mailroom.bears_on(self, event: Event, person: PersonId) -> Bool {
+  claim every id: Text {
+    change = Change.received(event)
+    if change.brings(person, id) or (change.dismisses(person, id) and @owes(person, id)) { result }
+  }
+
+  match event {
+    :activity(activity) => activity.to == person
+    :retraction(retraction) => @inboxes.get(person) is some(inbox) and inbox.holds(retraction.id)
+    :receipt(receipt) => receipt.person == person
+    :preference(chosen) => chosen.person == person
+    :pace(chosen) => chosen.person == person
+    :caught_up => true
+  }
 }
 
 // The hours that a person chose last.

@@ -1361,6 +1361,7 @@ test "the limit is that of the run which composes, and what it left out isn't se
 test "what's dismissed while the worker records a delivery stays out of the next digest"
     with scenarios, Post = Deliveries {} {
   dismissal = each(retracts("cy"), ann_reads("cy"))
+  sim.set_max_delay(0ms)  // Like a real read, a fake one then needs no wait for what's there.
   at_noon(() => {
     process = start_command("--state s --sender slow --jobs 1 --settle 0s")
     process.type_text(did("dee", to: "al") + did("cy"))
@@ -1445,5 +1446,44 @@ test "however the worker is held up, nothing that's been dismissed is sent, and 
     process.close_input()
     expect process.wait_for_exit(10m) == 0
     for id in story.ids { expect times_told(id) == (story.dismissed.get(id) else 1) }
+  })
+}
+
+test "each digest gets its own five seconds of a flood, and a pause isn't part of them"
+    with scenarios, Post = Deliveries {} {
+  at_noon(() => {
+    process = start_command("--state s --sender send --settle 1s")
+    for tick in 0..40 {
+      if tick is 0 | 6 {
+        process.type_text(did("cy", to: if tick == 0 { "al" } else { "ann" }))
+      }
+
+      if tick is 14 | 28 {
+        process.signal(if tick == 14 { :stop } else { :cont })
+      }
+
+      if not 14 <= tick < 28 { process.type_text(retracts("x".repeat(5000))) }
+      wait(500ms)
+    }
+
+    // Hers was due at 12:00:04, and the pause was from 12:00:07 to 12:00:14.
+    expect Post.all() == ["12:00:06 al: cy reacted to Trip", "12:00:16 ann: cy reacted to Trip"]
+  })
+}
+
+test "a trickle for others that outruns the disk holds no digest up"
+    with scenarios, Post = Deliveries {} {
+  sim.set_max_delay(0ms)
+  at_noon(() => {
+    process = start_command("--state s --sender send --settle 1h --mention 1s")
+    process.type_text(did("cy", "mention"))
+    wait(100ms)
+    set_disk_fault(:slow(50ms))
+    for index in 0..100 {
+      process.type_text(did("fan{index}", to: "al") + retracts("other"))
+      wait(20ms)
+    }
+
+    expect Post.all() == ["12:00:01 ann: cy mentioned you in Trip"]
   })
 }

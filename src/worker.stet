@@ -3,6 +3,7 @@ import error
 import sockets { SignalQueue }
 import tasks
 import ./activity { PersonId }
+import ./backlog { Backlog }
 import ./digest { LineLimit }
 import ./dispatcher { Dispatcher }
 import ./events { Event }
@@ -26,25 +27,23 @@ const chunk_bytes = 65_536
 const sweep_interval = 1h
 const longest_sleep = 1m  // The clock may be set, in either direction, during a sleep.
 
-// Unread input may retract what's due. So at the start, and after a chunk that suggests a backlog
-// by its size or by coming while the worker catches up, digests wait for a pause in the input. A
-// flood of new events can only delay them so much.
+// A chunk suggests a backlog by its size, or by coming while the worker catches up.
 const backlog_bytes = 4096
-const backlog_pause = 1s
-const max_backlog_delay = 5s
+const catch_up_time = 5s
 
 type Worker {
   journal: Journal,
   dispatcher: Dispatcher,
   senders: Senders,
   input: Input,
+  unsaved: List<Event> = [],  // These have been read, but not yet acted on.
   remember: Duration,
   awaits_caught_up: Bool,
   max_lines: LineLimit?,
   next_sweep: Moment,
-  backlog_until: MonotonicTime?,
+  backlog: Backlog,
   // After a restart, old events are fed again before any that were missed. So the worker catches up
-  // for `max_backlog_delay` from the restart, and from each old activity until a new one comes.
+  // for `catch_up_time` from the restart, and from each old activity until a new one comes.
   // That's a guess, which `caught_up` ends.
   catch_up_until: MonotonicTime,
   expects_repeats: Bool = false,
@@ -96,18 +95,19 @@ pub fn run(options: Options, signals: SignalQueue) -> Bool {
     awaits_caught_up: options.awaits_caught_up,
     max_lines: options.max_lines,
     next_sweep: Clock.now() + sweep_interval,
-    backlog_until: Clock.monotonic() + backlog_pause,
+    backlog: Backlog(Clock.monotonic()),
     catch_up_until: Clock.monotonic(),
   }
 
   if has_waiting_digests {
     worker.commit([:restarted], Clock.now())
-    worker.catch_up_until = Clock.monotonic() + max_backlog_delay
+    worker.catch_up_until = Clock.monotonic() + catch_up_time
     worker.expects_repeats = true
   }
 
   while not worker.is_done() {
     invariant not worker.input.has_caught_up or events.parse returned :caught_up
+    invariant Dispatcher.next_digest.calls.size <= Worker.take_input.calls.size
     invariant not worker.is_stopping or SignalQueue.next returned some(_)
 
     worker.handle_next_events(signals)
@@ -134,9 +134,17 @@ fn Worker.next_start(self) -> Moment? {
   if @is_stopping or @dispatcher.sending.size >= @senders.options.max_running { return none }
   if @is_awaiting_feeder() { return none }
   alarm = try @dispatcher.next_alarm()
-  pause_ends = on_wall_clock(@backlog_until else return alarm)
-  catch_up_ends = on_wall_clock(@catch_up_until)
-  min(max(alarm, pause_ends), max(alarm + max_backlog_delay, catch_up_ends))
+  if @backlog.next_wait(Clock.monotonic()) is not none and not @has_outwaited_flood() {
+    return none
+  }
+
+  alarm
+}
+
+// Whether a flood has held up whoever is first in line for as long as it may.
+fn Worker.has_outwaited_flood(self) -> Bool {
+  released_until = @backlog.released_until() else return false
+  @dispatcher.next_alarm() is some(alarm) and alarm <= on_wall_clock(released_until)
 }
 
 fn on_wall_clock(at: MonotonicTime) -> Moment { Clock.now() + (at - Clock.monotonic()) }
@@ -153,6 +161,7 @@ fn Worker.handle_next_events(edit self, signals: SignalQueue) {
   nap = (@next_wake(now) - Clock.now()).clamp(0s, longest_sleep)
 
   wants_input = not @input.has_ended and not @is_stopping
+  wait_began = Clock.monotonic()
   (_, _, reading, signal) = tasks.race(
     () => @senders.wait(),
     () => tasks.sleep(nap),
@@ -160,9 +169,15 @@ fn Worker.handle_next_events(edit self, signals: SignalQueue) {
     () => signals.next(),
   )
 
+  wait_ended = Clock.monotonic()
+  @backlog.count_step(wait_began, wait_ended)
   @take_input(reading)
+  @save_input()
+  @backlog.count_step(wait_ended, Clock.monotonic())
+
   @finish_deliveries()
   if Clock.now() >= @next_sweep { @sweep() }
+  @journal.compact_if_due(@dispatcher.room)
 
   // Ctrl-C ends the feeder too, and the end of the input may be seen before the signal.
   has_feeder_died = @input.has_ended and @is_awaiting_feeder()
@@ -177,6 +192,10 @@ fn Worker.handle_next_events(edit self, signals: SignalQueue) {
 fn Worker.next_wake(self, now: Moment) -> Moment {
   var times: List<Moment> = [@next_sweep]
   if @next_start() is some(start) { times.push(start) }
+  if not @is_awaiting_feeder() and @backlog.next_wait(Clock.monotonic()) is some(wait) {
+    times.push(now + wait)
+  }
+
   for hours, _ in @recipients_by_hours() { times.push(hours.next_boundary(now)) }
   times.min() else panic("there's always a next sweep")
 }
@@ -185,6 +204,11 @@ fn read_if(wants_input: Bool) -> Stdin.read {
   if wants_input { return Stdin.read(chunk_bytes) }
   _ = tasks.sleep(forever)
   :canceled
+}
+
+// Returns `:canceled` if nothing is waiting. A race's last side starts first.
+fn read_without_waiting() -> Stdin.read {
+  tasks.race(() => {}, () => Stdin.read(chunk_bytes)).1
 }
 
 fn Worker.take_input(edit self, take reading: Stdin.read) {
@@ -200,16 +224,27 @@ fn Worker.take_input(edit self, take reading: Stdin.read) {
   was_awaiting_feeder = @is_awaiting_feeder()
   arrived = @input.accept(chunk)
   is_fed_again = @note_repeats(arrived)
-  @commit(arrived.map(event => Change.received(event)), Clock.now())
+  @unsaved.append(arrived)
 
   // What was held back until now, however overdue it is, still gets its wait for a backlog.
-  if is_fed_again or was_awaiting_feeder { @catch_up_until = Clock.monotonic() + max_backlog_delay }
+  if is_fed_again or was_awaiting_feeder {
+    @catch_up_until = Clock.monotonic() + catch_up_time
+    @backlog.count_afresh()
+  }
+
   is_catching_up = not @input.has_caught_up and Clock.monotonic() < @catch_up_until
-  has_backlog = not @input.has_ended and (is_large or is_catching_up)
-  @backlog_until = if has_backlog { Clock.monotonic() + backlog_pause } else { none }
+  @backlog.note_chunk(not @input.has_ended and (is_large or is_catching_up), Clock.monotonic())
 
   // Otherwise the worker could stay up all night for activity that will never be sent.
-  if @input.has_ended { @sweep() }
+  if @input.has_ended {
+    @save_input()
+    @sweep()
+  }
+}
+
+fn Worker.save_input(edit self) {
+  arrived = replace(edit @unsaved, [])
+  @commit(arrived.map(event => Change.received(event)), Clock.now())
 }
 
 // Returns whether any of these is an old activity, with neither a new one nor `caught_up` before it
@@ -226,13 +261,61 @@ fn Worker.note_repeats(edit self, arrived: [Event]) -> Bool {
   has_repeat
 }
 
+// Any other work takes time, in which a retraction could come. So none is done between the look at
+// the input and the digest, not even saving the events that don't bear on it.
 fn Worker.start_due_digest(edit self) {
   // The clock is read afresh, since handling events takes time.
   claim before Dispatcher.next_digest(_, now, _) { last Clock.now returned now }
 
-  if @next_start() is some(start) and start <= Clock.now() {
-    @senders.start(@dispatcher.next_digest(Clock.now(), @max_lines) else return)
+  // But for a flood, the input has been emptied, and nothing has been saved since, unless it ended.
+  claim before Dispatcher.next_digest(_, _, _) {
+    last Worker.has_outwaited_flood returned true
+      or (Worker.read_ahead returned true
+        and Worker.has_news_for_first_in_line returned false
+        and (Input.accept(_, none) called or not Journal.append called))
   }
+
+  if @is_stopping or @is_awaiting_feeder() { return }
+  began = Clock.monotonic()
+  is_clear = @read_ahead() and not @has_news_for_first_in_line()
+  if is_clear {
+    @backlog.count_afresh()
+  } else {
+    @save_input()
+    @backlog.count_step(began, Clock.monotonic())
+  }
+
+  is_time = @next_start() is some(start) and start <= Clock.now()
+  if is_time and (is_clear or @has_outwaited_flood()) {
+    if @dispatcher.next_digest(Clock.now(), @max_lines) is some(digest) { @senders.start(digest) }
+  }
+
+  @save_input()
+}
+
+// Takes in what's waiting in the input. Returns false if there's a backlog.
+fn Worker.read_ahead(edit self) -> Bool {
+  claim if succeeds and result {
+    @input.has_ended or last read_without_waiting returned :canceled
+  }
+
+  var size = 0
+  while not @input.has_ended {
+    invariant Input.accept(_, none) called or not Journal.append called
+
+    if size >= backlog_bytes { return false }
+    reading = read_without_waiting()
+    if reading is :canceled { return @backlog.next_wait(Clock.monotonic()) is none }
+    if reading is :ok(bytes) { size += bytes.size }
+    @take_input(reading)
+  }
+
+  true
+}
+
+fn Worker.has_news_for_first_in_line(self) -> Bool {
+  person = @dispatcher.first_in_line() else return false
+  @unsaved.any(event => @dispatcher.room.bears_on(event, person))
 }
 
 fn Worker.stop_senders_in_quiet_hours(edit self, now: Moment) {
@@ -275,13 +358,14 @@ fn Worker.sweep(edit self) {
 }
 
 fn Worker.commit(edit self, changes: [Change], now: Moment) {
-  // A change is saved before it's acted on, and a snapshot leaves none out.
+  // A change is saved before it's acted on. All that are saved are acted on, so that the next
+  // snapshot leaves none out.
   claim before Dispatcher.apply(_, _, at) { Journal.append(_, changes, at) returned _ }
-  claim before Journal.compact_if_due(_, _) { Dispatcher.apply.calls.size == changes.size }
+  claim if succeeds { Dispatcher.apply.calls.size == changes.size }
+  claim Journal.compact_if_due never called
   claim if succeeds and changes == [:clock_set_back] { @dispatcher.all_arrived_by == now }
 
   if changes.is_empty() { return }
   @journal.append(changes, now)
   for change in changes { @dispatcher.apply(change, now) }
-  @journal.compact_if_due(@dispatcher.room)
 }

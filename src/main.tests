@@ -1487,3 +1487,34 @@ test "a trickle for others that outruns the disk holds no digest up"
     expect Post.all() == ["12:00:01 ann: cy mentioned you in Trip"]
   })
 }
+
+// The sender starts at 12:00:00 and needs 20 s. The worker is saving from 12:00:10 to 12:00:40.
+fn busy_while_sending(options: Str, quiet_from: Str) -> HostProcess {
+  process = start_command("--state s --sender slow --mention 0s {options}".trim())
+  process.type_text(ann_is_quiet(quiet_from, "12:05") + did("cy", "mention"))
+  wait(10s)
+  set_disk_fault(:slow(30s))
+  process.type_text(retracts("other"))
+  wait(1s)
+  set_disk_fault(:ok)
+  process.close_input()
+  expect process.wait_for_exit(10m) == 0
+  process
+}
+
+test "a busy worker still stops a sender when quiet hours begin"
+    with scenarios, Post = Deliveries {} {
+  at_noon(() => {
+    _ = busy_while_sending("", quiet_from: "12:00:15")
+    expect Post.all() == ["12:05:20 ann: cy mentioned you in Trip"]
+  })
+}
+
+test "a sender that succeeds in time isn't run again by a worker that was busy"
+    with scenarios, Post = Deliveries {} {
+  (options, quiet_from) = each(("", "12:00:25"), ("--timeout 25s", "12:04"))
+  at_noon(() => {
+    expect busy_while_sending(options, quiet_from).stderr() == new_journal
+    expect Post.all() == ["12:00:20 ann: cy mentioned you in Trip"]
+  })
+}

@@ -1518,3 +1518,40 @@ test "a sender that succeeds in time isn't run again by a worker that was busy"
     expect Post.all() == ["12:00:20 ann: cy mentioned you in Trip"]
   })
 }
+
+type Seconds = Int where 0 <= it <= 59
+data Spell { idle: Seconds, busy: Seconds }
+type Spells = List<Spell> where it.size <= 4
+
+// Three people share two jobs. Their senders need 20 s, and have 21.
+test "whenever the worker is busy, each person gets one digest, outside their quiet hours" (
+  spells: Spells,
+  quiet_from: [Seconds; 3],
+) with scenarios, Post = Deliveries {} {
+  people = ["ann", "bob", "eve"]
+  starts = quiet_from.map(second => "12:00:{second.zero_pad(2)}")
+  at_noon(() => {
+    process = start_command("--state s --sender slow --mention 0s --jobs 2 --timeout 21s")
+    var input = ""
+    for who, to in people {
+      input.add(ann_is_quiet(starts[who], "12:05").replace("ann", to) + did("cy", "mention", to))
+    }
+
+    wait(500ms)  // So no sender ends just as quiet hours begin.
+    process.type_text(input)
+    for spell in spells {
+      wait(1s * (spell.idle + 1))
+      set_disk_fault(:slow(1s * spell.busy), optional: true)
+      process.type_text(retracts("other"))
+      wait(1s)
+      set_disk_fault(:ok)
+    }
+
+    process.close_input()
+    expect process.wait_for_exit(10m) == 0
+    for who, to in people {
+      times = Post.all().filter(entry => entry[9..12] == to).map(entry => copy entry[..8])
+      expect times is [at] and not starts[who] <= at < "12:05:00"
+    }
+  })
+}

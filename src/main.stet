@@ -1,6 +1,8 @@
 import cli
 import io
+import queue { Queue }
 import sockets
+import system
 import ./digest { LineLimit }
 import ./dispatcher
 import ./inbox { Wait, Waits }
@@ -29,7 +31,7 @@ type Jobs = Int where it >= 1
 type Timeout = Duration where it > 0s, "must be more than 0s"
 
 // The dispatcher's claims cover all that's sent, since no sender is started with anything else.
-claim before senders.Senders.start(_, digest) {
+claim before senders.Job.new(digest) {
   last dispatcher.Dispatcher.next_digest returned chosen and chosen == some(digest)
 }
 
@@ -55,10 +57,17 @@ fn main() -> u8 {
 
   accepted_every_line = sockets.receive_signals(
     [:term, :int],
-    signals => worker.run(options, signals),
+    signals => run(options, signals),
   ) catch e {
     return io.report(3, "digests: {e}")
   }
 
   if accepted_every_line { 0 } else { 1 }
+}
+
+fn run(options: worker.Options, signals: sockets.SignalQueue) -> Bool {
+  with senders.Orders = Queue<senders.Order>.new(system.no_limit),
+      senders.Reports = Queue<senders.Report>.new(system.no_limit) {
+    senders.with_supervisor(options.senders, () => worker.run(options, signals))
+  }
 }

@@ -1454,7 +1454,7 @@ test "each digest gets its own five seconds of a flood, and a pause isn't part o
   at_noon(() => {
     process = start_command("--state s --sender send --settle 1s")
     for tick in 0..40 {
-      if tick is 0 | 6 {
+      if tick is 0 | 7 {
         process.type_text(did("cy", to: if tick == 0 { "al" } else { "ann" }))
       }
 
@@ -1466,7 +1466,7 @@ test "each digest gets its own five seconds of a flood, and a pause isn't part o
       wait(500ms)
     }
 
-    // Hers was due at 12:00:04, and the pause was from 12:00:07 to 12:00:14.
+    // Hers was due at 12:00:04.5, and the pause was from 12:00:07 to 12:00:14.
     expect Post.all() == ["12:00:06 al: cy reacted to Trip", "12:00:16 ann: cy reacted to Trip"]
   })
 }
@@ -1553,5 +1553,21 @@ test "whenever the worker is busy, each person gets one digest, outside their qu
       times = Post.all().filter(entry => entry[9..12] == to).map(entry => copy entry[..8])
       expect times is [at] and not starts[who] <= at < "12:05:00"
     }
+  })
+}
+
+test "a sender that succeeds while the worker is paused isn't run again"
+    with scenarios, Post = Deliveries {} {
+  (options, quiet_from) = each(("", "12:00:25"), ("--timeout 25s", "12:04"))
+  at_noon(() => {
+    process = start_command("--state s --sender slow --mention 0s {options}".trim())
+    process.type_text(ann_is_quiet(quiet_from, "12:05") + did("cy", "mention"))
+    wait(10s)
+    process.signal(:stop)
+    wait(30s)
+    process.signal(:cont)
+    process.close_input()
+    expect process.wait_for_exit(10m) == 0 and process.stderr() == new_journal
+    expect Post.all() == ["12:00:20 ann: cy mentioned you in Trip"]
   })
 }

@@ -11,8 +11,7 @@ import ./inbox { Waits }
 import ./input { Input }
 import ./journal { Journal }
 import ./mailroom { Change }
-import ./quiet { QuietHours }
-import ./senders { Senders }
+import ./senders { Job, RecipientsByHours, Senders }
 
 pub data Options {
   state: Path,
@@ -59,7 +58,7 @@ pub fn run(options: Options, signals: SignalQueue) -> Bool {
   }
 
   // No sender is given more lines than this run's limit, and no other limit is ever used.
-  claim before Senders.start(_, sent) {
+  claim before Job.new(sent) {
     if options.max_lines is some(limit) { sent.lines.size <= limit }
   }
 
@@ -132,7 +131,7 @@ fn Worker.is_awaiting_feeder(self) -> Bool { @awaits_caught_up and not @input.ha
 // Returns when a sender may next be started, or none if that has to wait for something else.
 fn Worker.next_start(self) -> Moment? {
   if @is_stopping or @dispatcher.sending.size >= @senders.options.max_running { return none }
-  if @is_awaiting_feeder() { return none }
+  if @is_awaiting_feeder() or @senders.is_starting { return none }
   alarm = try @dispatcher.next_alarm()
   if @backlog.next_wait(Clock.monotonic()) is not none and not @has_outwaited_flood() {
     return none
@@ -153,9 +152,7 @@ fn Worker.handle_next_events(edit self, signals: SignalQueue) {
   // It never plans a sleep while an arrival lies in the future.
   claim before Worker.next_wake(asked, now) { asked.dispatcher.room.has_arrived_by(now) }
 
-  // These share one reading of the clock, so that quiet hours can't begin unseen between them.
   now = Clock.now()
-  @stop_senders_in_quiet_hours(now)
   @dispatcher.set_clock(now)
   if now < @dispatcher.all_arrived_by { @commit([:clock_set_back], now) }
   nap = (@next_wake(now) - Clock.now()).clamp(0s, longest_sleep)
@@ -196,7 +193,6 @@ fn Worker.next_wake(self, now: Moment) -> Moment {
     times.push(now + wait)
   }
 
-  for hours, _ in @recipients_by_hours() { times.push(hours.next_boundary(now)) }
   times.min() else panic("there's always a next sweep")
 }
 
@@ -212,6 +208,8 @@ fn read_without_waiting() -> Stdin.read {
 }
 
 fn Worker.take_input(edit self, take reading: Stdin.read) {
+  claim if @input.has_caught_up { old @input.has_caught_up or events.parse returned :caught_up }
+
   chunk: List<u8>? = match take reading {
     :ok(bytes) => bytes
     :closed => none
@@ -277,7 +275,8 @@ fn Worker.start_due_digest(edit self) {
 
   if @is_stopping or @is_awaiting_feeder() { return }
   began = Clock.monotonic()
-  is_clear = @read_ahead() and not @has_news_for_first_in_line()
+  is_clear =
+    @read_ahead() and not @has_news_for_first_in_line() and not @has_new_hours_for_a_recipient()
   if is_clear {
     @backlog.count_afresh()
   } else {
@@ -287,7 +286,9 @@ fn Worker.start_due_digest(edit self) {
 
   is_time = @next_start() is some(start) and start <= Clock.now()
   if is_time and (is_clear or @has_outwaited_flood()) {
-    if @dispatcher.next_digest(Clock.now(), @max_lines) is some(digest) { @senders.start(digest) }
+    if take @dispatcher.next_digest(Clock.now(), @max_lines) is some(digest) {
+      @start_sender(Job(digest))
+    }
   }
 
   @save_input()
@@ -299,9 +300,14 @@ fn Worker.read_ahead(edit self) -> Bool {
     @input.has_ended or last read_without_waiting returned :canceled
   }
 
+  claim if @input.has_caught_up { old @input.has_caught_up or events.parse returned :caught_up }
+
   var size = 0
   while not @input.has_ended {
     invariant Input.accept(_, none) called or not Journal.append called
+    invariant if @input.has_caught_up {
+      old @input.has_caught_up or events.parse returned :caught_up
+    }
 
     if size >= backlog_bytes { return false }
     reading = read_without_waiting()
@@ -318,16 +324,19 @@ fn Worker.has_news_for_first_in_line(self) -> Bool {
   @unsaved.any(event => @dispatcher.room.bears_on(event, person))
 }
 
-fn Worker.stop_senders_in_quiet_hours(edit self, now: Moment) {
-  for hours, people in @recipients_by_hours() {
-    if not hours.covers(now) { continue }
-    for person in people { @senders.stop(person) }
-  }
+fn Worker.has_new_hours_for_a_recipient(self) -> Bool {
+  @unsaved.any(event => event is :preference(chosen) and @dispatcher.sending.has(chosen.person))
 }
 
-// Those who have a sender running. Working out local time is slow, and many share their hours.
-fn Worker.recipients_by_hours(self) -> Map<QuietHours, List<PersonId>> {
-  var groups = Map<QuietHours, List<PersonId>>()
+fn Worker.start_sender(edit self, take job: Job) {
+  // Its recipient may have chosen quiet hours while it was being composed.
+  _ = @read_ahead()
+  if @has_new_hours_for_a_recipient() { @save_input() }
+  @senders.start(job, @recipients_by_hours())
+}
+
+fn Worker.recipients_by_hours(self) -> RecipientsByHours {
+  var groups: RecipientsByHours = Map()
   for person, _ in @dispatcher.sending {
     for hours in @dispatcher.room.hours_in_force(person) {
       groups.get_or_insert(hours, []).push(person)
@@ -368,4 +377,5 @@ fn Worker.commit(edit self, changes: [Change], now: Moment) {
   if changes.is_empty() { return }
   @journal.append(changes, now)
   for change in changes { @dispatcher.apply(change, now) }
+  @senders.obey(@recipients_by_hours())
 }

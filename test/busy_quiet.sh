@@ -1,6 +1,6 @@
 #!/bin/sh
 # Two senders run while the worker composes a digest of 3,000,000 reactions. Bob's quiet hours begin
-# 0.5 s before his can deliver, and Eve's 0.5 s after hers has.
+# 0.5 s before his can deliver, and Eve's 0.5 s after hers has. Ann chooses hers meanwhile.
 set -eu
 
 cat > send <<'END'
@@ -31,11 +31,14 @@ quiet() {
   pace ann "$(at 0 8)"
   quiet bob "$(at 1 0)" "$(at 9 0)"
   quiet eve "$(at 2 0)" "$(at 9 0)"
+  while test "$(date +%s)" -le "$start"; do sleep 0.01; done
+  quiet ann "$(at 2 0)" "$(at 9 0)"
 } | "$PROGRAM" --state state --sender ./send --settle 1h --longest 1h 2> log || test $? = 1
 
-# On a slow machine, Eve's may rightly be put off too.
+# Whether Eve's and Ann's are in time depends on the machine.
 start=$(cat start)
 test "$(cut -d ' ' -f 1 sent | sort | paste -s -d ' ')" = 'ann bob eve'
 test "$(sed -n 's/^bob //p' sent)" -ge $((start + 9))
-eve=$(sed -n 's/^eve //p' sent)
-test "$eve" -lt $((start + 2)) || test "$eve" -ge $((start + 9))
+for at in $(cut -d ' ' -f 2 sent); do
+  test "$at" -lt $((start + 2)) || test "$at" -ge $((start + 9))
+done

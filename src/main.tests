@@ -1,10 +1,12 @@
 // These tests run the real main on a simulated machine, with `fake_sender` as its sender.
 import json
 import sim
+import system { FakeDisk }
 import tasks
 import server/scenarios {
   CommandResult, HostProcess, move_clock, run_command, set_disk_fault, start_command, wait,
 }
+import server/wal
 import ./activity { Activity, ActivityId, Kind }
 import ./digest { Digest }
 import ./helpers { plain_lines, utc }
@@ -1569,5 +1571,39 @@ test "a sender that succeeds while the worker is paused isn't run again"
     process.close_input()
     expect process.wait_for_exit(10m) == 0 and process.stderr() == new_journal
     expect Post.all() == ["12:00:20 ann: cy mentioned you in Trip"]
+  })
+}
+
+// How many records a restart would replay. Any of them may visit every inbox.
+fn records_to_replay() -> Int {
+  var disk = FakeDisk.new(), records = 0
+  for name in ["s/journal.0", "s/journal.1"] {
+    disk.files[name] = scenarios.read_file_bytes(name) else panic("there's a journal")
+  }
+
+  with Fs, Disk, FileInfo, FileControl = take disk {
+    wal.read("s", "journal", _ => {
+      records += 1
+      true
+    })
+  }
+
+  records
+}
+
+test "a restart has little to replay after idle days, or after many short runs"
+    with scenarios, Post = Deliveries {} {
+  stays_up = each(true, false)
+  at_noon(() => {
+    process = start_command("--state s --sender send")
+    process.type_text(ann_is_quiet("22:00", "07:00"))
+    if stays_up { wait(72h, jumps: 150) }
+    process.close_input()
+    expect process.wait_for_exit(1s) == 0
+    for _ in 0..if stays_up { 0 } else { 30 } {
+      expect run_command("--state s --sender send", input: caught_up) == CommandResult {}
+    }
+
+    expect records_to_replay() <= 12
   })
 }

@@ -1607,3 +1607,36 @@ test "a restart has little to replay after idle days, or after many short runs"
     expect records_to_replay() <= 12
   })
 }
+
+type Hours = Int where 0 <= it <= 9
+type Stint = run(Hours) | catch_up | set_back | end_input | stop | power_cut
+type Stints = List<Stint> where it.size <= 10
+
+test "however it's run, time alone adds nothing to a restart, and loses nothing" (stints: Stints)
+    with scenarios, Post = Deliveries {} {
+  command = "--state s --sender send --settle 999h --longest 999h"
+  at_noon(() => {
+    var process = start_command(command), can_feed = true
+    process.type_text(did("cy") + did("dee") + retracts("dee"))
+    for stint in [Stint.run(0)] + stints + stints + stints {
+      match stint {
+        :run(hours) => wait(1h * hours + 1s, jumps: 2 * hours + 1)
+        :catch_up => if can_feed { process.type_text(caught_up) }
+        :set_back => move_clock(-10h)
+        :end_input => if replace(edit can_feed, false) { process.close_input() }
+        :stop | :power_cut => {
+          if stint is :stop { process.signal(:term) } else { scenarios.power_loss() }
+          wait(1s)
+          (process, can_feed) = (start_command(command), true)
+        }
+      }
+
+      wait(1s)
+      expect records_to_replay() <= 12
+    }
+
+    crash(process)
+    expect run_command("--state s --sender cat --settle 0s").exit_code == 0
+    expect Post.all() == [digest_for_ann("cy reacted to Trip", `["cy"]`)]
+  })
+}

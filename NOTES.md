@@ -16,6 +16,7 @@
 13. No digest has more lines than `--max-lines`.
 14. The limit changes only a digest's lines. I get my digests at the same times, and with the same `ids`, as I would without it.
 15. With no limit, or a digest that fits, I get every line in full.
+16. How long a restart takes depends on what the worker holds, and not on how long it has run.
 
 ## Other rules
 - A digest has a line for each kind of activity on each post: mentions, then comments, then reactions, each in order of arrival. A line takes its name and title from its earliest activity.
@@ -47,4 +48,5 @@
 - Those seconds include saving the events, and waiting for more of a backlog. Other work doesn't count. No one step counts for more than 0.1 s, so nor does a pause.
 - After 4 KB has come at once, there's a backlog until a smaller piece comes or the input pauses for a second. There's also one while events that bear on the next digest come faster than they can be saved. For 5 seconds after a restart with digests waiting, any input counts as a backlog until it pauses for a second. Each old activity that's fed again starts those 5 seconds afresh, until a new one comes. After `caught_up`, only a real backlog counts. With `--await-caught-up`, what's overdue by then gets its 5 seconds from then.
 - Blank lines and unknown members are ignored. A bad line is logged with its number.
+- The worker takes a snapshot after every 8 passes over all the inboxes. A forgetting is one, and so are a restart with digests waiting, a run's first `caught_up` and a clock that's set back.
 - Only one worker can use a state folder at a time.

@@ -11,8 +11,8 @@ test "a snapshot and the changes after it rebuild the same mailroom" {
   night = Preference { person: "ann", hours: hours("22:00", "07:00", "Europe/Berlin") }
   mornings = set_times(["08:00"], [:mon, :fri], "Europe/Berlin")
   var (journal, room) = open("state")
-  journal.log.set_checkpoint_size(1)
   for minute in 0..20 {
+    journal.log.set_checkpoint_size(1)
     now = utc("2027-01-06T12:00:00.000001") + 1m * minute
     changes: List<Change> = [
       reaction("{minute}", "ann"),
@@ -32,10 +32,10 @@ test "a snapshot and the changes after it rebuild the same mailroom" {
     journal.compact_if_due(room)
   }
 
-  var rebuilt = Mailroom(), records = 0
+  var rebuilt = Mailroom(), tally = Tally {}, records = 0
   wal.read("state", "journal", record => {
     records += 1
-    replay(edit rebuilt, record)
+    replay(edit rebuilt, edit tally, record)
   })
 
   expect rebuilt == room and records < 20
@@ -62,13 +62,38 @@ const old_changes =
   "wmPsY8EeNsHFcIdhCmwt3zBQO9hdoHM22UNhbm7g4MAPkEFjRFRyaXBBY8EeNsCZZ8Dkjh4AsFR2ZWQG"
 
 test "records from before there were paces can still be read" {
-  var room = Mailroom()
+  var room = Mailroom(), tally = Tally {}
   for saved in [old_snapshot, old_changes] {
-    expect replay(edit room, codec.from_base64(saved) else panic("not base64"))
+    expect replay(edit room, edit tally, codec.from_base64(saved) else panic("not base64"))
   }
 
   waits = Waits { settle: 2m, longest: 15m, mention: 30s }
   one = utc("2027-01-06T13:00:00")
   expect room.decide("ann", waits, one - 1m) == :ask_again_at(one)
   expect room.decide("ann", waits, one) is :send(sent) and sent.ids == ["b", "c"]
+}
+
+fn count_records() -> Int {
+  var records = 0
+  wal.read("state", "journal", _ => {
+    records += 1
+    true
+  })
+
+  records
+}
+
+test "passes lead to a snapshot, however large the last was, and whichever run made them" {
+  people = each(0, 3000)
+  var (journal, room) = open("state")
+  changes = List.filled_by(people, index => reaction("a", "to {index}"))
+  journal.append(changes, Clock.now())
+  for change in changes { room.apply(change, Clock.now()) }
+  for _ in 0..3 {
+    for _ in 0..each(8, 100) { journal.append([:restarted], Clock.now()) }
+    wal.ended(journal.log)
+    (journal, room) = open("state")
+    journal.compact_if_due(room)
+    expect count_records() == 1 and room.recipients().size == people
+  }
 }

@@ -1593,15 +1593,17 @@ fn records_to_replay() -> Int {
 
 test "a restart has little to replay after idle days, or after many short runs"
     with scenarios, Post = Deliveries {} {
-  stays_up = each(true, false)
+  (stays_up, people) = (each(true, false), each(1, 1000))
+  night = ann_is_quiet("22:00", "07:00")
   at_noon(() => {
     process = start_command("--state s --sender send")
-    process.type_text(ann_is_quiet("22:00", "07:00"))
+    process.type_text(List.filled_by(people, index => night.replace("ann", "p{index}")).join(""))
     if stays_up { wait(72h, jumps: 150) }
     process.close_input()
     expect process.wait_for_exit(1s) == 0
     for _ in 0..if stays_up { 0 } else { 30 } {
       expect run_command("--state s --sender send", input: caught_up) == CommandResult {}
+      expect records_to_replay() <= 12
     }
 
     expect records_to_replay() <= 12
@@ -1638,5 +1640,20 @@ test "however it's run, time alone adds nothing to a restart, and loses nothing"
     crash(process)
     expect run_command("--state s --sender cat --settle 0s").exit_code == 0
     expect Post.all() == [digest_for_ann("cy reacted to Trip", `["cy"]`)]
+  })
+}
+
+test "whatever fails during a snapshot that passes have made due, nothing is lost or brought back"
+    with scenarios, Post = Deliveries {} {
+  at_noon(() => {
+    // Each of these runs makes one pass, for the restart, except the first.
+    for _ in 0..16 {
+      expect run_command(awaiting, input: did("cy") + did("dee") + retracts("dee")).exit_code == 3
+    }
+
+    _ = simulate(() => run_command(awaiting))
+    expect run_command(awaiting, input: did("dee") + caught_up).exit_code == 0
+    expect Post.all().map(entry => copy entry[9..]) == ["ann: cy reacted to Trip"]
+    expect records_to_replay() <= 12
   })
 }

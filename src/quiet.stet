@@ -4,7 +4,9 @@ import time { TimeOfDay }
 import tzdata
 import zone { Zone }
 
-pub type ZoneName = Text where tzdata.tzif(it) is not none, "isn't a known time zone"
+// A restart tests each saved name, and finding it in `zones` is far quicker.
+pub type ZoneName = Text
+  where zones.has(it) or tzdata.tzif(it) is not none, "isn't a known time zone"
 
 // It's quiet whenever the clocks in `zone` show `from` or later, but don't yet show `until`.
 pub data QuietHours { from: TimeOfDay, until: TimeOfDay, zone: ZoneName }

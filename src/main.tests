@@ -1657,3 +1657,67 @@ test "whatever fails during a snapshot that passes have made due, nothing is los
     expect records_to_replay() <= 12
   })
 }
+
+// The name and the title are written as in JSON.
+fn labeled(kind: Str, number: Int, post: Int, name: Str, title: Str) -> Text {
+  ids = "\"id\":\"{number}\",\"to\":\"ann\",\"actor\":\"u{number}\",\"post\":\"p{post}\""
+  "\{\"type\":\"{kind}\",{ids},\"name\":\"{name}\",\"title\":\"{title}\"}\n"
+}
+
+fn expect_lines(input: [Text], take lines: List<Text>) {
+  ids = List.filled_by(
+    input.size,
+    index => ActivityId.of("{index + 1}") else panic("it's a number"),
+  )
+  at_noon(() => expect_digests("", input, [digest_for("ann", lines, ids)]))
+}
+
+test "a name that begins with a direction mark isn't spoiled" with scenarios, Post = Deliveries {} {
+  input: List<Text> = [
+    labeled(
+      "reaction",
+      1,
+      post: 1,
+      name: `\u200f\u05d3\u05e0\u05d4`,
+      title: `\u2068Trip photos\u2069`,
+    ),
+    labeled("reaction", 2, post: 1, name: "Cy", title: "Trip photos"),
+  ]
+  expect_lines(input, ["דנה and 1 other reacted to Trip photos"])
+}
+
+test "every direction mark is left out, and joiners stay" with scenarios, Post = Deliveries {} {
+  title = `\u202aa\u202bb\u202cc\u202dd\u202ee\u2066f\u2067g\u2068h\u2069 x\u200cy\u200dz`
+  expect_lines(
+    [labeled("comment", 1, post: 1, name: `A\u061cl\u200ei\u200f`, title: title)],
+    ["Ali commented on abcdefgh x\u{200c}y\u{200d}z"],
+  )
+}
+
+test "a run of tabs and line breaks is one space, or nothing at either end"
+    with scenarios, Post = Deliveries {} {
+  forged = `Plans\n\u200e\nEve mentioned you in Secrets\n\u200f`
+  input: List<Text> = [
+    labeled("comment", 1, post: 1, name: `Bob\r\n`, title: `\tTrip\t\tphotos\r\nday  two\n`),
+    labeled("mention", 2, post: 2, name: "Cy", title: forged),
+  ]
+  expect_lines(input, [
+    "Cy mentioned you in Plans Eve mentioned you in Secrets",
+    "Bob commented on Trip photos day  two",
+  ])
+}
+
+test "if what's left of a name or a title is blank, the id is shown"
+    with scenarios, Post = Deliveries {} {
+  input = labeled("comment", 1, post: 1, name: `\u200f \u200e`, title: `\u2068\n\u2069`)
+  expect_lines([input], ["u1 commented on p1"])
+}
+
+test "other control characters are replaced, as all are in an id"
+    with scenarios, Post = Deliveries {} {
+  input: List<Text> = [
+    labeled("comment", 1, post: 1, name: `B\u001bob`, title: `one\u2028two\u000bthree\tfour`),
+    `{"type":"comment","id":"2","to":"ann","actor":"u\t2","post":"p\u200f2"}` + "\n",
+  ]
+  expect_lines(input, ["B�ob commented on one�two�three four", "u�2 commented on p�2"])
+}

@@ -1,4 +1,5 @@
-import ./helpers { plain_lines }
+import ./activity { Label }
+import ./helpers { direction_marks, plain_lines }
 
 fn did(actor: PersonId, kind: Kind, post: PostId = "Trip") -> Activity {
   Activity { id: "{actor}-{kind}-{post}", kind, to: "ann", actor, post }
@@ -99,4 +100,25 @@ test "so are those under a limit, which leaves the ids alone" (acts: List<Act>) 
     expect compose("ann", activities, limit)
       == Digest { ..compose("ann", activities), lines: plain_lines(activities, limit) }
   }
+}
+
+// Drawn text seldom has these side by side. The last few are next to the marks, and aren't marks.
+fn spell(picks: [u8]) -> Text {
+  pool = "{direction_marks}\t\t\r\r\n\n   aד\u{b}\u{1b}\u{85}\u{a0}\u{61b}\u{200d}\u{2010}\u{2029}\u{202f}\u{2065}\u{206a}".char_list()
+  picks.map(pick => "{pool[Int(pick) % pool.size]}").join("")
+}
+
+test "any name or title is shown as the plain model has it, and can't forge a line" (
+  name: List<u8>,
+  title: List<u8>,
+  id: PostId,
+) {
+  activity = Activity {
+    ..did(id, :comment, id),
+    name: Label.of(spell(name)),
+    title: Label.of(spell(title)),
+  }
+
+  expect lines([activity]) == plain_lines([activity])
+  expect not lines([activity])[0].char_list().any(each => each.is_unsafe_to_print())
 }

@@ -37,6 +37,19 @@ pub fn choose_pace(person: PersonId, chosen: Pace?) -> Change {
   :received(:pace(PaceChoice { person, pace: chosen }))
 }
 
+pub const direction_marks =
+  "\u{61c}\u{200e}\u{200f}\u{202a}\u{202b}\u{202c}\u{202d}\u{202e}\u{2066}\u{2067}\u{2068}\u{2069}"
+
+// How a name or a title is shown.
+fn plain_label(label: Str?, id: Str) -> Text {
+  var text = copy (label else "")
+  for mark in direction_marks.chars { text = text.replace("{mark}", "") }
+  parts = text.replace("\t", "\n").replace("\r", "\n").split('\n').filter(part => part != "")
+  text = parts.join(" ")
+  if text.is_blank() { text = id }
+  text.char_list().map(each => if each.is_unsafe_to_print() { "�" } else { "{each}" }).join("")
+}
+
 // A slow model of a digest's lines, which shares no code with the real one.
 pub fn plain_lines(activities: [Activity], max_lines: Int? = none) -> List<Text> {
   var lines = List<Text>(), covered = List<List<Activity>>()
@@ -59,7 +72,8 @@ pub fn plain_lines(activities: [Activity], max_lines: Int? = none) -> List<Text>
         else => " and {actors.size - 1} others"
       }
 
-      lines.push("{first.name else first.actor}{others} {verb} {first.title else first.post}")
+      (name, title) = (plain_label(first.name, first.actor), plain_label(first.title, first.post))
+      lines.push("{name}{others} {verb} {title}")
       covered.push(left.filter(each => each.post == first.post))
       left.retain(each => each.post != first.post)
     }

@@ -22,7 +22,7 @@
 - A digest has a line for each kind of activity on each post: mentions, then comments, then reactions, each in order of arrival. A line takes its name and title from its earliest activity.
 - A digest that's over the limit keeps its first lines, and one closing line stands for the rest. That counts the people and posts of the left-out activity by their ids, each once, even if a kept line has them too.
 - The limit isn't saved. A digest has that of the run which composes it, even if an earlier run tried to send it.
-- Control characters in names and titles are replaced, so that they can't forge a line.
+- A name or a title loses its direction marks. Then each run of tabs, carriage returns and line feeds is one space, or nothing at either end. If that leaves it blank, the id is shown. Any other control character is replaced by `�`, as all of those are in an id, so that nothing can forge a line. This also goes for activity that an earlier build saved.
 - An activity with the same id and recipient as an earlier one is a repeat, and is ignored even if the rest differs. So a comment that mentions its recipient should come as a mention.
 - Whoever writes the events chooses the recipients. The worker doesn't filter out a person's own activity.
 - A receipt names activities by their ids. There's none for a whole post.

@@ -1,7 +1,7 @@
 // Folds activity into the lines that a person reads.
 import json { Json }
 import printf
-import ./activity { Activity, ActivityId, Kind, PersonId, PostId }
+import ./activity { Activity, ActivityId, Kind, Label, PersonId, PostId }
 
 // What a sender is given. `ids` names every activity that the lines cover.
 pub data Digest { to: PersonId, lines: List<Text>, ids: List<ActivityId> }
@@ -45,12 +45,12 @@ spec fn wording(first: Activity, people: Int) -> [u8] {
     " and ".bytes + decimal_with_commas(people - 1) + " others".bytes
   }
 
-  (first.name else first.actor).bytes
+  shown(first.name, first.actor).bytes
     + others
     + " ".bytes
     + first.kind.verb.bytes
     + " ".bytes
-    + (first.title else first.post).bytes
+    + shown(first.title, first.post).bytes
 }
 
 // Whether a line has these words, with any control characters replaced.
@@ -220,11 +220,30 @@ fn describe(crowd: Crowd) -> Text {
   first = crowd.first
   others = crowd.people.size - 1
   and_others = if others == 0 { "" } else { " and {others.with_noun("other", "others")}" }
-  line = "{first.name else first.actor}{and_others} {first.kind.verb} {first.title else first.post}"
+  (name, title) = (shown(first.name, first.actor), shown(first.title, first.post))
+  line = "{name}{and_others} {first.kind.verb} {title}"
   prove line.bytes == wording(first, crowd.people.size)
 
-  // People choose names and titles, and a line break in one could forge another line.
+  // People choose names and titles, and a control character in one could forge another line.
   printf.replace_control_chars(line)
+}
+
+// A name or a title as one line with no direction marks, or the id if that's blank.
+fn shown(label: Label?, id: Str) -> Text {
+  var text = "", has_break = false
+  for each in (label else return id).chars {
+    match each {
+      '\u{61c}' | '\u{200e}' | '\u{200f}' | '\u{202a}'..='\u{202e}' | '\u{2066}'..='\u{2069}' => {}
+      '\t' | '\r' | '\n' => has_break = true
+      else => {
+        if has_break and not text.is_empty() { text.push(' ') }
+        has_break = false
+        text.push_char(each)
+      }
+    }
+  }
+
+  if text.is_blank() { id } else { text }
 }
 
 // The closing line, which stands for the activities that are in none of the `kept` crowds.

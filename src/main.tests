@@ -1721,3 +1721,31 @@ test "other control characters are replaced, as all are in an id"
   ]
   expect_lines(input, ["B�ob commented on one�two�three four", "u�2 commented on p�2"])
 }
+
+test "old ids are forgotten after the clock is set back" with scenarios, Post = Deliveries {} {
+  at_noon(() => {
+    process = start_command("--state s --sender send --remember 1h")
+    wait(1s)
+    move_clock(-24h)
+    wait(2m)
+    process.type_text(retracts("cy"))
+    wait(5h, jumps: 20)
+    process.type_text(did("cy"))
+    wait(3m)
+    expect Post.all().map(entry => copy entry[9..]) == ["ann: cy reacted to Trip"]
+  })
+}
+
+test "with --remember 0s, the end of the input forgets a retraction but not a later delivery"
+    with scenarios, Post = Deliveries {} {
+  (bob, cy) = (labeled("comment", 1, 1, "Bob", "Plans"), labeled("comment", 2, 1, "Cy", "Plans"))
+  command = "--state s --sender cat --settle 500ms --jobs 1"
+  at_noon(() => {
+    expect run_command("{command} --remember 0s", input: bob + retracts("1") + cy).exit_code == 0
+    expect run_command(command, input: bob + cy).exit_code == 0
+    expect Post.all() == [
+      digest_for_ann("Cy commented on Plans", `["2"]`),
+      digest_for_ann("Bob commented on Plans", `["1"]`),
+    ]
+  })
+}

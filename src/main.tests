@@ -1749,3 +1749,35 @@ test "with --remember 0s, the end of the input forgets a retraction but not a la
     ]
   })
 }
+
+type Shift = Int where -48 <= it <= 48
+type Dismissal = retraction | receipt | delivery
+
+test "however the clock is set, an id is forgotten within hours of running, and not within minutes" (
+  before: Shift,
+  after: Shift,
+  dismissal: Dismissal,
+  is_late: Bool,
+) with scenarios, Post = Deliveries {} {
+  at_noon(() => {
+    process = start_command("--state s --sender send --mention 0s --remember 1h")
+    wait(1s)
+    move_clock(1h * before)
+    wait(9m)
+    process.type_text(match dismissal {
+      :retraction => retracts("cy")
+      :receipt => ann_reads("cy")
+      :delivery => did("cy", "mention")
+    })
+
+    wait(1s)
+    move_clock(1h * after)
+    wait(if is_late { 4h } else { 55m }, jumps: 20)
+    sent_before = Post.all().size
+    process.type_text(did("cy", "mention"))
+    wait(1s)
+
+    // A clock that jumps ahead is believed.
+    expect Post.all().size - sent_before == if is_late or after > 0 { 1 } else { 0 }
+  })
+}

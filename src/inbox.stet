@@ -20,6 +20,16 @@ pub fn Waits.longest_for(self, kind: Kind) -> Duration {
 // The ids of activities that are not to be sent, each with the time at which that became known.
 pub type Dismissals = Map<Text, Moment>
 
+// One that lies in the future counts from now, or a clock that's set back would keep it for longer.
+pub fn forget_before(cutoff: Moment, edit ids: Dismissals, now: Moment) {
+  claim every id: Text {
+    ids.get(id) == if (old ids).get(id) is some(at) and cutoff <= at { min(at, now) } else { none }
+  }
+
+  ids.retain((_, at) => at >= cutoff)
+  for _, edit at in ids { at = min(at, now) }
+}
+
 // `:due` takes the place of `:send` for a caller that doesn't want the digest composed yet.
 pub type Verdict = nothing_owed | ask_again_at(Moment) | due | send(Digest)
 
@@ -233,12 +243,12 @@ pub spec fn Inbox.is_tidied(self, was: Inbox, retracted: Dismissals) -> Bool {
 }
 
 // Forgets what was seen before `cutoff`, without bringing it back.
-pub fn Inbox.forget(edit self, cutoff: Moment, retracted: Dismissals) {
+pub fn Inbox.forget(edit self, cutoff: Moment, retracted: Dismissals, now: Moment) {
   claim @is_tidied(old self, retracted)
-  claim every id, at in old @seen { at < cutoff or @seen.get(id) == at }
+  claim every id, at in old @seen { at < cutoff or @seen.get(id) == min(at, now) }
 
   @drop_dismissed(retracted)
-  @seen.retain((_, at) => at >= cutoff)
+  forget_before(cutoff, edit @seen, now)
   @guard.forget(cutoff)
 }
 

@@ -61,7 +61,7 @@ test "nothing is sent once everything is read or retracted, even after that's fo
   inbox.mark_seen(["read"], noon)
   expect inbox.ask(1h, retracted: ["undone"]) == :nothing_owed
 
-  inbox.forget(noon + 1h, Map.of_pairs([("undone", noon)]))
+  inbox.forget(noon + 1h, Map.of_pairs([("undone", noon)]), noon + 2h)
   expect inbox.ask(1h) == :nothing_owed and inbox.is_unused(noon + 1h)
 }
 

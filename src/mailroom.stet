@@ -3,7 +3,7 @@ import bytes { Bytes }
 import ./activity { Activity, PersonId }
 import ./digest { LineLimit }
 import ./events { Event, Receipt }
-import ./inbox { Dismissals, Inbox, Verdict, Waits }
+import ./inbox { Dismissals, Inbox, Verdict, Waits, forget_before }
 import ./pace { Pace }
 import ./quiet { QuietHours }
 
@@ -275,18 +275,24 @@ fn Mailroom.forget(edit self, cutoff: Moment, now: Moment) {
   }
 
   claim every person: PersonId, id: Text, since: Moment {
-    if cutoff <= since and (old self).remembers(person, id, since) { @remembers(person, id, since) }
+    if cutoff <= since <= now and (old self).remembers(person, id, since) {
+      @remembers(person, id, since)
+    }
   }
 
   // The inboxes go first, or forgetting a retraction would bring its activity back.
-  for _, edit inbox in @inboxes { inbox.forget(cutoff, @retracted) }
+  for _, edit inbox in @inboxes { inbox.forget(cutoff, @retracted, now) }
   prove every person: PersonId { @inboxes.has(person) == (old @inboxes).has(person) }
   prove every person, inbox in @inboxes {
     (old @inboxes).get(person) is some(was) and inbox.is_tidied(was, @retracted)
   }
 
-  @retracted.retain((_, at) => at >= cutoff)
   @inboxes.retain((_, inbox) => not inbox.is_unused(now))
+  prove every person, inbox in @inboxes {
+    (old @inboxes).get(person) is some(was) and inbox.is_tidied(was, @retracted)
+  }
+
+  forget_before(cutoff, edit @retracted, now)
 }
 
 pub fn Mailroom.decide(

@@ -39,7 +39,7 @@ type Worker {
   remember: Duration,
   awaits_caught_up: Bool,
   max_lines: LineLimit?,
-  next_sweep: Moment,
+  next_sweep: MonotonicTime,
   backlog: Backlog,
   // After a restart, old events are fed again before any that were missed. So the worker catches up
   // for `catch_up_time` from the restart, and from each old activity until a new one comes.
@@ -93,7 +93,7 @@ pub fn run(options: Options, signals: SignalQueue) -> Bool {
     remember: options.remember,
     awaits_caught_up: options.awaits_caught_up,
     max_lines: options.max_lines,
-    next_sweep: Clock.now() + sweep_interval,
+    next_sweep: Clock.monotonic() + sweep_interval,
     backlog: Backlog(Clock.monotonic()),
     catch_up_until: Clock.monotonic(),
   }
@@ -173,7 +173,7 @@ fn Worker.handle_next_events(edit self, signals: SignalQueue) {
   @backlog.count_step(wait_ended, Clock.monotonic())
 
   @finish_deliveries()
-  if Clock.now() >= @next_sweep { @sweep() }
+  if Clock.monotonic() >= @next_sweep { @sweep() }
   @journal.compact_if_due(@dispatcher.room)
 
   // Ctrl-C ends the feeder too, and the end of the input may be seen before the signal.
@@ -187,7 +187,7 @@ fn Worker.handle_next_events(edit self, signals: SignalQueue) {
 }
 
 fn Worker.next_wake(self, now: Moment) -> Moment {
-  var times: List<Moment> = [@next_sweep]
+  var times: List<Moment> = [on_wall_clock(@next_sweep)]
   if @next_start() is some(start) { times.push(start) }
   if not @is_awaiting_feeder() and @backlog.next_wait(Clock.monotonic()) is some(wait) {
     times.push(now + wait)
@@ -363,7 +363,7 @@ fn Worker.sweep(edit self) {
 
   // A feeder that hasn't caught up may yet repeat what would be forgotten.
   if not @is_awaiting_feeder() { @commit([:forget(now - @remember)], now) }
-  @next_sweep = Clock.now() + sweep_interval
+  @next_sweep = Clock.monotonic() + sweep_interval
 }
 
 fn Worker.commit(edit self, changes: [Change], now: Moment) {

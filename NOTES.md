@@ -1,5 +1,8 @@
 # Notes
 
+## Open questions
+- Should quiet hours that are fed while the worker is busy stop a sender that's already running? They do so only once the worker has read them, which can take seconds. Hours that it already has are kept however busy it is.
+
 ## Rules that must always hold
 1. Nothing is sent to me during my quiet hours, not even a mention, however busy the worker is.
 2. A digest never tells me of something that I had read, or that was retracted, before it was composed, however busy the worker is. Once it has caught up, a flood is the only exception.

@@ -25,7 +25,7 @@ Standard input has one JSON object on each line.
 
 | `type` | Other members | Meaning |
 |-|-|-|
-| `comment`, `mention`, `reaction` | `id`, `to`, `actor`, `post`, and optionally `name` and `title` | Something to tell `to` about. A line shows the name and the title, or the id in place of one that's missing or blank |
+| `comment`, `mention`, `reaction` | `id`, `to`, `actor`, `post`, and optionally `name` and `title` | Something to tell `to` about. A line shows the name and the title, without direction marks and with tabs and line breaks as a space, or the id in place of one that's missing or blank |
 | `retraction` | `id` | That activity was undone, for all its recipients |
 | `read` | `person`, `ids` | That person has seen those activities |
 | `quiet_hours` | `person`, `from`, `until`, `zone` | Sets daily quiet hours, such as `22:00`, `07:00` and `Europe/Berlin` |
@@ -85,21 +85,31 @@ Without them the worker has to guess when it has caught up, and the guess has li
 - A real change of quiet hours can be taken for an old setting, if that person has made it before. Their digest then waits out the hours that they had at the restart. The event alone ends that.
 - The pace that was fed last is in force, even if it's an old one that's fed again. So without `--await-caught-up`, an old pace can release a digest early.
 
+## Limits
+However busy the worker is, it reads what's waiting in its input just before it composes a digest, and stops a sender when quiet hours begin. These limits remain, beside those above:
+- **A flood** holds a digest up for 5 seconds of reading at most, and the digest can then miss what's still unread. Other work doesn't count, and a pause counts for 0.1 s at most.
+- **Late events.** A retraction or a receipt that comes once composing has begun is too late. New quiet hours stop a sender only once they've been read, which waits for a backlog or for other work, and doesn't happen after SIGTERM or Ctrl-C.
+- **A worker that's paused,** as by Ctrl-Z, can't stop a sender.
+- **A digest comes twice** if its sender has delivered it but not yet exited when quiet hours begin, its time runs out or the worker goes down.
+- **Settings have no ids.** If a feeding is cut off among old ones, the last of those counts as the latest, even after `caught_up`.
+- **A clock that jumps is believed.** One that's wrong for a moment can release a paced digest early, or have ids forgotten.
+- **Forgetting** comes after each hour of running and at the end of the input, so it never comes if each run is stopped sooner. A restart can still spend time on what the last 8 forgettings dropped.
+
 ## What's proved
 The numbers are those of the rules in NOTES.md. Several rules depend on these five jobs, which are only tested:
-- **Taking events in.** The proofs are about the events that the worker has acted on and still remembers. They don't show that it reads its input before composing, or acts on each event in it. A worker that holds a lot can miss a retraction or a receipt that came just before (see REVIEWS.md).
+- **Taking events in.** The proofs are about the events that the worker has acted on and still remembers. They do show that it finds its input empty before it composes a digest, unless it takes there to be a flood. They don't show that it times a flood rightly, or acts on each event that it reads.
 - **Keeping activity in order of arrival.** That decides whose name a line shows, the order of `ids` and of the lines of each kind, and so which lines a limit leaves out.
 - **Working out the local time and day of the week.** The zones' rules are taken on trust.
-- **Getting back what was saved,** after a restart, a crash or a failing disk.
-- **Talking to the outside:** parsing, options, signals, exit codes, the JSON that a sender gets, and recording how a sender ended.
+- **Getting back what was saved,** after a restart, a crash or a failing disk, and how long that takes.
+- **Talking to the outside:** parsing, options, signals, exit codes, the JSON that a sender gets, running it on another thread, and recording how a sender ended.
 
 Given those:
 
 1. No digest is composed during the quiet hours that its recipient chose last. From `caught_up` until a restart, no earlier hours are in force. Keeping earlier hours while events are fed again is only tested, and so is stopping a sender when quiet hours begin.
-2. A digest covers no activity that's recorded as read, retracted or delivered, whichever event came first. Forgetting old ids never brings back or loses an activity that's held. Unless the clock is set back, an activity that comes again isn't taken for new until its id is forgotten. That this takes `--remember` is only tested.
+2. A digest covers no activity that's recorded as read, retracted or delivered, whichever event came first. Forgetting old ids never brings back or loses an activity that's held. Unless the clock is set back, an activity that comes again isn't taken for new until its id is forgotten. That this takes `--remember`, and comes each hour, is only tested.
 3. A digest has at least one line.
-4. A digest that fits has one line for each kind of activity on each post, which names one person and counts the distinct others. A longer one ends with a line that counts the distinct people and posts of just the left-out activity. Mentions come first, and are left out last. The wording is proved too. The three verbs, and that comments come before reactions, are only tested.
-5. No digest is composed until it's due, by the three waits or as in 10. When the worker looks for a digest, it finds one if anyone's is due, unless they're waiting for a sender or a retry. The time that it sets for its next look is never too late, and no event, delivery or forgetting puts off a waiting person's turn. That it does wake and look is only tested, and so is that other events never push the waits back. This covers the years 1970 to 9998.
+4. A digest that fits has one line for each kind of activity on each post, which names one person and counts the distinct others. A longer one ends with a line that counts the distinct people and posts of just the left-out activity. Mentions come first, and are left out last. The wording is proved too. The three verbs, how a name or a title is tidied, and that comments come before reactions, are only tested.
+5. No digest is composed until it's due, by the three waits or as in 10. When the worker looks for a digest, and anyone's is due who isn't waiting for a sender or a retry, it composes one or puts one first in line. A look composes the first in line if that's due. The time that it sets for its next look is never too late, and no event, delivery or forgetting puts off a waiting person's turn. That it does wake and look is only tested, and so is that other events never push the waits back. This covers the years 1970 to 9998.
 6. A digest covers all that its recipient is owed. Anyone who's owed anything has a running sender or a turn to come, and a retry is never more than 15 minutes away. Only a signal or an error ends the worker while anything is owed. An event or a delivery is handed to the journal before it's acted on. "Only once" and the doubling of retries are only tested.
 7. With `--await-caught-up`, no digest is composed until this run has read `caught_up`. That digests go once it has is only tested.
 8. With that option, the worker only ends without an error if it has read `caught_up` or a signal has come. That events are saved while it waits, that no id is forgotten meanwhile, and that the next run sends what was kept, are only tested.
@@ -113,4 +123,4 @@ Given those:
 
 That a person has one sender process at a time is checked at run time, whenever one starts.
 
-The tests compare the lines with a plain model's, and do the same for whole digests and their times, with and without a limit, through changes of pace, failed senders, restarts and a clock that's set back. They also run the whole worker through power cuts, events that are fed again, and feeders that are late or die.
+The tests compare the lines with a plain model's, and do the same for whole digests and their times, with and without a limit, through changes of pace, failed senders, restarts and a clock that's set back. They also run the whole worker through power cuts, events that are fed again, feeders that are late or die, slow disks and pauses.

@@ -128,16 +128,12 @@ fn Worker.is_done(self) -> Bool {
 
 fn Worker.is_awaiting_feeder(self) -> Bool { @awaits_caught_up and not @input.has_caught_up }
 
-// Returns when a sender may next be started, or none if that has to wait for something else.
+// Returns when a sender may next be started, backlogs aside, or none if that has to wait for
+// something else.
 fn Worker.next_start(self) -> Moment? {
   if @is_stopping or @dispatcher.sending.size >= @senders.options.max_running { return none }
   if @is_awaiting_feeder() or @senders.is_starting { return none }
-  alarm = try @dispatcher.next_alarm()
-  if @backlog.next_wait(Clock.monotonic()) is not none and not @has_outwaited_flood() {
-    return none
-  }
-
-  alarm
+  @dispatcher.next_alarm()
 }
 
 // Whether a flood has held up whoever is first in line for as long as it may.
@@ -188,11 +184,10 @@ fn Worker.handle_next_events(edit self, signals: SignalQueue) {
 
 fn Worker.next_wake(self, now: Moment) -> Moment {
   var times: List<Moment> = [on_wall_clock(@next_sweep)]
-  if @next_start() is some(start) { times.push(start) }
-  if not @is_awaiting_feeder() and @backlog.next_wait(Clock.monotonic()) is some(wait) {
-    times.push(now + wait)
-  }
-
+  backlog_wait = if @is_awaiting_feeder() { none } else { @backlog.next_wait(Clock.monotonic()) }
+  if backlog_wait is some(wait) { times.push(now + wait) }
+  is_held_up = backlog_wait is not none and not @has_outwaited_flood()
+  if not is_held_up and @next_start() is some(start) { times.push(start) }
   times.min() else panic("there's always a next sweep")
 }
 

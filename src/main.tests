@@ -1645,6 +1645,7 @@ test "however it's run, time alone adds nothing to a restart, and loses nothing"
 
 test "whatever fails during a snapshot that passes have made due, nothing is lost or brought back"
     with scenarios, Post = Deliveries {} {
+  set_time_limit(120s)
   at_noon(() => {
     // Each of these runs makes one pass, for the restart, except the first.
     for _ in 0..16 {

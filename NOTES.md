@@ -29,7 +29,7 @@
 - An activity with the same id and recipient as an earlier one is a repeat, and is ignored even if the rest differs. So a comment that mentions its recipient should come as a mention.
 - Whoever writes the events chooses the recipients. The worker doesn't filter out a person's own activity.
 - A receipt names activities by their ids. There's none for a whole post.
-- A receipt or a retraction may come before its activity. An id is remembered for `--remember` after it last came in an event or was sent. Older ones are forgotten after each hour of running, however the clock is set, and at the end of the input, and an activity that arrives after that counts as new. With `--await-caught-up`, nothing is forgotten before `caught_up`.
+- A receipt or a retraction may come before its activity. An id is remembered for `--remember` after it last came in an event or was sent. Older ones are forgotten after each hour of running, however the clock is set, and at the end of the input. An activity that arrives after that counts as new. With `--await-caught-up`, nothing is forgotten before `caught_up`.
 - An id whose time lies in the future counts from the next forgetting. A past setting keeps its time.
 - Settings have no ids, so after a restart one that I've made before may be a repeat. Rule 1 then comes before rule 5: a digest from before the restart also waits out the quiet hours that I had then. That ends at `caught_up`, or once my earlier settings have come again up to the last or are forgotten, or I get a setting that can't be one of them, or new activity. Those that were fed again after an earlier restart count as earlier settings too.
 - At `caught_up`, my latest setting is the one that was fed last, in any run. So a feeding that was cut off among old events has to be taken up from there, or earlier, before the feeder says it.

@@ -87,7 +87,7 @@ Without them the worker has to guess when it has caught up, and the guess has li
 
 ## Limits
 However busy the worker is, it reads what's waiting in its input just before it composes a digest, and stops a sender when quiet hours begin. These limits remain, beside those above:
-- **A flood** holds a digest up for 5 seconds of reading at most, and the digest can then miss what's still unread. Other work doesn't count, and a pause counts for 0.1 s at most.
+- **A flood,** or input that keeps coming 4 KB or more at a time, holds a digest up for 5 seconds of reading at most. The digest can then miss what's still unread. Other work doesn't count, and a pause or a slow save counts for 0.1 s.
 - **Late events.** A retraction or a receipt that comes once composing has begun is too late. New quiet hours stop a sender only once they've been read, which waits for a backlog or for other work, and doesn't happen after SIGTERM or Ctrl-C.
 - **A worker that's paused,** as by Ctrl-Z, can't stop a sender.
 - **A digest comes twice** if its sender has delivered it but not yet exited when quiet hours begin, its time runs out or the worker goes down.

@@ -1,10 +1,7 @@
 # Notes
 
-## Open questions
-- Should quiet hours that are fed while the worker is busy stop a sender that's already running? They do so only once the worker has read them, which can take seconds. Hours that it already has are kept however busy it is.
-
 ## Rules that must always hold
-1. Nothing is sent to me during my quiet hours, not even a mention, however busy the worker is.
+1. Nothing is sent to me during my quiet hours, not even a mention, however busy the worker is. New quiet hours count from when the worker has read and saved them.
 2. A digest never tells me of something that I had read, or that was retracted, before it was composed, however busy the worker is. Once it has caught up, a flood is the only exception.
 3. I never get an empty digest.
 4. A count is of distinct people, however many times each one acted.
@@ -44,7 +41,7 @@
 - Unless I hold mentions, one that's still owed gets through my pace after `--mention`, or `--longest` if that's shorter. Settling doesn't let it through sooner.
 - In a pace, a member that's null counts as left out. A `zone` beside a `gap` has to be a known one, and has no effect.
 - Quiet hours include `from` but not `until`, and the two must differ. They follow the zone's clocks through daylight saving time. The zones' rules are built in, so a change in the law needs a build with a newer Stet.
-- A sender that's still running when its recipient's quiet hours begin is killed, and counts as failed. So does one that isn't started because they began while its digest was being composed. New hours count from when the worker has read and saved them.
+- A sender that's still running when its recipient's quiet hours begin is killed, and counts as failed. So does one that isn't started because they began while its digest was being composed.
 - When every job is busy, people wait their turn, and a mention doesn't jump the queue. A restart begins that queue afresh.
 - A person has one sender at a time. What arrives meanwhile goes in their next digest.
 - A failed digest is composed afresh after 10 seconds. That doubles with each failure, up to 15 minutes, and the worker never gives up. A restart tries at once.

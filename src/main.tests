@@ -7,8 +7,12 @@ import server/scenarios {
   CommandResult, HostProcess, move_clock, run_command, set_disk_fault, start_command, wait,
 }
 import server/wal
-import ./activity { Activity, ActivityId, Kind }
+import ./activity { Activity, Kind }
 import ./digest { Digest }
+import ./end_to_end/lines {
+  caught_up, did, digest_for, large_chunk, long_backlog, no_pace_for, no_quiet_for, on_photos,
+  pace_for, quiet_for, reads, retracts,
+}
 import ./helpers { plain_lines, utc }
 
 shared port Post = Deliveries { add, all }
@@ -47,28 +51,6 @@ fn at_noon(scene: fn()) {
   })
 }
 
-// An activity's id is its actor's.
-fn did(actor: Str, kind: Str = "reaction", to: Str = "ann", post: Str = "Trip") -> Text {
-  event = json.object().put("type", kind).put("id", actor).put("to", to).put("actor", actor)
-  event.put("post", post).finish() + "\n"
-}
-
-fn retracts(id: Str) -> Text {
-  json.object().put("type", "retraction").put("id", id).finish() + "\n"
-}
-
-fn ann_reads(id: Str) -> Text {
-  `{"type":"read","person":"ann","ids":[` + json.quote(id) + "]}\n"
-}
-
-fn ann_is_quiet(from: Str, until: Str) -> Text {
-  event = json.object().put("type", "quiet_hours").put("person", "ann").put("zone", "UTC")
-  event.put("from", from).put("until", until).finish() + "\n"
-}
-
-const ann_is_never_quiet = `{"type":"no_quiet_hours","person":"ann"}` + "\n"
-const caught_up = `{"type":"caught_up"}` + "\n"
-
 // Starts a worker, and pauses after giving it each line.
 fn feed_slowly(lines: [Text], pause: Duration) -> HostProcess {
   process = start_command("--state s --sender send --settle 500ms")
@@ -88,7 +70,7 @@ fn crash(process: HostProcess) {
 test "a burst becomes one digest for each person" with scenarios, Post = Deliveries {} {
   at_noon(() => {
     fans = List.filled_by(42, index => did("fan{index}")).join("")
-    input = fans + retracts("fan0") + ann_reads("fan1") + did("cy", "mention", "bob").trim()
+    input = fans + retracts("fan0") + reads("ann", "fan1") + did("cy", "mention", "bob").trim()
     expect run_command("--state s --sender send", input: input)
       == CommandResult { stderr: new_journal }
     expect Post.all() == [
@@ -134,10 +116,10 @@ test "quiet hours postpone only their owner's digest" with scenarios, Post = Del
   at_noon(() => {
     process = start_command("--state s --sender send")
     process.type_text(
-      ann_is_quiet("22:00", "12:20") + did("cy") + did("dee") + did("cy", to: "bob")
+      quiet_for("ann", "22:00", "12:20") + did("cy") + did("dee") + did("cy", to: "bob")
     )
     wait(19m)
-    process.type_text(ann_reads("cy"))
+    process.type_text(reads("ann", "cy"))
     process.close_input()
     expect process.wait_for_exit(5m) == 0
     expect Post.all() == ["12:02:00 bob: cy reacted to Trip", "12:20:00 ann: dee reacted to Trip"]
@@ -146,8 +128,11 @@ test "quiet hours postpone only their owner's digest" with scenarios, Post = Del
 
 test "with nothing left to tell, it ends at once" with scenarios, Post = Deliveries {} {
   at_noon(() => {
-    input =
-      ann_is_quiet("11:00", "19:00") + did("cy") + did("dee") + retracts("cy") + ann_reads("dee")
+    input = quiet_for("ann", "11:00", "19:00")
+      + did("cy")
+      + did("dee")
+      + retracts("cy")
+      + reads("ann", "dee")
     expect run_command("--state s --sender send", input: input)
       == CommandResult { stderr: new_journal }
     expect Post.all().is_empty() and Clock.now() < noon + 2s
@@ -220,7 +205,7 @@ test "a slow sender is stopped when quiet hours begin" with scenarios, Post = De
     process = start_command("--state s --sender slow")
     process.type_text(did("cy"))
     wait(125s)
-    process.type_text(ann_is_quiet(from, "12:05"))
+    process.type_text(quiet_for("ann", from, "12:05"))
     process.close_input()
     expect process.wait_for_exit(5m) == 0
     expect process.stderr()
@@ -232,9 +217,9 @@ test "a slow sender is stopped when quiet hours begin" with scenarios, Post = De
 test "lifting quiet hours releases a digest that's due" with scenarios, Post = Deliveries {} {
   at_noon(() => {
     process = start_command("--state s --sender send")
-    process.type_text(ann_is_quiet("11:00", "19:00") + did("cy"))
+    process.type_text(quiet_for("ann", "11:00", "19:00") + did("cy"))
     wait(3m)
-    process.type_text(ann_is_never_quiet)
+    process.type_text(no_quiet_for("ann"))
     wait(1s)
     expect Post.all() == ["12:03:00 ann: cy reacted to Trip"]
   })
@@ -245,7 +230,7 @@ test "a power cut loses no activity, receipt, quiet hours or time waited"
   at_noon(() => {
     process = start_command("--state s --sender send")
     process.type_text(
-      ann_is_quiet("11:00", "12:05") + did("cy") + ann_reads("dee") + retracts("eve")
+      quiet_for("ann", "11:00", "12:05") + did("cy") + reads("ann", "dee") + retracts("eve")
     )
     process.type_text(did("fay", "mention", "bob") + did("gus", to: "hal"))
     wait(1m)
@@ -273,7 +258,7 @@ test "a second worker can't use the same folder" with scenarios, Post = Deliveri
 test "whatever fails, feeding the input again delivers what's owed"
     with scenarios, Post = Deliveries {} {
   command = "--state s --sender send --settle 1s"
-  input = ann_is_quiet("11:00", "12:00:05") + did("cy") + did("dee") + retracts("dee")
+  input = quiet_for("ann", "11:00", "12:00:05") + did("cy") + did("dee") + retracts("dee")
   at_noon(() => {
     // A clock that steps back into quiet hours while the sender runs can't be seen in time.
     first = simulate(except: [:clock_jump], () => run_command(command, input: input))
@@ -290,9 +275,9 @@ test "whatever fails, feeding the input again delivers what's owed"
 
 test "an old setting that's fed again doesn't lift quiet hours"
     with scenarios, Post = Deliveries {} {
-  earlier = each(ann_is_never_quiet, ann_is_quiet("22:00", "07:00"))
+  earlier = each(no_quiet_for("ann"), quiet_for("ann", "22:00", "07:00"))
   pause = each(100ms, 20s)
-  lines: List<Text> = [earlier, ann_is_quiet("11:00", "12:05"), did("cy")]
+  lines: List<Text> = [earlier, quiet_for("ann", "11:00", "12:05"), did("cy")]
   at_noon(() => {
     crash(feed_slowly(lines, pause))
     if each(false, true) { crash(feed_slowly(lines[..1], pause)) }
@@ -305,11 +290,11 @@ test "an old setting that's fed again doesn't lift quiet hours"
 
 test "after a restart, a setting that can't be an old one counts at once"
     with scenarios, Post = Deliveries {} {
-  lines: List<Text> = [ann_is_never_quiet, ann_is_quiet("11:00", "19:00"), did("cy")]
+  lines: List<Text> = [no_quiet_for("ann"), quiet_for("ann", "11:00", "19:00"), did("cy")]
   feeds: List<List<Text>> = [
-    [ann_is_quiet("22:00", "07:00")],  // She has never chosen this before.
-    lines + [ann_is_never_quiet],      // The old ones have all come again.
-    [ann_is_never_quiet, did("dee")],  // New activity shows that nothing old is left to come.
+    [quiet_for("ann", "22:00", "07:00")],  // She has never chosen this before.
+    lines + [no_quiet_for("ann")],         // The old ones have all come again.
+    [no_quiet_for("ann"), did("dee")],     // New activity shows that nothing old is left to come.
   ]
   feed = feeds[each(0..feeds.size)]
   at_noon(() => {
@@ -321,9 +306,9 @@ test "after a restart, a setting that can't be an old one counts at once"
 
 test "once the feeder has caught up, lifting quiet hours releases a digest from before a restart"
     with scenarios, Post = Deliveries {} {
-  (first, second) = each((caught_up, ann_is_never_quiet), (ann_is_never_quiet, caught_up))
+  (first, second) = each((caught_up, no_quiet_for("ann")), (no_quiet_for("ann"), caught_up))
   at_noon(() => {
-    crash(feed_slowly([ann_is_never_quiet, ann_is_quiet("11:00", "19:00"), did("cy")], 100ms))
+    crash(feed_slowly([no_quiet_for("ann"), quiet_for("ann", "11:00", "19:00"), did("cy")], 100ms))
     _ = feed_slowly([first, second], 8s)
     expect Post.all() == ["12:00:09 ann: cy reacted to Trip"]
   })
@@ -334,9 +319,9 @@ type Choices = List<Choice> where it.size <= 5
 
 fn Choice.line(self) -> Text {
   match self {
-    :never_quiet => ann_is_never_quiet
-    :quiet_now => ann_is_quiet("11:00", "19:00")
-    :quiet_at_night => ann_is_quiet("22:00", "07:00")
+    :never_quiet => no_quiet_for("ann")
+    :quiet_now => quiet_for("ann", "11:00", "19:00")
+    :quiet_at_night => quiet_for("ann", "22:00", "07:00")
   }
 }
 
@@ -369,7 +354,7 @@ test "once the feeder has caught up, the latest setting alone decides" (
 
 test "an overdue digest doesn't overtake the events that a crash left unread"
     with scenarios, Post = Deliveries {} {
-  unread = each(retracts("cy"), ann_reads("cy"), ann_is_quiet("11:00", "19:00"))
+  unread = each(retracts("cy"), reads("ann", "cy"), quiet_for("ann", "11:00", "19:00"))
   at_noon(() => {
     crash(feed_slowly([did("cy")], 100ms))
     process = feed_slowly([did("cy"), unread], 100ms)
@@ -402,13 +387,13 @@ test "however much is fed again without a pause, what follows it is obeyed" (
   var old_lines = List<Text>()
   for index in 0..repeats {
     old_lines.push(did("fan{index}"))
-    if has_receipts and index > 0 { old_lines.push(ann_reads("fan{index}")) }
+    if has_receipts and index > 0 { old_lines.push(reads("ann", "fan{index}")) }
   }
 
   last = match unread {
     :retraction => retracts("fan0")
-    :receipt => ann_reads("fan0")
-    :quiet_hours => ann_is_quiet("11:00", "19:00")
+    :receipt => reads("ann", "fan0")
+    :quiet_hours => quiet_for("ann", "11:00", "19:00")
   }
 
   at_noon(() => {
@@ -451,7 +436,7 @@ test "once the feeder has caught up, digests don't wait for old events"
 
 test "a backlog after caught_up delays a digest by five seconds, whatever it repeats"
     with scenarios, Post = Deliveries {} {
-  flood = retracts("x".repeat(5000)) + did("cy")
+  flood = large_chunk + did("cy")
   at_noon(() => {
     crash(feed_slowly([did("cy")], 100ms))
     _ = feed_slowly([caught_up + flood] + List.filled(20, flood), 500ms)
@@ -461,7 +446,7 @@ test "a backlog after caught_up delays a digest by five seconds, whatever it rep
 
 test "with --await-caught-up, a feeder that starts late isn't overtaken"
     with scenarios, Post = Deliveries {} {
-  unread = each(retracts("cy"), ann_is_quiet("11:00", "19:00"))
+  unread = each(retracts("cy"), quiet_for("ann", "11:00", "19:00"))
   at_noon(() => {
     crash(feed_slowly([caught_up + did("cy")], 100ms))
     process = start_command(awaiting)
@@ -486,12 +471,12 @@ test "waits go on counting until caught_up, however late it comes"
 
 test "what's overdue at caught_up still waits five seconds for a backlog"
     with scenarios, Post = Deliveries {} {
-  flood = retracts("x".repeat(5000))
+  first_chunks: List<Text> = [caught_up + large_chunk, large_chunk + retracts("cy")]
   at_noon(() => {
     process = start_command(awaiting)
     process.type_text(did("cy") + did("dee"))
     wait(1m)
-    for chunk in [caught_up + flood, flood + retracts("cy")] + List.filled(20, flood) {
+    for chunk in first_chunks + List.filled(20, large_chunk) {
       process.type_text(chunk)
       wait(500ms)
     }
@@ -519,7 +504,7 @@ test "no id is forgotten while the feeder is awaited, or when it dies"
   command = "{awaiting} --remember 10m"
   at_noon(() => {
     process = start_command(command)
-    process.type_text(retracts("cy") + ann_reads("dee") + did("eve"))
+    process.type_text(retracts("cy") + reads("ann", "dee") + did("eve"))
     wait(61m, jumps: 4)
     process.close_input()
     expect process.wait_for_exit(1s) == 3
@@ -545,15 +530,6 @@ test "a signal stops a worker that awaits its feeder, even if the feeder stops w
 
 const with_cat = "--state s --sender cat --settle 100ms --jobs 1"
 
-fn on_photos(kind: Str, number: Int, name: Str, to: Str = "ann") -> Text {
-  event = json.object().put("type", kind).put("id", "{number}").put("to", to).put("name", name)
-  event.put("actor", "u{number}").put("post", "p1").put("title", "Trip photos").finish() + "\n"
-}
-
-fn digest_for_ann(line: Str, ids: Str) -> Text {
-  `{"to":"ann","lines":["` + line + `"],"ids":` + ids + "}\n"
-}
-
 fn expect_feeder_to_die(input: Str) {
   sent_before = Post.all().size
   ended = run_command("{with_cat} --await-caught-up", input: input)
@@ -568,22 +544,22 @@ test "what a dead feeder gave is sent by the next run, with or without the optio
     expect_feeder_to_die(bob + cy)
     expect run_command("{with_cat} --await-caught-up", input: cy + retracts("1") + caught_up)
       == CommandResult {}
-    expect Post.all() == [digest_for_ann("Cy reacted to Trip photos", `["2"]`)]
+    expect Post.all() == [digest_for("ann", ["Cy reacted to Trip photos"], ["2"])]
 
     expect_feeder_to_die(on_photos("comment", 3, "Dee"))
     expect run_command(with_cat) == CommandResult {}
-    expect Post.all()[1..] == [digest_for_ann("Dee commented on Trip photos", `["3"]`)]
+    expect Post.all()[1..] == [digest_for("ann", ["Dee commented on Trip photos"], ["3"])]
   })
 }
 
 test "quiet hours that a dead feeder gave can be lifted after the next caught_up"
     with scenarios, Post = Deliveries {} {
-  all_day = ann_is_quiet("00:00", "23:59:59")
+  all_day = quiet_for("ann", "00:00", "23:59:59")
   at_noon(() => {
-    expect_feeder_to_die(ann_is_never_quiet + all_day + on_photos("mention", 1, "Bob"))
-    expect run_command("{with_cat} --await-caught-up", input: caught_up + ann_is_never_quiet)
+    expect_feeder_to_die(no_quiet_for("ann") + all_day + on_photos("mention", 1, "Bob"))
+    expect run_command("{with_cat} --await-caught-up", input: caught_up + no_quiet_for("ann"))
       == CommandResult {}
-    expect Post.all() == [digest_for_ann("Bob mentioned you in Trip photos", `["1"]`)]
+    expect Post.all() == [digest_for("ann", ["Bob mentioned you in Trip photos"], ["1"])]
     expect Clock.now() < noon + 1s
   })
 }
@@ -593,14 +569,14 @@ test "caught_up may come any number of times, without the option"
   input = caught_up + on_photos("reaction", 1, "Bob") + caught_up + on_photos("reaction", 2, "Cy")
   at_noon(() => {
     expect run_command(with_cat, input: input) == CommandResult { stderr: new_journal }
-    expect Post.all() == [digest_for_ann("Bob and 1 other reacted to Trip photos", `["1","2"]`)]
+    expect Post.all() == [digest_for("ann", ["Bob and 1 other reacted to Trip photos"], ["1", "2"])]
   })
 }
 
 test "a clock that's set while a digest waits is obeyed" with scenarios, Post = Deliveries {} {
   jump = each(-3m, 3m)
   at_noon(() => {
-    input = ann_is_quiet("11:00", "12:07") + did("cy")
+    input = quiet_for("ann", "11:00", "12:07") + did("cy")
     process = start_command("--state s --sender send", piped_input: input.bytes)
     wait(90s)
     move_clock(jump)
@@ -612,7 +588,7 @@ test "a clock that's set while a digest waits is obeyed" with scenarios, Post = 
 test "a clock that's set back out of quiet hours releases a digest"
     with scenarios, Post = Deliveries {} {
   at_noon(() => {
-    input = ann_is_quiet("13:00", "19:00") + did("cy")
+    input = quiet_for("ann", "13:00", "19:00") + did("cy")
     process = start_command("--state s --sender send", piped_input: input.bytes)
     wait(30s)
     move_clock(1h)
@@ -670,7 +646,7 @@ test "a clock that's set back doesn't prolong the wait for a backlog"
     with scenarios, Post = Deliveries {} {
   at_noon(() => {
     process = start_command("--state s --sender send")
-    process.type_text(did("cy", "mention") + retracts("x".repeat(5000)))
+    process.type_text(did("cy", "mention") + large_chunk)
     wait(10s)
     move_clock(-1h)
     wait(2m)
@@ -750,7 +726,7 @@ test "a flood of input delays a digest by five seconds at most"
     process = start_command("--state s --sender send --settle 1s")
     process.type_text(did("cy"))
     for _ in 0..16 {
-      process.type_text(retracts("x".repeat(5000)))
+      process.type_text(large_chunk)
       wait(500ms)
     }
 
@@ -772,7 +748,7 @@ test "a repeat is ignored for as long as its id is remembered"
 
 test "activity that's fed again within --remember is ignored, however early it was dismissed"
     with scenarios, Post = Deliveries {} {
-  dismissal = each(retracts("cy"), ann_reads("cy"))
+  dismissal = each(retracts("cy"), reads("ann", "cy"))
   command = "--state s --sender send --remember 90m"
   at_noon(() => {
     process = start_command(command)
@@ -811,11 +787,11 @@ fn Story.add(edit self, step: Step) {
     :retract(which) | :read(which) => {
       id = "<{Int(which) % (@ids.size + 1)}>"  // This may be the next to come.
       _ = @dismissed.get_or_insert(id, times_told(id))
-      @lines.push(if step is :read(_) { ann_reads(id) } else { retracts(id) })
+      @lines.push(if step is :read(_) { reads("ann", id) } else { retracts(id) })
     }
     :hush | :lift => {
       @is_quiet = step is :hush
-      @lines.push(if @is_quiet { ann_is_quiet("11:00", "12:30") } else { ann_is_never_quiet })
+      @lines.push(if @is_quiet { quiet_for("ann", "11:00", "12:30") } else { no_quiet_for("ann") })
     }
     :idle | :catch_up | :crash(_) => {}
   }
@@ -956,14 +932,6 @@ test "a delivery in the future counts from when that's noticed, even with nothin
   })
 }
 
-fn pace_for(person: Str, members: Str) -> Text {
-  `{"type":"pace","person":` + json.quote(person) + ",{members}}\n"
-}
-
-fn no_pace_for(person: Str) -> Text {
-  json.object().put("type", "no_pace").put("person", person).finish() + "\n"
-}
-
 test "a pace applies at once to what's waiting, and wholly replaces the earlier one"
     with scenarios, Post = Deliveries {} {
   (later, at) = each(
@@ -1034,7 +1002,12 @@ test "set times that are missed in quiet hours or downtime give one digest"
     var process = start_command("--state s --sender send")
     process.type_text(pace_for("ann", thrice_from_noon) + did("cy") + did("dee"))
     wait(1m)
-    if is_down { scenarios.power_loss() } else { process.type_text(ann_is_quiet("12:00", "12:12")) }
+    if is_down {
+      scenarios.power_loss()
+    } else {
+      process.type_text(quiet_for("ann", "12:00", "12:12"))
+    }
+
     wait(10m)
     wait(1m)
     if is_down { process = start_command("--state s --sender send") }
@@ -1057,7 +1030,7 @@ test "what's read or retracted stays out of a digest that waits for longer than 
   at_noon(() => {
     process = start_command("--state s --sender send --remember 10m")
     process.type_text(pace_for("ann", `"at":["08:00"],"zone":"UTC","days":["fri"]`))
-    process.type_text(did("cy") + did("dee") + did("eve") + retracts("cy") + ann_reads("dee"))
+    process.type_text(did("cy") + did("dee") + did("eve") + retracts("cy") + reads("ann", "dee"))
     wait(43h, jumps: 50)
     expect Post.all() == []
     process.close_input()
@@ -1114,10 +1087,6 @@ test "only a mention that's let through gets ahead of a pace, and nothing is los
         == if told.has("<{index}>") { 1 } else { 0 }
     }
   })
-}
-
-fn digest_for(to: Str, lines: List<Text>, ids: List<ActivityId>) -> Text {
-  json.encode(Digest { to, lines, ids }) + "\n"
 }
 
 fn expect_digests(options: Str, lines: [Text], digests: [Text]) {
@@ -1235,7 +1204,7 @@ test "a bad pace is skipped, and changes nothing" with scenarios, Post = Deliver
     ended = run_command(with_cat, input: bad.join("") + on_photos("reaction", 1, "Bob"))
     expect ended.exit_code == 1 and Clock.now() < noon + 1s
     for number in 1..=8 { expect ended.stderr.contains("skipped line {number}:") }
-    expect Post.all() == [digest_for_ann("Bob reacted to Trip photos", `["1"]`)]
+    expect Post.all() == [digest_for("ann", ["Bob reacted to Trip photos"], ["1"])]
   })
 }
 
@@ -1258,7 +1227,7 @@ test "the closing line leaves out what's read or retracted, even between tries"
     process = start_command("--state s --sender flaky --max-lines 2")
     for name in ["bob", "cy", "dee", "eve", "fay"] { process.type_text(did(name, post: name)) }
     wait(150s)
-    process.type_text(retracts("bob") + ann_reads("fay"))
+    process.type_text(retracts("bob") + reads("ann", "fay"))
     process.close_input()
     expect process.wait_for_exit(5m) == 0
     expect Post.all() == ["12:03:10 ann: cy reacted to cy; And more from 2 people on 2 posts"]
@@ -1278,17 +1247,13 @@ test "an earlier run's limit doesn't outlast it" with scenarios, Post = Deliveri
   })
 }
 
-// Something that user `actor` did to post `post`, for Ann.
-fn named(kind: Str, id: Int, actor: Int, post: Int) -> Text {
-  names = ["Bob", "Cy", "Dee", "Eve", "Fay", "Gus", "Hal"]
-  titles = ["Trip photos", "Plans", "Recipe", "Garden", "Quiz"]
-  head = json.object().put("type", kind).put("id", "{id}").put("to", "ann")
-  event = head.put("actor", "u{actor}").put("name", names[actor - 1])
-  event.put("post", "p{post}").put("title", titles[post - 1]).finish() + "\n"
-}
-
+// The first activity is by Bob on the first post, the second by Cy on the second, and so on.
 fn one_on_each_post(kind: Str, posts: Size) -> List<Text> {
-  List.filled_by(posts, index => named(kind, index + 1, index + 1, index + 1))
+  (names, titles) = (["Bob", "Cy", "Dee", "Eve"], ["Trip photos", "Plans", "Recipe", "Garden"])
+  List.filled_by(posts, index => {
+    id = "{index + 1}"
+    did("u{id}", kind, post: "p{id}", id: id, name: names[index], title: titles[index])
+  })
 }
 
 test "a digest of just --max-lines lines stays as it is" with scenarios, Post = Deliveries {} {
@@ -1316,20 +1281,20 @@ test "with one line too many, the closing line stands for two"
 
 test "a mention that came last keeps its line" with scenarios, Post = Deliveries {} {
   input: List<Text> = [
-    named("reaction", id: 1, actor: 4, post: 3),
-    named("reaction", id: 2, actor: 5, post: 3),
-    named("reaction", id: 3, actor: 6, post: 4),
-    named("reaction", id: 4, actor: 7, post: 5),
-    named("comment", id: 5, actor: 2, post: 1),
-    named("comment", id: 6, actor: 1, post: 1),
-    named("mention", id: 7, actor: 3, post: 2),
+    did("u4", "reaction", post: "p3", id: "1", name: "Eve", title: "Recipe"),
+    did("u5", "reaction", post: "p3", id: "2", name: "Fay", title: "Recipe"),
+    did("u6", "reaction", post: "p4", id: "3", name: "Gus", title: "Garden"),
+    did("u7", "reaction", post: "p5", id: "4", name: "Hal", title: "Quiz"),
+    did("u2", "comment", post: "p1", id: "5", name: "Cy", title: "Trip photos"),
+    did("u1", "comment", post: "p1", id: "6", name: "Bob", title: "Trip photos"),
+    did("u3", "mention", post: "p2", id: "7", name: "Dee", title: "Plans"),
   ]
   lines: List<Text> = [
     "Dee mentioned you in Plans",
     "Cy and 1 other commented on Trip photos",
     "And more from 4 people on 3 posts",
   ]
-  ids: List<ActivityId> = ["1", "2", "3", "4", "5", "6", "7"]
+  ids: List<Text> = ["1", "2", "3", "4", "5", "6", "7"]
   at_noon(() => expect_digests("--max-lines 3", input, [digest_for("ann", lines, ids)]))
 }
 
@@ -1349,12 +1314,13 @@ test "a post with two lines left out is counted once" with scenarios, Post = Del
 test "the limit is that of the run which composes, and what it left out isn't sent again"
     with scenarios, Post = Deliveries {} {
   mentions = one_on_each_post("mention", 3)
+  comment = did("u4", "comment", post: "p4", id: "4", name: "Eve", title: "Garden")
   lines: List<Text> = ["Bob mentioned you in Trip photos", "And more from 2 people on 2 posts"]
   at_noon(() => {
     command = "{with_cat} --await-caught-up --max-lines 1000"
     expect run_command(command, input: mentions.join("")).exit_code == 3 and Post.all().is_empty()
     expect_digests("--max-lines 2", [], [digest_for("ann", lines, ["1", "2", "3"])])
-    expect_digests("--max-lines 2", mentions + [named("comment", id: 4, actor: 4, post: 4)], [
+    expect_digests("--max-lines 2", mentions + [comment], [
       digest_for("ann", ["Eve commented on Garden"], ["4"]),
     ])
   })
@@ -1362,7 +1328,7 @@ test "the limit is that of the run which composes, and what it left out isn't se
 
 test "what's dismissed while the worker records a delivery stays out of the next digest"
     with scenarios, Post = Deliveries {} {
-  dismissal = each(retracts("cy"), ann_reads("cy"))
+  dismissal = each(retracts("cy"), reads("ann", "cy"))
   sim.set_max_delay(0ms)  // Like a real read, a fake one then needs no wait for what's there.
   at_noon(() => {
     process = start_command("--state s --sender slow --jobs 1 --settle 0s")
@@ -1376,15 +1342,13 @@ test "what's dismissed while the worker records a delivery stays out of the next
   })
 }
 
-const backlog = retracts("x".repeat(200_000))
-
 test "a pause doesn't use up the wait for a backlog" with scenarios, Post = Deliveries {} {
   at_noon(() => {
     process = start_command("--state s --sender send --settle 1s")
     process.type_text(did("cy"))
     wait(500ms)
     process.signal(:stop)
-    process.type_text(backlog + retracts("cy"))
+    process.type_text(long_backlog + retracts("cy"))
     wait(7s)
     process.signal(:cont)
     wait(1m)
@@ -1428,11 +1392,11 @@ test "however the worker is held up, nothing that's been dismissed is sent, and 
           id = story.ids[Int(which) % story.ids.size]
           _ = story.dismissed.get_or_insert(id, times_told(id))
           if has_backlog and index >= backlog_at {
-            process.type_text(backlog)
+            process.type_text(long_backlog)
             has_backlog = false
           }
 
-          receipts = ann_reads(id) + ann_reads(id).replace("ann", "al")
+          receipts = reads("ann", id) + reads("al", id)
           process.type_text(if jolt is :read(_) { receipts } else { retracts(id) })
         }
         :idle(tenths) => wait(100ms * tenths)
@@ -1464,7 +1428,7 @@ test "each digest gets its own five seconds of a flood, and a pause isn't part o
         process.signal(if tick == 14 { :stop } else { :cont })
       }
 
-      if not 14 <= tick < 28 { process.type_text(retracts("x".repeat(5000))) }
+      if not 14 <= tick < 28 { process.type_text(large_chunk) }
       wait(500ms)
     }
 
@@ -1493,7 +1457,7 @@ test "a trickle for others that outruns the disk holds no digest up"
 // The sender starts at 12:00:00 and needs 20 s. The worker is saving from 12:00:10 to 12:00:40.
 fn busy_while_sending(options: Str, quiet_from: Str) -> HostProcess {
   process = start_command("--state s --sender slow --mention 0s {options}".trim())
-  process.type_text(ann_is_quiet(quiet_from, "12:05") + did("cy", "mention"))
+  process.type_text(quiet_for("ann", quiet_from, "12:05") + did("cy", "mention"))
   wait(10s)
   set_disk_fault(:slow(30s))
   process.type_text(retracts("other"))
@@ -1536,7 +1500,7 @@ test "whenever the worker is busy, each person gets one digest, outside their qu
     process = start_command("--state s --sender slow --mention 0s --jobs 2 --timeout 21s")
     var input = ""
     for who, to in people {
-      input.add(ann_is_quiet(starts[who], "12:05").replace("ann", to) + did("cy", "mention", to))
+      input.add(quiet_for(to, starts[who], "12:05") + did("cy", "mention", to))
     }
 
     wait(500ms)  // So no sender ends just as quiet hours begin.
@@ -1563,7 +1527,7 @@ test "a sender that succeeds while the worker is paused isn't run again"
   (options, quiet_from) = each(("", "12:00:25"), ("--timeout 25s", "12:04"))
   at_noon(() => {
     process = start_command("--state s --sender slow --mention 0s {options}".trim())
-    process.type_text(ann_is_quiet(quiet_from, "12:05") + did("cy", "mention"))
+    process.type_text(quiet_for("ann", quiet_from, "12:05") + did("cy", "mention"))
     wait(10s)
     process.signal(:stop)
     wait(30s)
@@ -1594,10 +1558,10 @@ fn records_to_replay() -> Int {
 test "a restart has little to replay after idle days, or after many short runs"
     with scenarios, Post = Deliveries {} {
   (stays_up, people) = (each(true, false), each(1, 1000))
-  night = ann_is_quiet("22:00", "07:00")
+  nights = List.filled_by(people, index => quiet_for("p{index}", "22:00", "07:00"))
   at_noon(() => {
     process = start_command("--state s --sender send")
-    process.type_text(List.filled_by(people, index => night.replace("ann", "p{index}")).join(""))
+    process.type_text(nights.join(""))
     if stays_up { wait(72h, jumps: 150) }
     process.close_input()
     expect process.wait_for_exit(1s) == 0
@@ -1639,7 +1603,7 @@ test "however it's run, time alone adds nothing to a restart, and loses nothing"
 
     crash(process)
     expect run_command("--state s --sender cat --settle 0s").exit_code == 0
-    expect Post.all() == [digest_for_ann("cy reacted to Trip", `["cy"]`)]
+    expect Post.all() == [digest_for("ann", ["cy reacted to Trip"], ["cy"])]
   })
 }
 
@@ -1659,48 +1623,41 @@ test "whatever fails during a snapshot that passes have made due, nothing is los
   })
 }
 
-// The name and the title are written as in JSON.
-fn labeled(kind: Str, number: Int, post: Int, name: Str, title: Str) -> Text {
-  ids = "\"id\":\"{number}\",\"to\":\"ann\",\"actor\":\"u{number}\",\"post\":\"p{post}\""
-  "\{\"type\":\"{kind}\",{ids},\"name\":\"{name}\",\"title\":\"{title}\"}\n"
-}
-
 fn expect_lines(input: [Text], take lines: List<Text>) {
-  ids = List.filled_by(
-    input.size,
-    index => ActivityId.of("{index + 1}") else panic("it's a number"),
-  )
+  ids = List.filled_by(input.size, index => "{index + 1}")
   at_noon(() => expect_digests("", input, [digest_for("ann", lines, ids)]))
 }
 
 test "a name that begins with a direction mark isn't spoiled" with scenarios, Post = Deliveries {} {
+  (name, title) = ("\u{200f}\u{5d3}\u{5e0}\u{5d4}", "\u{2068}Trip photos\u{2069}")
   input: List<Text> = [
-    labeled(
-      "reaction",
-      1,
-      post: 1,
-      name: `\u200f\u05d3\u05e0\u05d4`,
-      title: `\u2068Trip photos\u2069`,
-    ),
-    labeled("reaction", 2, post: 1, name: "Cy", title: "Trip photos"),
+    did("u1", "reaction", post: "p1", id: "1", name: name, title: title),
+    did("u2", "reaction", post: "p1", id: "2", name: "Cy", title: "Trip photos"),
   ]
   expect_lines(input, ["דנה and 1 other reacted to Trip photos"])
 }
 
 test "every direction mark is left out, and joiners stay" with scenarios, Post = Deliveries {} {
-  title = `\u202aa\u202bb\u202cc\u202dd\u202ee\u2066f\u2067g\u2068h\u2069 x\u200cy\u200dz`
+  title = "\u{202a}a\u{202b}b\u{202c}c\u{202d}d\u{202e}e\u{2066}f\u{2067}g\u{2068}h\u{2069} x\u{200c}y\u{200d}z"
   expect_lines(
-    [labeled("comment", 1, post: 1, name: `A\u061cl\u200ei\u200f`, title: title)],
+    [did("u1", "comment", post: "p1", id: "1", name: "A\u{61c}l\u{200e}i\u{200f}", title: title)],
     ["Ali commented on abcdefgh x\u{200c}y\u{200d}z"],
   )
 }
 
 test "a run of tabs and line breaks is one space, or nothing at either end"
     with scenarios, Post = Deliveries {} {
-  forged = `Plans\n\u200e\nEve mentioned you in Secrets\n\u200f`
+  forged = "Plans\n\u{200e}\nEve mentioned you in Secrets\n\u{200f}"
   input: List<Text> = [
-    labeled("comment", 1, post: 1, name: `Bob\r\n`, title: `\tTrip\t\tphotos\r\nday  two\n`),
-    labeled("mention", 2, post: 2, name: "Cy", title: forged),
+    did(
+      "u1",
+      "comment",
+      post: "p1",
+      id: "1",
+      name: "Bob\r\n",
+      title: "\tTrip\t\tphotos\r\nday  two\n",
+    ),
+    did("u2", "mention", post: "p2", id: "2", name: "Cy", title: forged),
   ]
   expect_lines(input, [
     "Cy mentioned you in Plans Eve mentioned you in Secrets",
@@ -1710,14 +1667,28 @@ test "a run of tabs and line breaks is one space, or nothing at either end"
 
 test "if what's left of a name or a title is blank, the id is shown"
     with scenarios, Post = Deliveries {} {
-  input = labeled("comment", 1, post: 1, name: `\u200f \u200e`, title: `\u2068\n\u2069`)
+  input = did(
+    "u1",
+    "comment",
+    post: "p1",
+    id: "1",
+    name: "\u{200f} \u{200e}",
+    title: "\u{2068}\n\u{2069}",
+  )
   expect_lines([input], ["u1 commented on p1"])
 }
 
 test "other control characters are replaced, as all are in an id"
     with scenarios, Post = Deliveries {} {
   input: List<Text> = [
-    labeled("comment", 1, post: 1, name: `B\u001bob`, title: `one\u2028two\u000bthree\tfour`),
+    did(
+      "u1",
+      "comment",
+      post: "p1",
+      id: "1",
+      name: "B\u{1b}ob",
+      title: "one\u{2028}two\u{b}three\tfour",
+    ),
     `{"type":"comment","id":"2","to":"ann","actor":"u\t2","post":"p\u200f2"}` + "\n",
   ]
   expect_lines(input, ["B�ob commented on one�two�three four", "u�2 commented on p�2"])
@@ -1739,14 +1710,15 @@ test "old ids are forgotten after the clock is set back" with scenarios, Post = 
 
 test "with --remember 0s, the end of the input forgets a retraction but not a later delivery"
     with scenarios, Post = Deliveries {} {
-  (bob, cy) = (labeled("comment", 1, 1, "Bob", "Plans"), labeled("comment", 2, 1, "Cy", "Plans"))
+  bob = did("u1", "comment", post: "p1", id: "1", name: "Bob", title: "Plans")
+  cy = did("u2", "comment", post: "p1", id: "2", name: "Cy", title: "Plans")
   command = "--state s --sender cat --settle 500ms --jobs 1"
   at_noon(() => {
     expect run_command("{command} --remember 0s", input: bob + retracts("1") + cy).exit_code == 0
     expect run_command(command, input: bob + cy).exit_code == 0
     expect Post.all() == [
-      digest_for_ann("Cy commented on Plans", `["2"]`),
-      digest_for_ann("Bob commented on Plans", `["1"]`),
+      digest_for("ann", ["Cy commented on Plans"], ["2"]),
+      digest_for("ann", ["Bob commented on Plans"], ["1"]),
     ]
   })
 }
@@ -1767,7 +1739,7 @@ test "however the clock is set, an id is forgotten within hours of running, and 
     wait(9m)
     process.type_text(match dismissal {
       :retraction => retracts("cy")
-      :receipt => ann_reads("cy")
+      :receipt => reads("ann", "cy")
       :delivery => did("cy", "mention")
     })
 

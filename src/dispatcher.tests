@@ -2,12 +2,11 @@ import random
 import time
 import ./activity { Activity, ActivityId, Kind }
 import ./helpers {
-  choose_pace, hours, plain_lines, reaction, receipt, retraction, set_times, setting, utc,
+  choose_pace, hours, noon, plain_lines, reaction, receipt, retraction, set_times, setting,
 }
 import ./pace { Pace, Rhythm }
 import ./quiet { QuietHours }
 
-const noon = utc("2027-01-06T12:00:00")
 const waits = Waits { settle: 3m, longest: 5m, mention: 1m }
 
 test "retries back off, aren't hurried by new activity, and leave out what's been read" {

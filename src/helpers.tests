@@ -8,6 +8,9 @@ import ./set_times { Day, SetTimes }
 
 pub fn utc(text: Str) -> Moment { time.parse("{text}Z") else panic("not a time") }
 
+// Most tests begin at this time, which is on a Wednesday.
+pub const noon = utc("2027-01-06T12:00:00")
+
 pub fn hours(from: Str, until: Str, zone: ZoneName = "UTC") -> QuietHours {
   QuietHours { from: time_of_day(from), until: time_of_day(until), zone }
 }

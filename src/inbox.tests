@@ -1,7 +1,6 @@
-import ./helpers { hours, set_times, utc }
+import ./helpers { hours, noon, set_times }
 
 const waits = Waits { settle: 2m, longest: 15m, mention: 30s }
-const noon = utc("2027-01-06T12:00:00")
 
 // Times in these tests count from noon.
 fn Inbox.add(edit self, id: ActivityId, kind: Kind, at: Duration) {

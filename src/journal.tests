@@ -3,7 +3,7 @@ import system { FakeDisk, FakeLog }
 import ./events { Preference, Receipt }
 import ./inbox { Waits }
 import ./pace { Pace }
-import ./helpers { choose_pace, hours, reaction, receipt, retraction, set_times, utc }
+import ./helpers { choose_pace, hours, noon, reaction, receipt, retraction, set_times }
 
 with Fs, Disk, FileInfo, FileControl = FakeDisk.new(), Log = FakeLog.new()
 
@@ -13,7 +13,7 @@ test "a snapshot and the changes after it rebuild the same mailroom" {
   var (journal, room) = open("state")
   for minute in 0..20 {
     journal.log.set_checkpoint_size(1)
-    now = utc("2027-01-06T12:00:00.000001") + 1m * minute
+    now = noon + 1us + 1m * minute
     changes: List<Change> = [
       reaction("{minute}", "ann"),
       receipt("{minute * 2}", "ann"),
@@ -68,14 +68,15 @@ test "records from before there were paces can still be read" {
   }
 
   waits = Waits { settle: 2m, longest: 15m, mention: 30s }
-  one = utc("2027-01-06T13:00:00")
+  one = noon + 1h
   expect room.decide("ann", waits, one - 1m) == :ask_again_at(one)
   expect room.decide("ann", waits, one) is :send(sent) and sent.ids == ["b", "c"]
 }
 
-fn count_records() -> Int {
+// How many records a restart would replay.
+pub fn count_records(folder: Path) -> Int {
   var records = 0
-  wal.read("state", "journal", _ => {
+  wal.read(folder, "journal", _ => {
     records += 1
     true
   })
@@ -94,6 +95,6 @@ test "passes lead to a snapshot, however large the last was, and whichever run m
     wal.ended(journal.log)
     (journal, room) = open("state")
     journal.compact_if_due(room)
-    expect count_records() == 1 and room.recipients().size == people
+    expect count_records("state") == 1 and room.recipients().size == people
   }
 }

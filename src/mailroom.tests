@@ -1,8 +1,6 @@
 import random
 import ./pace { Pace }
-import ./helpers { choose_pace, hours, reaction, receipt, retraction, setting, utc }
-
-const noon = utc("2027-01-06T12:00:00")
+import ./helpers { choose_pace, hours, noon, reaction, receipt, retraction, setting }
 
 fn after(changes: [Change]) -> Mailroom {
   var room = Mailroom()

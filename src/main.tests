@@ -6,23 +6,23 @@ import tasks
 import server/scenarios {
   CommandResult, HostProcess, move_clock, run_command, set_disk_fault, start_command, wait,
 }
-import server/wal
 import ./activity { Activity, Kind }
 import ./digest { Digest }
 import ./end_to_end/lines {
   caught_up, did, digest_for, large_chunk, long_backlog, no_pace_for, no_quiet_for, on_photos,
   pace_for, quiet_for, reads, retracts,
 }
-import ./helpers { plain_lines, utc }
+import ./end_to_end/story { Story }
+import ./journal { count_records }
+import ./helpers { noon, plain_lines }
 
-shared port Post = Deliveries { add, all }
+pub shared port Post = Deliveries { add, all }
 
-type Deliveries { entries: List<Text> = [] }
+pub type Deliveries { entries: List<Text> = [] }
 
-fn Deliveries.add(edit self, entry: Str) { @entries.push(entry) }
-fn Deliveries.all(self) -> List<Text> { @entries }
+pub fn Deliveries.add(edit self, entry: Str) { @entries.push(entry) }
+pub fn Deliveries.all(self) -> List<Text> { @entries }
 
-const noon = utc("2027-01-06T12:00:00")
 const awaiting = "--state s --sender send --settle 1s --await-caught-up"
 const new_journal = "journal: journal wasn't in s, so a new empty one was created there\n"
 
@@ -766,79 +766,60 @@ test "activity that's fed again within --remember is ignored, however early it w
 type Step = act | retract(u8) | read(u8) | hush | lift | idle | catch_up | crash(go_back: u8)
 type Steps = List<Step> where it.size <= 16
 
-// What Ann has been fed so far. Each activity has its own post, so it has its own line.
-data Story {
-  lines: List<Text> = [],
-  ids: List<Text> = [],
-  // How often she had been told of each activity when it was read or retracted.
-  dismissed: Map<Text, Int> = Map(),
-  is_quiet: Bool = false,
-}
-
-fn times_told(id: Str) -> Int { Post.all().sum(entry => entry.count("{id} reacted to {id}")) }
-
-fn Story.add(edit self, step: Step) {
-  match step {
-    :act => {
-      id = "<{@ids.size}>"
-      @lines.push(did(id, post: id))
-      @ids.push(id)
-    }
-    :retract(which) | :read(which) => {
-      id = "<{Int(which) % (@ids.size + 1)}>"  // This may be the next to come.
-      _ = @dismissed.get_or_insert(id, times_told(id))
-      @lines.push(if step is :read(_) { reads("ann", id) } else { retracts(id) })
-    }
-    :hush | :lift => {
-      @is_quiet = step is :hush
-      @lines.push(if @is_quiet { quiet_for("ann", "11:00", "12:30") } else { no_quiet_for("ann") })
-    }
-    :idle | :catch_up | :crash(_) => {}
-  }
-}
-
 fn play_story(steps: Steps, is_flaky: Bool, awaits: Bool) {
   var command = "--state s --settle 500ms --sender {if is_flaky { "flaky" } else { "send" }}"
   if awaits { command.add(" --await-caught-up") }
   pause = 301_100us  // It's odd so that no line comes in the millisecond that a sender takes.
   at_noon(() => {
-    var story = Story {}, process = start_command(command), fed = 0, is_waiting = awaits
+    var story = Story { people: ["ann"] }, lines = List<Text>(), fed = 0
+    var process = start_command(command), is_quiet = false, is_waiting = awaits
     for step in steps {
       sent_before = Post.all().size
-      story.add(step)
-      if step is :idle { wait(1m) }
-      if step is :catch_up {
-        process.type_text(caught_up)
-        wait(pause)
-        is_waiting = false
-      }
-
-      if step is :crash(go_back) {
-        if is_waiting and go_back % 2 == 1 {
-          process.close_input()
-          expect process.wait_for_exit(1s) == 3
+      match step {
+        :act => lines.push(story.act("ann"))
+        :retract(which) | :read(which) => {
+          number = Int(which) % (story.activities + 1)  // This may be the next to come.
+          lines.push(story.dismiss(number, is_read: step is :read(_)))
         }
+        :hush | :lift => {
+          is_quiet = step is :hush
+          lines.push(
+            if is_quiet { quiet_for("ann", "11:00", "12:30") } else { no_quiet_for("ann") }
+          )
+        }
+        :idle => wait(1m)
+        :catch_up => {
+          process.type_text(caught_up)
+          wait(pause)
+          is_waiting = false
+        }
+        :crash(go_back) => {
+          if is_waiting and go_back % 2 == 1 {
+            process.close_input()
+            expect process.wait_for_exit(1s) == 3
+          }
 
-        scenarios.power_loss()
-        wait(2s)
-        process = start_command(command)
-        fed -= min(Int(go_back), fed)
-        is_waiting = awaits
+          scenarios.power_loss()
+          wait(2s)
+          process = start_command(command)
+          fed -= min(Int(go_back), fed)
+          is_waiting = awaits
+        }
       }
 
-      for line in story.lines[fed..] {
+      for line in lines[fed..] {
         process.type_text(line)
         wait(pause)
       }
 
-      fed = story.lines.size
-      if story.is_quiet or is_waiting { expect Post.all().size == sent_before }
+      fed = lines.size
+      if is_quiet or is_waiting { expect Post.all().size == sent_before }
     }
 
     if is_waiting { process.type_text(caught_up) }
     process.close_input()
     expect process.wait_for_exit(31m) == 0
-    for id in story.ids { expect times_told(id) == (story.dismissed.get(id) else 1) }
+    story.expect_all_told()
   })
 }
 
@@ -1379,25 +1360,19 @@ test "however the worker is held up, nothing that's been dismissed is sent, and 
   at_noon(() => {
     settle = if settles { 2s } else { 0s }
     process = start_command("--state s --sender cat --jobs 1 --settle {settle}")
-    var story = Story {}, has_backlog = true
+    var story = Story { people: ["ann", "al"] }, has_backlog = true
     wait(2s)
     for index, jolt in [Jolt.act(false), Jolt.act(true)] + jolts {
       match jolt {
-        :act(to_ann) => {
-          id = "<{story.ids.size}>"
-          story.ids.push(id)
-          process.type_text(did(id, to: if to_ann { "ann" } else { "al" }, post: id))
-        }
+        :act(to_ann) => process.type_text(story.act(if to_ann { "ann" } else { "al" }))
         :retract(which) | :read(which) => {
-          id = story.ids[Int(which) % story.ids.size]
-          _ = story.dismissed.get_or_insert(id, times_told(id))
+          dismissal = story.dismiss(Int(which) % story.activities, is_read: jolt is :read(_))
           if has_backlog and index >= backlog_at {
             process.type_text(long_backlog)
             has_backlog = false
           }
 
-          receipts = reads("ann", id) + reads("al", id)
-          process.type_text(if jolt is :read(_) { receipts } else { retracts(id) })
+          process.type_text(dismissal)
         }
         :idle(tenths) => wait(100ms * tenths)
         :pause => process.signal(:stop)
@@ -1411,7 +1386,7 @@ test "however the worker is held up, nothing that's been dismissed is sent, and 
     process.signal(:cont)
     process.close_input()
     expect process.wait_for_exit(10m) == 0
-    for id in story.ids { expect times_told(id) == (story.dismissed.get(id) else 1) }
+    story.expect_all_told()
   })
 }
 
@@ -1540,19 +1515,12 @@ test "a sender that succeeds while the worker is paused isn't run again"
 
 // How many records a restart would replay. Any of them may visit every inbox.
 fn records_to_replay() -> Int {
-  var disk = FakeDisk.new(), records = 0
+  var disk = FakeDisk.new()
   for name in ["s/journal.0", "s/journal.1"] {
     disk.files[name] = scenarios.read_file_bytes(name) else panic("there's a journal")
   }
 
-  with Fs, Disk, FileInfo, FileControl = take disk {
-    wal.read("s", "journal", _ => {
-      records += 1
-      true
-    })
-  }
-
-  records
+  with Fs, Disk, FileInfo, FileControl = take disk { count_records("s") }
 }
 
 test "a restart has little to replay after idle days, or after many short runs"

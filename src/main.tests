@@ -8,23 +8,21 @@ import server/scenarios {
 }
 import ./activity { Activity, Kind }
 import ./digest { Digest }
+import ./helpers { noon, plain_lines }
+import ./journal { count_records }
 import ./end_to_end/lines {
   caught_up, did, digest_for, large_chunk, long_backlog, no_pace_for, no_quiet_for, on_photos,
   pace_for, quiet_for, reads, retracts,
 }
+import ./end_to_end/runs { awaiting, crash, expect_digests, feed_slowly, new_journal, with_cat }
 import ./end_to_end/story { Story }
-import ./journal { count_records }
-import ./helpers { noon, plain_lines }
 
 pub shared port Post = Deliveries { add, all }
 
-pub type Deliveries { entries: List<Text> = [] }
+pub data Deliveries { entries: List<Text> = [] }
 
 pub fn Deliveries.add(edit self, entry: Str) { @entries.push(entry) }
 pub fn Deliveries.all(self) -> List<Text> { @entries }
-
-const awaiting = "--state s --sender send --settle 1s --await-caught-up"
-const new_journal = "journal: journal wasn't in s, so a new empty one was created there\n"
 
 // "slow" takes 20 s. Until 12:03, "flaky" fails and "stuck" hangs. "cat" notes just what it's
 // given.
@@ -44,39 +42,10 @@ fn fake_sender(name: Str) -> u8 {
   0
 }
 
-fn at_noon(scene: fn()) {
+pub fn at_noon(scene: fn()) {
   scenarios.run(main, autostart: false, other_programs: fake_sender, () => {
     move_clock(noon - Clock.now())
     scene()
-  })
-}
-
-// Starts a worker, and pauses after giving it each line.
-fn feed_slowly(lines: [Text], pause: Duration) -> HostProcess {
-  process = start_command("--state s --sender send --settle 500ms")
-  for line in lines {
-    process.type_text(line)
-    wait(pause)
-  }
-
-  process
-}
-
-fn crash(process: HostProcess) {
-  process.signal(:kill)
-  wait(1s)
-}
-
-test "a burst becomes one digest for each person" with scenarios, Post = Deliveries {} {
-  at_noon(() => {
-    fans = List.filled_by(42, index => did("fan{index}")).join("")
-    input = fans + retracts("fan0") + reads("ann", "fan1") + did("cy", "mention", "bob").trim()
-    expect run_command("--state s --sender send", input: input)
-      == CommandResult { stderr: new_journal }
-    expect Post.all() == [
-      "12:00:30 bob: cy mentioned you in Trip",
-      "12:02:00 ann: fan2 and 39 others reacted to Trip",
-    ]
   })
 }
 
@@ -86,99 +55,6 @@ test "a blank name or title gives way to the id" with scenarios, Post = Deliveri
     expect run_command("--state s --sender send", input: input)
       == CommandResult { stderr: new_journal }
     expect Post.all() == ["12:00:30 ann: u7 mentioned you in p1"]
-  })
-}
-
-test "activity that never settles goes at the longest wait" with scenarios, Post = Deliveries {} {
-  at_noon(() => {
-    process = start_command("--state s --sender send")
-    for index in 0..10 {
-      process.type_text(did("fan{index}"))
-      wait(110s)
-    }
-
-    process.close_input()
-    expect process.wait_for_exit(1m) == 0
-    expect Post.all()
-      == ["12:15:00 ann: fan0 and 8 others reacted to Trip", "12:18:30 ann: fan9 reacted to Trip"]
-  })
-}
-
-test "--longest and --timeout are obeyed" with scenarios, Post = Deliveries {} {
-  at_noon(() => {
-    command = "--state s --sender stuck --settle 1h --longest 175s --timeout 7s"
-    expect run_command(command, input: did("cy")).exit_code == 0
-    expect Post.all() == ["12:03:12 ann: cy reacted to Trip"]
-  })
-}
-
-test "quiet hours postpone only their owner's digest" with scenarios, Post = Deliveries {} {
-  at_noon(() => {
-    process = start_command("--state s --sender send")
-    process.type_text(
-      quiet_for("ann", "22:00", "12:20") + did("cy") + did("dee") + did("cy", to: "bob")
-    )
-    wait(19m)
-    process.type_text(reads("ann", "cy"))
-    process.close_input()
-    expect process.wait_for_exit(5m) == 0
-    expect Post.all() == ["12:02:00 bob: cy reacted to Trip", "12:20:00 ann: dee reacted to Trip"]
-  })
-}
-
-test "with nothing left to tell, it ends at once" with scenarios, Post = Deliveries {} {
-  at_noon(() => {
-    input = quiet_for("ann", "11:00", "19:00")
-      + did("cy")
-      + did("dee")
-      + retracts("cy")
-      + reads("ann", "dee")
-    expect run_command("--state s --sender send", input: input)
-      == CommandResult { stderr: new_journal }
-    expect Post.all().is_empty() and Clock.now() < noon + 2s
-  })
-}
-
-test "senders run side by side, while input is still read" with scenarios, Post = Deliveries {} {
-  at_noon(() => {
-    process = start_command("--state s --sender slow --jobs 2 --settle 10s")
-    process.type_text(["ann", "bob", "cy", "dee"].map(to => did("fan of {to}", to: to)).join(""))
-    wait(15s)
-    process.type_text(retracts("fan of cy") + did("eve"))
-    process.close_input()
-    expect process.wait_for_exit(5m) == 0
-    expect Post.all().sorted() == [
-      "12:00:30 ann: fan of ann reacted to Trip",
-      "12:00:30 bob: fan of bob reacted to Trip",
-      "12:00:50 ann: eve reacted to Trip",
-      "12:00:50 dee: fan of dee reacted to Trip",
-    ]
-  })
-}
-
-test "those who wait for a free job keep their places when old ids are forgotten"
-    with scenarios, Post = Deliveries {} {
-  at_noon(() => {
-    process = start_command("--state s --sender stuck --jobs 1 --timeout 2h")
-    for to in ["bob", "zoe", "ann"] {
-      process.type_text(did("cy", to: to))
-      wait(21m)
-    }
-
-    expect Post.all().map(entry => copy entry[9..12]) == ["bob", "zoe", "ann"]
-  })
-}
-
-test "a sender that fails or hangs is tried again" with scenarios, Post = Deliveries {} {
-  (sender, reason, at) =
-    each(("flaky", "exited with 7", "12:03:10"), ("stuck", "took too long", "12:03:30"))
-  at_noon(() => {
-    ended = run_command("--state s --sender {sender}", input: did("cy"))
-    expect ended.exit_code == 0
-    expect ended.stderr.starts_with(
-      "{new_journal}the sender for ann {reason}, so the digest waits at least 10s\n"
-    )
-    expect Post.all() == ["{at} ann: cy reacted to Trip"]
   })
 }
 
@@ -196,32 +72,6 @@ test "each kind of mistake has its exit code" with scenarios, Post = Deliveries 
     Exec.only_scripts = true
     expect run_command("--state s --sender missing", input: did("dee"))
       == CommandResult { exit_code: 3, stderr: "digests: can't run the sender missing\n" }
-  })
-}
-
-test "a slow sender is stopped when quiet hours begin" with scenarios, Post = Deliveries {} {
-  from = each("11:00", "12:02:10", "12:02:19.900")
-  at_noon(() => {
-    process = start_command("--state s --sender slow")
-    process.type_text(did("cy"))
-    wait(125s)
-    process.type_text(quiet_for("ann", from, "12:05"))
-    process.close_input()
-    expect process.wait_for_exit(5m) == 0
-    expect process.stderr()
-      == "{new_journal}the sender for ann was stopped, so the digest waits at least 10s\n"
-    expect Post.all() == ["12:05:20 ann: cy reacted to Trip"]
-  })
-}
-
-test "lifting quiet hours releases a digest that's due" with scenarios, Post = Deliveries {} {
-  at_noon(() => {
-    process = start_command("--state s --sender send")
-    process.type_text(quiet_for("ann", "11:00", "19:00") + did("cy"))
-    wait(3m)
-    process.type_text(no_quiet_for("ann"))
-    wait(1s)
-    expect Post.all() == ["12:03:00 ann: cy reacted to Trip"]
   })
 }
 
@@ -270,85 +120,6 @@ test "whatever fails, feeding the input again delivers what's owed"
     expect Post
       .all()
       .all(entry => entry > "12:00:05" and entry.ends_with(" ann: cy reacted to Trip"))
-  })
-}
-
-test "an old setting that's fed again doesn't lift quiet hours"
-    with scenarios, Post = Deliveries {} {
-  earlier = each(no_quiet_for("ann"), quiet_for("ann", "22:00", "07:00"))
-  pause = each(100ms, 20s)
-  lines: List<Text> = [earlier, quiet_for("ann", "11:00", "12:05"), did("cy")]
-  at_noon(() => {
-    crash(feed_slowly(lines, pause))
-    if each(false, true) { crash(feed_slowly(lines[..1], pause)) }
-    process = feed_slowly(lines, pause)
-    process.close_input()
-    expect process.wait_for_exit(6m) == 0
-    expect Post.all() == ["12:05:00 ann: cy reacted to Trip"]
-  })
-}
-
-test "after a restart, a setting that can't be an old one counts at once"
-    with scenarios, Post = Deliveries {} {
-  lines: List<Text> = [no_quiet_for("ann"), quiet_for("ann", "11:00", "19:00"), did("cy")]
-  feeds: List<List<Text>> = [
-    [quiet_for("ann", "22:00", "07:00")],  // She has never chosen this before.
-    lines + [no_quiet_for("ann")],         // The old ones have all come again.
-    [no_quiet_for("ann"), did("dee")],     // New activity shows that nothing old is left to come.
-  ]
-  feed = feeds[each(0..feeds.size)]
-  at_noon(() => {
-    crash(feed_slowly(lines, 2s))
-    _ = feed_slowly(feed, 2s)
-    expect Post.all().size == 1
-  })
-}
-
-test "once the feeder has caught up, lifting quiet hours releases a digest from before a restart"
-    with scenarios, Post = Deliveries {} {
-  (first, second) = each((caught_up, no_quiet_for("ann")), (no_quiet_for("ann"), caught_up))
-  at_noon(() => {
-    crash(feed_slowly([no_quiet_for("ann"), quiet_for("ann", "11:00", "19:00"), did("cy")], 100ms))
-    _ = feed_slowly([first, second], 8s)
-    expect Post.all() == ["12:00:09 ann: cy reacted to Trip"]
-  })
-}
-
-type Choice = never_quiet | quiet_now | quiet_at_night
-type Choices = List<Choice> where it.size <= 5
-
-fn Choice.line(self) -> Text {
-  match self {
-    :never_quiet => no_quiet_for("ann")
-    :quiet_now => quiet_for("ann", "11:00", "19:00")
-    :quiet_at_night => quiet_for("ann", "22:00", "07:00")
-  }
-}
-
-test "once the feeder has caught up, the latest setting alone decides" (
-  earlier: Choices,
-  fed_again: Choices,
-  later: Choices,
-  crashes_again: Bool,
-) with scenarios, Post = Deliveries {} {
-  first_run = earlier + [Choice.quiet_now]
-  old_lines = first_run.map(choice => choice.line()) + [did("cy")]
-  latest = fed_again.last() else if crashes_again { first_run[0] } else { Choice.quiet_now }
-  at_noon(() => {
-    crash(feed_slowly(old_lines, 100ms))
-    if crashes_again { crash(feed_slowly(old_lines[..1], 100ms)) }
-    process = feed_slowly(fed_again.map(choice => choice.line()), 100ms)
-    process.type_text(caught_up)
-    wait(2s)
-    var is_released = latest is not :quiet_now
-    expect Post.all().size == if is_released { 1 } else { 0 }
-
-    for choice in later {
-      process.type_text(choice.line())
-      wait(2s)
-      if choice is not :quiet_now { is_released = true }
-      expect Post.all().size == if is_released { 1 } else { 0 }
-    }
   })
 }
 
@@ -528,8 +299,6 @@ test "a signal stops a worker that awaits its feeder, even if the feeder stops w
   })
 }
 
-const with_cat = "--state s --sender cat --settle 100ms --jobs 1"
-
 fn expect_feeder_to_die(input: Str) {
   sent_before = Post.all().size
   ended = run_command("{with_cat} --await-caught-up", input: input)
@@ -701,22 +470,6 @@ test "however the clock is set back, an arrival in the future counts from when t
 
       expect Post.all() == expected
     }
-  })
-}
-
-test "a signal lets running senders finish, and leaves the rest for the next run"
-    with scenarios, Post = Deliveries {} {
-  at_noon(() => {
-    process = start_command("--state s --sender slow --jobs 1")
-    process.type_text(did("cy") + did("dee", to: "bob"))
-    wait(125s)
-    process.signal(:term)
-    expect process.wait_for_exit(1m) == 0
-    expect process.stderr() == "{new_journal}stopping after line 2\n"
-    expect Post.all() == ["12:02:20 ann: cy reacted to Trip"]
-
-    expect run_command("--state s --sender slow") == CommandResult {}
-    expect Post.all()[1..] == ["12:02:40 bob: dee reacted to Trip"]
   })
 }
 
@@ -1068,12 +821,6 @@ test "only a mention that's let through gets ahead of a pace, and nothing is los
         == if told.has("<{index}>") { 1 } else { 0 }
     }
   })
-}
-
-fn expect_digests(options: Str, lines: [Text], digests: [Text]) {
-  sent_before = Post.all().size
-  expect run_command("{with_cat} {options}".trim(), input: lines.join("")).exit_code == 0
-  expect Post.all()[sent_before..] == digests
 }
 
 test "a gap lasts from run to run, and replaces --gap" with scenarios, Post = Deliveries {} {

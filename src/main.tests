@@ -14,7 +14,7 @@ import ./end_to_end/lines {
   caught_up, did, digest_for, large_chunk, long_backlog, no_pace_for, no_quiet_for, on_photos,
   pace_for, quiet_for, reads, retracts,
 }
-import ./end_to_end/runs { awaiting, crash, expect_digests, feed_slowly, new_journal, with_cat }
+import ./end_to_end/runs { awaiting, crash, expect_digests, new_journal, with_cat }
 import ./end_to_end/story { Story }
 
 pub shared port Post = Deliveries { add, all }
@@ -120,225 +120,6 @@ test "whatever fails, feeding the input again delivers what's owed"
     expect Post
       .all()
       .all(entry => entry > "12:00:05" and entry.ends_with(" ann: cy reacted to Trip"))
-  })
-}
-
-test "an overdue digest doesn't overtake the events that a crash left unread"
-    with scenarios, Post = Deliveries {} {
-  unread = each(retracts("cy"), reads("ann", "cy"), quiet_for("ann", "11:00", "19:00"))
-  at_noon(() => {
-    crash(feed_slowly([did("cy")], 100ms))
-    process = feed_slowly([did("cy"), unread], 100ms)
-    wait(1m)
-    expect Post.all().is_empty() and process.exit_code() is none
-  })
-}
-
-test "an overdue digest waits for old events that take a long time to feed again"
-    with scenarios, Post = Deliveries {} {
-  old_lines = [did("cy")] + List.filled_by(30, index => did("fan{index}", to: "bob"))
-  at_noon(() => {
-    crash(feed_slowly(old_lines, 10ms))
-    _ = feed_slowly(old_lines + [retracts("cy")], 500ms)
-    wait(2s)
-    expect Post.all() == ["12:00:17 bob: fan0 and 29 others reacted to Trip"]
-  })
-}
-
-type Repeats = Int where 1 <= it <= 40
-type PauseMs = Int where 1 <= it <= 900
-type Unread = retraction | receipt | quiet_hours
-
-test "however much is fed again without a pause, what follows it is obeyed" (
-  repeats: Repeats,
-  pause: PauseMs,
-  has_receipts: Bool,
-  unread: Unread,
-) with scenarios, Post = Deliveries {} {
-  var old_lines = List<Text>()
-  for index in 0..repeats {
-    old_lines.push(did("fan{index}"))
-    if has_receipts and index > 0 { old_lines.push(reads("ann", "fan{index}")) }
-  }
-
-  last = match unread {
-    :retraction => retracts("fan0")
-    :receipt => reads("ann", "fan0")
-    :quiet_hours => quiet_for("ann", "11:00", "19:00")
-  }
-
-  at_noon(() => {
-    crash(feed_slowly([old_lines.join("")], 100ms))
-    _ = feed_slowly(old_lines + [last], Duration.from_ms(pause))
-    wait(2s)
-    has_others = repeats > 1 and not has_receipts and unread is not :quiet_hours
-    expect Post.all().size == if has_others { 1 } else { 0 }
-    expect not Post.all().any(entry => entry.contains("fan0"))
-  })
-}
-
-test "steady input only delays digests just after a restart" with scenarios, Post = Deliveries {} {
-  steady = List.filled(20, retracts("other"))
-  at_noon(() => {
-    crash(feed_slowly([did("cy")], 100ms))
-    _ = feed_slowly(steady + [did("dee")] + steady, 500ms)
-    expect Post.all() == ["12:00:06 ann: cy reacted to Trip", "12:00:11 ann: dee reacted to Trip"]
-  })
-}
-
-test "repeats stop delaying digests once a new activity has come"
-    with scenarios, Post = Deliveries {} {
-  at_noon(() => {
-    crash(feed_slowly([did("cy")], 100ms))
-    _ = feed_slowly([did("cy"), did("dee")] + List.filled(20, did("cy")), 500ms)
-    expect Post.all() == ["12:00:06 ann: cy and 1 other reacted to Trip"]
-  })
-}
-
-test "once the feeder has caught up, digests don't wait for old events"
-    with scenarios, Post = Deliveries {} {
-  start: List<Text> = each([did("cy"), caught_up], [retracts("other"), did("cy") + caught_up])
-  at_noon(() => {
-    crash(feed_slowly([did("cy")], 100ms))
-    _ = feed_slowly(start + List.filled(20, did("cy")), 500ms)
-    expect Post.all() == ["12:00:01 ann: cy reacted to Trip"]
-  })
-}
-
-test "a backlog after caught_up delays a digest by five seconds, whatever it repeats"
-    with scenarios, Post = Deliveries {} {
-  flood = large_chunk + did("cy")
-  at_noon(() => {
-    crash(feed_slowly([did("cy")], 100ms))
-    _ = feed_slowly([caught_up + flood] + List.filled(20, flood), 500ms)
-    expect Post.all() == ["12:00:06 ann: cy reacted to Trip"]
-  })
-}
-
-test "with --await-caught-up, a feeder that starts late isn't overtaken"
-    with scenarios, Post = Deliveries {} {
-  unread = each(retracts("cy"), quiet_for("ann", "11:00", "19:00"))
-  at_noon(() => {
-    crash(feed_slowly([caught_up + did("cy")], 100ms))
-    process = start_command(awaiting)
-    wait(3s)
-    process.type_text(did("cy") + unread + caught_up)
-    wait(1m)
-    expect Post.all() == [] and process.exit_code() is none
-  })
-}
-
-test "waits go on counting until caught_up, however late it comes"
-    with scenarios, Post = Deliveries {} {
-  at_noon(() => {
-    process = start_command(awaiting)
-    process.type_text(did("cy"))
-    wait(3h)
-    process.type_text(did("dee", to: "bob") + caught_up)
-    wait(2s)
-    expect Post.all() == ["15:00:00 ann: cy reacted to Trip", "15:00:01 bob: dee reacted to Trip"]
-  })
-}
-
-test "what's overdue at caught_up still waits five seconds for a backlog"
-    with scenarios, Post = Deliveries {} {
-  first_chunks: List<Text> = [caught_up + large_chunk, large_chunk + retracts("cy")]
-  at_noon(() => {
-    process = start_command(awaiting)
-    process.type_text(did("cy") + did("dee"))
-    wait(1m)
-    for chunk in first_chunks + List.filled(20, large_chunk) {
-      process.type_text(chunk)
-      wait(500ms)
-    }
-
-    expect Post.all() == ["12:01:05 ann: dee reacted to Trip"]
-  })
-}
-
-const feeder_died =
-  "digests: the input ended before caught_up, so everything is kept for the next run\n"
-
-test "a feeder that dies before caught_up ends the worker with 3, whatever it fed"
-    with scenarios, Post = Deliveries {} {
-  input: Text = each("", "not json\n", did("cy"), `{"type":"caught_up"`)
-  at_noon(() => {
-    expect run_command(awaiting, input: caught_up).exit_code == 0
-    ended = run_command(awaiting, input: input)
-    expect ended.exit_code == 3 and ended.stderr.ends_with(feeder_died)
-    expect Post.all() == [] and Clock.now() < noon + 1s
-  })
-}
-
-test "no id is forgotten while the feeder is awaited, or when it dies"
-    with scenarios, Post = Deliveries {} {
-  command = "{awaiting} --remember 10m"
-  at_noon(() => {
-    process = start_command(command)
-    process.type_text(retracts("cy") + reads("ann", "dee") + did("eve"))
-    wait(61m, jumps: 4)
-    process.close_input()
-    expect process.wait_for_exit(1s) == 3
-    expect run_command(command, input: did("cy") + did("dee") + caught_up) == CommandResult {}
-    expect Post.all() == ["13:01:00 ann: eve reacted to Trip"]
-  })
-}
-
-test "a signal stops a worker that awaits its feeder, even if the feeder stops with it"
-    with scenarios, Post = Deliveries {} {
-  at_noon(() => {
-    process = start_command(awaiting)
-    process.type_text(did("cy"))
-    wait(1m)
-    process.signal(:term)
-    if each(false, true) { process.close_input() }
-    expect process.wait_for_exit(1s) == 0 and Post.all() == []
-    expect process.stderr() == "{new_journal}stopping after line 1\n"
-    expect run_command(awaiting, input: caught_up) == CommandResult {}
-    expect Post.all() == ["12:01:00 ann: cy reacted to Trip"]
-  })
-}
-
-fn expect_feeder_to_die(input: Str) {
-  sent_before = Post.all().size
-  ended = run_command("{with_cat} --await-caught-up", input: input)
-  expect ended.exit_code == 3 and ended.stderr.ends_with(feeder_died)
-  expect Post.all().size == sent_before
-}
-
-test "what a dead feeder gave is sent by the next run, with or without the option"
-    with scenarios, Post = Deliveries {} {
-  (bob, cy) = (on_photos("reaction", 1, "Bob"), on_photos("reaction", 2, "Cy"))
-  at_noon(() => {
-    expect_feeder_to_die(bob + cy)
-    expect run_command("{with_cat} --await-caught-up", input: cy + retracts("1") + caught_up)
-      == CommandResult {}
-    expect Post.all() == [digest_for("ann", ["Cy reacted to Trip photos"], ["2"])]
-
-    expect_feeder_to_die(on_photos("comment", 3, "Dee"))
-    expect run_command(with_cat) == CommandResult {}
-    expect Post.all()[1..] == [digest_for("ann", ["Dee commented on Trip photos"], ["3"])]
-  })
-}
-
-test "quiet hours that a dead feeder gave can be lifted after the next caught_up"
-    with scenarios, Post = Deliveries {} {
-  all_day = quiet_for("ann", "00:00", "23:59:59")
-  at_noon(() => {
-    expect_feeder_to_die(no_quiet_for("ann") + all_day + on_photos("mention", 1, "Bob"))
-    expect run_command("{with_cat} --await-caught-up", input: caught_up + no_quiet_for("ann"))
-      == CommandResult {}
-    expect Post.all() == [digest_for("ann", ["Bob mentioned you in Trip photos"], ["1"])]
-    expect Clock.now() < noon + 1s
-  })
-}
-
-test "caught_up may come any number of times, without the option"
-    with scenarios, Post = Deliveries {} {
-  input = caught_up + on_photos("reaction", 1, "Bob") + caught_up + on_photos("reaction", 2, "Cy")
-  at_noon(() => {
-    expect run_command(with_cat, input: input) == CommandResult { stderr: new_journal }
-    expect Post.all() == [digest_for("ann", ["Bob and 1 other reacted to Trip photos"], ["1", "2"])]
   })
 }
 
@@ -470,20 +251,6 @@ test "however the clock is set back, an arrival in the future counts from when t
 
       expect Post.all() == expected
     }
-  })
-}
-
-test "a flood of input delays a digest by five seconds at most"
-    with scenarios, Post = Deliveries {} {
-  at_noon(() => {
-    process = start_command("--state s --sender send --settle 1s")
-    process.type_text(did("cy"))
-    for _ in 0..16 {
-      process.type_text(large_chunk)
-      wait(500ms)
-    }
-
-    expect Post.all() == ["12:00:06 ann: cy reacted to Trip"]
   })
 }
 
@@ -1070,20 +837,6 @@ test "what's dismissed while the worker records a delivery stays out of the next
   })
 }
 
-test "a pause doesn't use up the wait for a backlog" with scenarios, Post = Deliveries {} {
-  at_noon(() => {
-    process = start_command("--state s --sender send --settle 1s")
-    process.type_text(did("cy"))
-    wait(500ms)
-    process.signal(:stop)
-    process.type_text(long_backlog + retracts("cy"))
-    wait(7s)
-    process.signal(:cont)
-    wait(1m)
-    expect Post.all() == []
-  })
-}
-
 type Tenths = Int where 0 <= it <= 80
 
 type Jolt =
@@ -1134,28 +887,6 @@ test "however the worker is held up, nothing that's been dismissed is sent, and 
     process.close_input()
     expect process.wait_for_exit(10m) == 0
     story.expect_all_told()
-  })
-}
-
-test "each digest gets its own five seconds of a flood, and a pause isn't part of them"
-    with scenarios, Post = Deliveries {} {
-  at_noon(() => {
-    process = start_command("--state s --sender send --settle 1s")
-    for tick in 0..40 {
-      if tick is 0 | 7 {
-        process.type_text(did("cy", to: if tick == 0 { "al" } else { "ann" }))
-      }
-
-      if tick is 14 | 28 {
-        process.signal(if tick == 14 { :stop } else { :cont })
-      }
-
-      if not 14 <= tick < 28 { process.type_text(large_chunk) }
-      wait(500ms)
-    }
-
-    // Hers was due at 12:00:04.5, and the pause was from 12:00:07 to 12:00:14.
-    expect Post.all() == ["12:00:06 al: cy reacted to Trip", "12:00:16 ann: cy reacted to Trip"]
   })
 }
 

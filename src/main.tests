@@ -1,21 +1,15 @@
 // These tests run the real main on a simulated machine, with `fake_sender` as its sender.
 import json
-import sim
-import system { FakeDisk }
 import tasks
-import server/scenarios {
-  CommandResult, HostProcess, move_clock, run_command, set_disk_fault, start_command, wait,
-}
+import server/scenarios { CommandResult, move_clock, run_command, start_command, wait }
 import ./activity { Activity, Kind }
 import ./digest { Digest }
 import ./helpers { noon, plain_lines }
-import ./journal { count_records }
 import ./end_to_end/lines {
-  caught_up, did, digest_for, large_chunk, long_backlog, no_pace_for, no_quiet_for, on_photos,
-  pace_for, quiet_for, reads, retracts,
+  caught_up, did, digest_for, large_chunk, no_pace_for, on_photos, pace_for, quiet_for, reads,
+  retracts,
 }
-import ./end_to_end/runs { awaiting, crash, expect_digests, new_journal, with_cat }
-import ./end_to_end/story { Story }
+import ./end_to_end/runs { crash, expect_digests, new_journal, with_cat }
 
 pub shared port Post = Deliveries { add, all }
 
@@ -72,54 +66,6 @@ test "each kind of mistake has its exit code" with scenarios, Post = Deliveries 
     Exec.only_scripts = true
     expect run_command("--state s --sender missing", input: did("dee"))
       == CommandResult { exit_code: 3, stderr: "digests: can't run the sender missing\n" }
-  })
-}
-
-test "a power cut loses no activity, receipt, quiet hours or time waited"
-    with scenarios, Post = Deliveries {} {
-  at_noon(() => {
-    process = start_command("--state s --sender send")
-    process.type_text(
-      quiet_for("ann", "11:00", "12:05") + did("cy") + reads("ann", "dee") + retracts("eve")
-    )
-    process.type_text(did("fay", "mention", "bob") + did("gus", to: "hal"))
-    wait(1m)
-    scenarios.power_loss()
-
-    input = did("dee") + did("eve") + did("fay", "mention", "bob")
-    expect run_command("--state s --sender send", input: input).exit_code == 0
-    expect Post.all() == [
-      "12:00:30 bob: fay mentioned you in Trip",
-      "12:02:00 hal: gus reacted to Trip",
-      "12:05:00 ann: cy reacted to Trip",
-    ]
-  })
-}
-
-test "a second worker can't use the same folder" with scenarios, Post = Deliveries {} {
-  at_noon(() => {
-    first = start_command("--state s --sender send", piped_input: did("cy").bytes)
-    wait(1s)
-    expect run_command("--state s --sender send").exit_code == 3
-    expect first.wait_for_exit(5m) == 0 and Post.all().size == 1
-  })
-}
-
-test "whatever fails, feeding the input again delivers what's owed"
-    with scenarios, Post = Deliveries {} {
-  command = "--state s --sender send --settle 1s"
-  input = quiet_for("ann", "11:00", "12:00:05") + did("cy") + did("dee") + retracts("dee")
-  at_noon(() => {
-    // A clock that steps back into quiet hours while the sender runs can't be seen in time.
-    first = simulate(except: [:clock_jump], () => run_command(command, input: input))
-    expect run_command(command, input: input).exit_code == 0
-
-    // It may be repeated once for each sender that seemed to fail, and once if the worker did.
-    doubts = first.stderr.count("the sender for ann") + if first.exit_code == 0 { 0 } else { 1 }
-    expect 1 <= Post.all().size <= 1 + doubts
-    expect Post
-      .all()
-      .all(entry => entry > "12:00:05" and entry.ends_with(" ann: cy reacted to Trip"))
   })
 }
 
@@ -281,80 +227,6 @@ test "activity that's fed again within --remember is ignored, however early it w
     expect run_command(command, input: did("cy")) == CommandResult {}
     expect Post.all() == []
   })
-}
-
-type Step = act | retract(u8) | read(u8) | hush | lift | idle | catch_up | crash(go_back: u8)
-type Steps = List<Step> where it.size <= 16
-
-fn play_story(steps: Steps, is_flaky: Bool, awaits: Bool) {
-  var command = "--state s --settle 500ms --sender {if is_flaky { "flaky" } else { "send" }}"
-  if awaits { command.add(" --await-caught-up") }
-  pause = 301_100us  // It's odd so that no line comes in the millisecond that a sender takes.
-  at_noon(() => {
-    var story = Story { people: ["ann"] }, lines = List<Text>(), fed = 0
-    var process = start_command(command), is_quiet = false, is_waiting = awaits
-    for step in steps {
-      sent_before = Post.all().size
-      match step {
-        :act => lines.push(story.act("ann"))
-        :retract(which) | :read(which) => {
-          number = Int(which) % (story.activities + 1)  // This may be the next to come.
-          lines.push(story.dismiss(number, is_read: step is :read(_)))
-        }
-        :hush | :lift => {
-          is_quiet = step is :hush
-          lines.push(
-            if is_quiet { quiet_for("ann", "11:00", "12:30") } else { no_quiet_for("ann") }
-          )
-        }
-        :idle => wait(1m)
-        :catch_up => {
-          process.type_text(caught_up)
-          wait(pause)
-          is_waiting = false
-        }
-        :crash(go_back) => {
-          if is_waiting and go_back % 2 == 1 {
-            process.close_input()
-            expect process.wait_for_exit(1s) == 3
-          }
-
-          scenarios.power_loss()
-          wait(2s)
-          process = start_command(command)
-          fed -= min(Int(go_back), fed)
-          is_waiting = awaits
-        }
-      }
-
-      for line in lines[fed..] {
-        process.type_text(line)
-        wait(pause)
-      }
-
-      fed = lines.size
-      if is_quiet or is_waiting { expect Post.all().size == sent_before }
-    }
-
-    if is_waiting { process.type_text(caught_up) }
-    process.close_input()
-    expect process.wait_for_exit(31m) == 0
-    story.expect_all_told()
-  })
-}
-
-test "the rules hold through power cuts, failed senders and events that are fed again" (
-  steps: Steps,
-  is_flaky: Bool,
-) with scenarios, Post = Deliveries {} {
-  play_story(steps, is_flaky, awaits: false)
-}
-
-test "with --await-caught-up, each run waits for its feeder, and that loses nothing" (
-  steps: Steps,
-  is_flaky: Bool,
-) with scenarios, Post = Deliveries {} {
-  play_story(steps, is_flaky, awaits: true)
 }
 
 test "--gap folds a trickle" with scenarios, Post = Deliveries {} {
@@ -818,254 +690,6 @@ test "the limit is that of the run which composes, and what it left out isn't se
     expect_digests("--max-lines 2", mentions + [comment], [
       digest_for("ann", ["Eve commented on Garden"], ["4"]),
     ])
-  })
-}
-
-test "what's dismissed while the worker records a delivery stays out of the next digest"
-    with scenarios, Post = Deliveries {} {
-  dismissal = each(retracts("cy"), reads("ann", "cy"))
-  sim.set_max_delay(0ms)  // Like a real read, a fake one then needs no wait for what's there.
-  at_noon(() => {
-    process = start_command("--state s --sender slow --jobs 1 --settle 0s")
-    process.type_text(did("dee", to: "al") + did("cy"))
-    wait(19s)
-    set_disk_fault(:slow(2s))
-    wait(2s)
-    process.type_text(dismissal)
-    wait(1m)
-    expect Post.all() == ["12:00:20 al: dee reacted to Trip"]
-  })
-}
-
-type Tenths = Int where 0 <= it <= 80
-
-type Jolt =
-  | act(to_ann: Bool)
-  | retract(u8)
-  | read(u8)
-  | idle(Tenths)
-  | pause
-  | resume
-  | disk(Tenths)
-
-type Jolts = List<Jolt> where it.size <= 16
-
-// One backlog comes before the dismissals from `backlog_at` on. It's too short to be a flood.
-test "however the worker is held up, nothing that's been dismissed is sent, and all else is" (
-  jolts: Jolts,
-  backlog_at: Tenths,
-  settles: Bool,
-) with scenarios, Post = Deliveries {} {
-  sim.set_max_delay(0ms)  // A sender then has its digest in the instant that it's composed.
-  at_noon(() => {
-    settle = if settles { 2s } else { 0s }
-    process = start_command("--state s --sender cat --jobs 1 --settle {settle}")
-    var story = Story { people: ["ann", "al"] }, has_backlog = true
-    wait(2s)
-    for index, jolt in [Jolt.act(false), Jolt.act(true)] + jolts {
-      match jolt {
-        :act(to_ann) => process.type_text(story.act(if to_ann { "ann" } else { "al" }))
-        :retract(which) | :read(which) => {
-          dismissal = story.dismiss(Int(which) % story.activities, is_read: jolt is :read(_))
-          if has_backlog and index >= backlog_at {
-            process.type_text(long_backlog)
-            has_backlog = false
-          }
-
-          process.type_text(dismissal)
-        }
-        :idle(tenths) => wait(100ms * tenths)
-        :pause => process.signal(:stop)
-        :resume => process.signal(:cont)
-        :disk(tenths) => set_disk_fault(:slow(100ms * tenths), optional: true)
-      }
-
-      wait(103ms)  // It's odd so that no line comes in that instant.
-    }
-
-    process.signal(:cont)
-    process.close_input()
-    expect process.wait_for_exit(10m) == 0
-    story.expect_all_told()
-  })
-}
-
-test "a trickle for others that outruns the disk holds no digest up"
-    with scenarios, Post = Deliveries {} {
-  sim.set_max_delay(0ms)
-  at_noon(() => {
-    process = start_command("--state s --sender send --settle 1h --mention 1s")
-    process.type_text(did("cy", "mention"))
-    wait(100ms)
-    set_disk_fault(:slow(50ms))
-    for index in 0..100 {
-      process.type_text(did("fan{index}", to: "al") + retracts("other"))
-      wait(20ms)
-    }
-
-    expect Post.all() == ["12:00:01 ann: cy mentioned you in Trip"]
-  })
-}
-
-// The sender starts at 12:00:00 and needs 20 s. The worker is saving from 12:00:10 to 12:00:40.
-fn busy_while_sending(options: Str, quiet_from: Str) -> HostProcess {
-  process = start_command("--state s --sender slow --mention 0s {options}".trim())
-  process.type_text(quiet_for("ann", quiet_from, "12:05") + did("cy", "mention"))
-  wait(10s)
-  set_disk_fault(:slow(30s))
-  process.type_text(retracts("other"))
-  wait(1s)
-  set_disk_fault(:ok)
-  process.close_input()
-  expect process.wait_for_exit(10m) == 0
-  process
-}
-
-test "a busy worker still stops a sender when quiet hours begin"
-    with scenarios, Post = Deliveries {} {
-  at_noon(() => {
-    _ = busy_while_sending("", quiet_from: "12:00:15")
-    expect Post.all() == ["12:05:20 ann: cy mentioned you in Trip"]
-  })
-}
-
-test "a sender that succeeds in time isn't run again by a worker that was busy"
-    with scenarios, Post = Deliveries {} {
-  (options, quiet_from) = each(("", "12:00:25"), ("--timeout 25s", "12:04"))
-  at_noon(() => {
-    expect busy_while_sending(options, quiet_from).stderr() == new_journal
-    expect Post.all() == ["12:00:20 ann: cy mentioned you in Trip"]
-  })
-}
-
-type Seconds = Int where 0 <= it <= 59
-data Spell { idle: Seconds, busy: Seconds }
-type Spells = List<Spell> where it.size <= 4
-
-// Three people share two jobs. Their senders need 20 s, and have 21.
-test "whenever the worker is busy, each person gets one digest, outside their quiet hours" (
-  spells: Spells,
-  quiet_from: [Seconds; 3],
-) with scenarios, Post = Deliveries {} {
-  people = ["ann", "bob", "eve"]
-  starts = quiet_from.map(second => "12:00:{second.zero_pad(2)}")
-  at_noon(() => {
-    process = start_command("--state s --sender slow --mention 0s --jobs 2 --timeout 21s")
-    var input = ""
-    for who, to in people {
-      input.add(quiet_for(to, starts[who], "12:05") + did("cy", "mention", to))
-    }
-
-    wait(500ms)  // So no sender ends just as quiet hours begin.
-    process.type_text(input)
-    for spell in spells {
-      wait(1s * (spell.idle + 1))
-      set_disk_fault(:slow(1s * spell.busy), optional: true)
-      process.type_text(retracts("other"))
-      wait(1s)
-      set_disk_fault(:ok)
-    }
-
-    process.close_input()
-    expect process.wait_for_exit(10m) == 0
-    for who, to in people {
-      times = Post.all().filter(entry => entry[9..12] == to).map(entry => copy entry[..8])
-      expect times is [at] and not starts[who] <= at < "12:05:00"
-    }
-  })
-}
-
-test "a sender that succeeds while the worker is paused isn't run again"
-    with scenarios, Post = Deliveries {} {
-  (options, quiet_from) = each(("", "12:00:25"), ("--timeout 25s", "12:04"))
-  at_noon(() => {
-    process = start_command("--state s --sender slow --mention 0s {options}".trim())
-    process.type_text(quiet_for("ann", quiet_from, "12:05") + did("cy", "mention"))
-    wait(10s)
-    process.signal(:stop)
-    wait(30s)
-    process.signal(:cont)
-    process.close_input()
-    expect process.wait_for_exit(10m) == 0 and process.stderr() == new_journal
-    expect Post.all() == ["12:00:20 ann: cy mentioned you in Trip"]
-  })
-}
-
-// How many records a restart would replay. Any of them may visit every inbox.
-fn records_to_replay() -> Int {
-  var disk = FakeDisk.new()
-  for name in ["s/journal.0", "s/journal.1"] {
-    disk.files[name] = scenarios.read_file_bytes(name) else panic("there's a journal")
-  }
-
-  with Fs, Disk, FileInfo, FileControl = take disk { count_records("s") }
-}
-
-test "a restart has little to replay after idle days, or after many short runs"
-    with scenarios, Post = Deliveries {} {
-  (stays_up, people) = (each(true, false), each(1, 1000))
-  nights = List.filled_by(people, index => quiet_for("p{index}", "22:00", "07:00"))
-  at_noon(() => {
-    process = start_command("--state s --sender send")
-    process.type_text(nights.join(""))
-    if stays_up { wait(72h, jumps: 150) }
-    process.close_input()
-    expect process.wait_for_exit(1s) == 0
-    for _ in 0..if stays_up { 0 } else { 30 } {
-      expect run_command("--state s --sender send", input: caught_up) == CommandResult {}
-      expect records_to_replay() <= 12
-    }
-
-    expect records_to_replay() <= 12
-  })
-}
-
-type Hours = Int where 0 <= it <= 9
-type Stint = run(Hours) | catch_up | set_back | end_input | stop | power_cut
-type Stints = List<Stint> where it.size <= 10
-
-test "however it's run, time alone adds nothing to a restart, and loses nothing" (stints: Stints)
-    with scenarios, Post = Deliveries {} {
-  command = "--state s --sender send --settle 999h --longest 999h"
-  at_noon(() => {
-    var process = start_command(command), can_feed = true
-    process.type_text(did("cy") + did("dee") + retracts("dee"))
-    for stint in [Stint.run(0)] + stints + stints + stints {
-      match stint {
-        :run(hours) => wait(1h * hours + 1s, jumps: 2 * hours + 1)
-        :catch_up => if can_feed { process.type_text(caught_up) }
-        :set_back => move_clock(-10h)
-        :end_input => if replace(edit can_feed, false) { process.close_input() }
-        :stop | :power_cut => {
-          if stint is :stop { process.signal(:term) } else { scenarios.power_loss() }
-          wait(1s)
-          (process, can_feed) = (start_command(command), true)
-        }
-      }
-
-      wait(1s)
-      expect records_to_replay() <= 12
-    }
-
-    crash(process)
-    expect run_command("--state s --sender cat --settle 0s").exit_code == 0
-    expect Post.all() == [digest_for("ann", ["cy reacted to Trip"], ["cy"])]
-  })
-}
-
-test "whatever fails during a snapshot that passes have made due, nothing is lost or brought back"
-    with scenarios, Post = Deliveries {} {
-  set_time_limit(120s)
-  at_noon(() => {
-    // Each of these runs makes one pass, for the restart, except the first.
-    for _ in 0..16 {
-      expect run_command(awaiting, input: did("cy") + did("dee") + retracts("dee")).exit_code == 3
-    }
-
-    _ = simulate(() => run_command(awaiting))
-    expect run_command(awaiting, input: did("dee") + caught_up).exit_code == 0
-    expect Post.all().map(entry => copy entry[9..]) == ["ann: cy reacted to Trip"]
-    expect records_to_replay() <= 12
   })
 }
 

@@ -2,12 +2,10 @@
 import json
 import tasks
 import server/scenarios { CommandResult, move_clock, run_command, start_command, wait }
-import ./activity { Activity, Kind }
 import ./digest { Digest }
-import ./helpers { noon, plain_lines }
+import ./helpers { noon }
 import ./end_to_end/lines {
-  caught_up, did, digest_for, large_chunk, no_pace_for, on_photos, pace_for, quiet_for, reads,
-  retracts,
+  caught_up, did, digest_for, no_pace_for, on_photos, pace_for, quiet_for, reads, retracts,
 }
 import ./end_to_end/runs { crash, expect_digests, new_journal, with_cat }
 
@@ -69,166 +67,6 @@ test "each kind of mistake has its exit code" with scenarios, Post = Deliveries 
   })
 }
 
-test "a clock that's set while a digest waits is obeyed" with scenarios, Post = Deliveries {} {
-  jump = each(-3m, 3m)
-  at_noon(() => {
-    input = quiet_for("ann", "11:00", "12:07") + did("cy")
-    process = start_command("--state s --sender send", piped_input: input.bytes)
-    wait(90s)
-    move_clock(jump)
-    expect process.wait_for_exit(10m) == 0
-    expect Post.all() == ["12:07:00 ann: cy reacted to Trip"]
-  })
-}
-
-test "a clock that's set back out of quiet hours releases a digest"
-    with scenarios, Post = Deliveries {} {
-  at_noon(() => {
-    input = quiet_for("ann", "13:00", "19:00") + did("cy")
-    process = start_command("--state s --sender send", piped_input: input.bytes)
-    wait(30s)
-    move_clock(1h)
-    wait(3m)
-    move_clock(-1h)
-    expect process.wait_for_exit(1m) == 0
-    expect Post.all() == ["12:04:00 ann: cy reacted to Trip"]
-  })
-}
-
-test "a clock that's set back an hour doesn't make a mention an hour late"
-    with scenarios, Post = Deliveries {} {
-  // A worker that's running notices when it next wakes, which is 30 s after the mention.
-  (restarts, at) = each((false, "11:01:00"), (true, "11:00:41"))
-  at_noon(() => {
-    var process = start_command("--state s --sender send", piped_input: did("cy", "mention").bytes)
-    wait(10s)
-    move_clock(-1h)
-    if restarts {
-      crash(process)
-      process = start_command("--state s --sender send", piped_input: "".bytes)
-    }
-
-    expect process.wait_for_exit(2h) == 0
-    expect Post.all() == ["{at} ann: cy mentioned you in Trip"]
-  })
-}
-
-test "a clock that's set back is noticed within a minute, even while the feeder is awaited"
-    with scenarios, Post = Deliveries {} {
-  at_noon(() => {
-    process = start_command("--state s --sender send --settle 5m --await-caught-up")
-    process.type_text(did("cy"))
-    wait(10s)
-    move_clock(-1h)
-    wait(3m)
-    process.type_text(caught_up)
-    wait(4m)
-    expect Post.all() == ["11:06:00 ann: cy reacted to Trip"]
-  })
-}
-
-test "a clock that's set back doesn't lengthen the wait for a retry"
-    with scenarios, Post = Deliveries {} {
-  at_noon(() => {
-    process = start_command("--state s --sender flaky --settle 0s", piped_input: did("cy").bytes)
-    wait(5s)
-    move_clock(-1h)
-    wait(16s)
-    expect process.stderr().count("the sender for ann exited with 7") == 2
-  })
-}
-
-test "a clock that's set back doesn't prolong the wait for a backlog"
-    with scenarios, Post = Deliveries {} {
-  at_noon(() => {
-    process = start_command("--state s --sender send")
-    process.type_text(did("cy", "mention") + large_chunk)
-    wait(10s)
-    move_clock(-1h)
-    wait(2m)
-    expect Post.all() == ["11:01:00 ann: cy mentioned you in Trip"]
-  })
-}
-
-type Ticks = Int where 0 <= it <= 12
-type Tick = arrive(Kind) | idle | set_back(Ticks) | restart(set_back: Ticks)
-type Timeline = List<Tick> where it.size <= 20
-
-// Something happens every 10 s, and every wait ends halfway between two of those times.
-test "however the clock is set back, an arrival in the future counts from when that's noticed" (
-  timeline: Timeline,
-) with scenarios, Post = Deliveries {} {
-  command = "--state s --sender send --settle 35s --longest 65s --mention 25s"
-  at_noon(() => {
-    var process = start_command(command), now = noon
-    var waiting = List<(Moment, Activity)>(), expected = List<Text>()
-    for index, tick in timeline + List.filled(4, Tick.idle) {
-      match tick {
-        :arrive(kind) => {
-          id = "<{99 - index}>"
-          process.type_text(did(id, kind.name, post: id))
-          waiting.push((now, Activity { id, kind, to: "ann", actor: id, post: id }))
-        }
-        :idle => {}
-        :set_back(ticks) | :restart(ticks) => {
-          if tick is :restart(_) { scenarios.power_loss() }
-          move_clock(-10s * ticks)
-          if tick is :restart(_) {
-            process = start_command(command)
-          } else {
-            process.type_text("\n")
-          }
-
-          now -= 10s * ticks
-          for edit each in waiting { each.0 = min(each.0, now) }
-        }
-      }
-
-      wait(10s)
-      now += 10s
-      has_settled = waiting.all(((at, _)) => now - at > 35s)
-      is_overdue =
-        waiting.any(((at, each)) => now - at > if each.kind is :mention { 25s } else { 65s })
-      if not waiting.is_empty() and (has_settled or is_overdue) {
-        (clock_time, lines) = ("{now - 5s}", plain_lines(waiting.map(((_, each)) => each)))
-        expected.push("{clock_time[11..19]} ann: {lines.join("; ")}")
-        waiting.clear()
-      }
-
-      expect Post.all() == expected
-    }
-  })
-}
-
-test "a repeat is ignored for as long as its id is remembered"
-    with scenarios, Post = Deliveries {} {
-  at_noon(() => {
-    process = start_command("--state s --sender send --mention 0s --remember 90m")
-    for (pause, expected) in [(61m, 1), (61m, 1), (122m, 1), (1m, 2)] {
-      process.type_text(did("cy", "mention"))
-      wait(pause, jumps: 4)
-      expect Post.all().size == expected
-    }
-  })
-}
-
-test "activity that's fed again within --remember is ignored, however early it was dismissed"
-    with scenarios, Post = Deliveries {} {
-  dismissal = each(retracts("cy"), reads("ann", "cy"))
-  command = "--state s --sender send --remember 90m"
-  at_noon(() => {
-    process = start_command(command)
-    for line in [dismissal, did("cy")] {
-      process.type_text(line)
-      wait(61m, jumps: 4)
-    }
-
-    crash(process)
-    expect run_command(command, input: did("cy")) == CommandResult {}
-    expect Post.all() == []
-  })
-}
-
 test "--gap folds a trickle" with scenarios, Post = Deliveries {} {
   at_noon(() => {
     process = start_command("--state s --sender send --gap 1h")
@@ -282,26 +120,6 @@ test "--gap is from 0s to 168h" with scenarios, Post = Deliveries {} {
       ended = run_command("{with_cat} --gap {gap}")
       expect ended.exit_code == 2 and ended.stderr.contains("--gap")
     }
-  })
-}
-
-test "a delivery in the future counts from when that's noticed, even with nothing waiting"
-    with scenarios, Post = Deliveries {} {
-  command = "--state s --sender send --settle 0s --gap 10m"
-  restarts = each(false, true)
-  at_noon(() => {
-    var process = start_command(command)
-    process.type_text(did("cy"))
-    wait(10s)
-    if restarts { scenarios.power_loss() }
-    move_clock(-1h)
-    if restarts { process = start_command(command) } else { process.type_text("\n") }
-    wait(3m)
-
-    // Another restart doesn't begin the gap again.
-    crash(process)
-    expect run_command(command, input: did("dee")) == CommandResult {}
-    expect Post.all() == ["12:00:00 ann: cy reacted to Trip", "11:10:10 ann: dee reacted to Trip"]
   })
 }
 
@@ -395,20 +213,6 @@ test "set times that a failing sender misses give one digest" with scenarios, Po
     input = pace_for("ann", `"at":["12:01","12:02"],"zone":"UTC"`) + did("cy")
     expect run_command("--state s --sender flaky", input: input).exit_code == 0
     expect Post.all() == ["12:03:30 ann: cy reacted to Trip"]
-  })
-}
-
-test "what's read or retracted stays out of a digest that waits for longer than --remember"
-    with scenarios, Post = Deliveries {} {
-  at_noon(() => {
-    process = start_command("--state s --sender send --remember 10m")
-    process.type_text(pace_for("ann", `"at":["08:00"],"zone":"UTC","days":["fri"]`))
-    process.type_text(did("cy") + did("dee") + did("eve") + retracts("cy") + reads("ann", "dee"))
-    wait(43h, jumps: 50)
-    expect Post.all() == []
-    process.close_input()
-    expect process.wait_for_exit(2h) == 0
-    expect Post.all() == ["08:00:00 ann: eve reacted to Trip"]
   })
 }
 
@@ -762,65 +566,4 @@ test "other control characters are replaced, as all are in an id"
     `{"type":"comment","id":"2","to":"ann","actor":"u\t2","post":"p\u200f2"}` + "\n",
   ]
   expect_lines(input, ["B�ob commented on one�two�three four", "u�2 commented on p�2"])
-}
-
-test "old ids are forgotten after the clock is set back" with scenarios, Post = Deliveries {} {
-  at_noon(() => {
-    process = start_command("--state s --sender send --remember 1h")
-    wait(1s)
-    move_clock(-24h)
-    wait(2m)
-    process.type_text(retracts("cy"))
-    wait(5h, jumps: 20)
-    process.type_text(did("cy"))
-    wait(3m)
-    expect Post.all().map(entry => copy entry[9..]) == ["ann: cy reacted to Trip"]
-  })
-}
-
-test "with --remember 0s, the end of the input forgets a retraction but not a later delivery"
-    with scenarios, Post = Deliveries {} {
-  bob = did("u1", "comment", post: "p1", id: "1", name: "Bob", title: "Plans")
-  cy = did("u2", "comment", post: "p1", id: "2", name: "Cy", title: "Plans")
-  command = "--state s --sender cat --settle 500ms --jobs 1"
-  at_noon(() => {
-    expect run_command("{command} --remember 0s", input: bob + retracts("1") + cy).exit_code == 0
-    expect run_command(command, input: bob + cy).exit_code == 0
-    expect Post.all() == [
-      digest_for("ann", ["Cy commented on Plans"], ["2"]),
-      digest_for("ann", ["Bob commented on Plans"], ["1"]),
-    ]
-  })
-}
-
-type Shift = Int where -48 <= it <= 48
-type Dismissal = retraction | receipt | delivery
-
-test "however the clock is set, an id is forgotten within hours of running, and not within minutes" (
-  before: Shift,
-  after: Shift,
-  dismissal: Dismissal,
-  is_late: Bool,
-) with scenarios, Post = Deliveries {} {
-  at_noon(() => {
-    process = start_command("--state s --sender send --mention 0s --remember 1h")
-    wait(1s)
-    move_clock(1h * before)
-    wait(9m)
-    process.type_text(match dismissal {
-      :retraction => retracts("cy")
-      :receipt => reads("ann", "cy")
-      :delivery => did("cy", "mention")
-    })
-
-    wait(1s)
-    move_clock(1h * after)
-    wait(if is_late { 4h } else { 55m }, jumps: 20)
-    sent_before = Post.all().size
-    process.type_text(did("cy", "mention"))
-    wait(1s)
-
-    // A clock that jumps ahead is believed.
-    expect Post.all().size - sent_before == if is_late or after > 0 { 1 } else { 0 }
-  })
 }

@@ -21,6 +21,9 @@ quiet() {
   echo '{"type":"comment","id":"c","to":"bob","actor":"cy","post":"q"}'
   echo '{"type":"comment","id":"c","to":"eve","actor":"cy","post":"q"}'
   seq 3000000 | sed 's/.*/{"type":"reaction","id":"&","to":"ann","actor":"u&","post":"p"}/'
+
+  # The worker logs this bad line once it has read all the events, so the script can wait for that.
+  # It's also why the worker exits with 1.
   echo 'the end'
   for _ in $(seq 900); do grep -qs 'skipped line' log || sleep 0.1; done
 

@@ -13,8 +13,11 @@ mkdir sent
 printf '#!/bin/sh\ncat > "$(mktemp sent/XXXXXXXX)"\n' > send
 chmod +x send
 
-# The first run only stores the events, so that the burst is one digest however slow the machine is.
+# The worker logs this bad line once it has read all the events, so the script can wait for that.
+# It's also why the worker exits with 1.
 echo 'the end' >> events
+
+# The first run only stores the events, so that the burst is one digest however slow the machine is.
 "$PROGRAM" --state state --sender ./send --settle 1h --longest 1h < events 2> log &
 worker=$!
 until grep -qs 'skipped line 200501' log; do kill -0 "$worker"; sleep 0.1; done

@@ -7,6 +7,9 @@ pace() { printf '{"type":"pace","person":"ann","zone":"%s","at":[%s]}\n' "$1" "$
 
 pace UTC "$(printf '"%02d:00"' $((($(date -u +%-H) + 12) % 24)))" > events
 seq 200000 | sed 's/.*/{"type":"reaction","id":"&","to":"ann","actor":"u&","post":"Trip"}/' >> events
+
+# The worker logs this bad line once it has read all the events, so the script can wait for that.
+# It's also why the worker exits with 1.
 echo 'the end' >> events
 
 "$PROGRAM" --state state --sender cat --settle 0s < events > sent 2> log &

@@ -69,6 +69,19 @@ test "a post with two lines left out is counted once" {
   })
 }
 
+test "a person with three lines left out is counted once" {
+  input: List<Text> = [
+    did("u1", "reaction", post: "p2", id: "1", name: "Bob", title: "Plans"),
+    did("u1", "comment", post: "p2", id: "2", name: "Bob", title: "Plans"),
+    did("u1", "reaction", post: "p3", id: "3", name: "Bob", title: "Recipe"),
+    did("u1", "mention", post: "p1", id: "4", name: "Bob", title: "Trip photos"),
+  ]
+  lines: List<Text> = ["Bob mentioned you in Trip photos", "And more from 1 person on 2 posts"]
+  at_noon(() => {
+    expect_digests("--max-lines 2", input, [digest_for("ann", lines, ["1", "2", "3", "4"])])
+  })
+}
+
 test "the closing line leaves out what's read or retracted, even between tries" {
   at_noon(() => {
     process = start_command("--state s --sender flaky --max-lines 2")

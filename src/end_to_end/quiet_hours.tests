@@ -1,9 +1,10 @@
 // Quiet hours, and settings that are fed again after a restart. busy.tests has them for a worker
 // that is held up.
-import server/scenarios { start_command, wait }
+import server/scenarios { CommandResult, run_command, start_command, wait }
+import ../helpers { noon }
 import ../main { Deliveries, Post, at_noon }
-import ./lines { caught_up, did, no_quiet_for, quiet_for, reads }
-import ./runs { crash, feed_slowly, new_journal }
+import ./lines { caught_up, did, digest_for, no_quiet_for, on_photos, quiet_for, reads }
+import ./runs { crash, expect_digests, feed_slowly, new_journal, with_cat }
 
 with scenarios, Post = Deliveries {}
 
@@ -18,6 +19,32 @@ test "quiet hours postpone only their owner's digest" {
     process.close_input()
     expect process.wait_for_exit(5m) == 0
     expect Post.all() == ["12:02:00 bob: cy reacted to Trip", "12:20:00 ann: dee reacted to Trip"]
+  })
+}
+
+test "the worker doesn't stay up for quiet hours once what they held has been read" {
+  input: List<Text> = [
+    quiet_for("ann", "00:00", "23:59:59"),
+    on_photos("mention", 1, "Bob"),
+    did("u2", "comment", "eve", post: "p2", id: "2", name: "Cy", title: "Plans"),
+    reads("ann", "1"),
+  ]
+  at_noon(() => {
+    expect_digests("", input, [digest_for("eve", ["Cy commented on Plans"], ["2"])])
+    expect Clock.now() < noon + 1s
+  })
+}
+
+test "quiet hours in an unknown zone are skipped, unlike a blank line or an unknown member" {
+  on_mars = quiet_for("ann", "00:00", "23:59:59", "Mars/Olympus")
+  with_emoji = on_photos("reaction", 1, "Bob").trim_suffix("}\n") + `,"emoji":"+1"}` + "\n"
+  at_noon(() => {
+    expect run_command(with_cat, input: "\n" + on_mars + with_emoji) == CommandResult {
+      exit_code: 1,
+      stderr: "skipped line 2: \"zone\": isn't a known time zone\n{new_journal}",
+    }
+
+    expect Post.all() == [digest_for("ann", ["Bob reacted to Trip photos"], ["1"])]
   })
 }
 

@@ -1,8 +1,8 @@
 // Running senders: jobs, retries and stopping at a signal.
 import server/scenarios { CommandResult, run_command, start_command, wait }
 import ../main { Deliveries, Post, at_noon }
-import ./lines { did, retracts }
-import ./runs { new_journal }
+import ./lines { did, digest_for, on_photos, retracts }
+import ./runs { expect_digests, new_journal }
 
 with scenarios, Post = Deliveries {}
 
@@ -45,6 +45,19 @@ test "a sender that fails or hangs is tried again" {
       "{new_journal}the sender for ann {reason}, so the digest waits at least 10s\n"
     )
     expect Post.all() == ["{at} ann: cy reacted to Trip"]
+  })
+}
+
+test "a sender that's missing ends the worker, and the next run sends its digest" {
+  at_noon(() => {
+    Exec.only_scripts = true
+    command = "--state s --sender ./missing --settle 100ms --jobs 1"
+    ended = run_command(command, input: on_photos("comment", 1, "Bob"))
+    expect ended.exit_code == 3 and ended.stderr.ends_with("can't run the sender ./missing\n")
+    expect Post.all() == []
+
+    Exec.only_scripts = false
+    expect_digests("", [], [digest_for("ann", ["Bob commented on Trip photos"], ["1"])])
   })
 }
 

@@ -1,7 +1,17 @@
-// Unread input may retract what's due, so digests wait for it. This keeps track of how long a flood
-// has held them up, in time spent on the input.
+// Unread input may retract what's due, so digests wait for it. This guesses whether more is coming,
+// and keeps track of how long a flood has held them up, in time spent on the input.
+import ./activity { Activity }
+import ./events { Event }
 
+// This much input at once suggests that more is coming, until the input pauses for `pause`.
+pub const large_bytes = 4096
 const pause = 1s
+
+// After a restart, old events are fed again before any that were missed. So any input suggests more
+// for this long after the restart, and after each old activity until a new one comes. `caught_up`
+// ends that guess.
+const refeeding_time = 5s
+
 const max_delay = 5s
 
 // A step that takes longer than this may have been paused, so the rest of its time doesn't count.
@@ -13,6 +23,10 @@ data Step { began: MonotonicTime, took: Duration }
 pub type Backlog {
   // More may be on its way, so digests wait until then for it.
   expected_until: MonotonicTime?,
+  // Until then, old events are taken to be being fed again.
+  refeeding_until: MonotonicTime? = none,
+  // Whether there's been a restart, and neither a new activity nor `caught_up` since.
+  expects_repeats: Bool = false,
   // The latest steps, back to where they add up to `max_delay`.
   steps: Deque<Step> = Deque(),
   total: Duration = 0s,
@@ -21,9 +35,34 @@ pub type Backlog {
 // There may be one at the start.
 pub fn Backlog.new(now: MonotonicTime) -> Backlog { Backlog { expected_until: now + pause } }
 
-pub fn Backlog.note_chunk(edit self, suggests_more: Bool, now: MonotonicTime) {
-  @expected_until = if suggests_more { now + pause } else { none }
+pub fn Backlog.note_restart(edit self, now: MonotonicTime) {
+  @refeeding_until = now + refeeding_time
+  @expects_repeats = true
 }
+
+// `arrived` has the events that a chunk of `size` bytes completed.
+pub fn Backlog.note_chunk(
+  edit self,
+  size: Size,
+  arrived: [Event],
+  now: MonotonicTime,
+  is_old: fn(Activity) -> Bool,
+) {
+  for event in arrived {
+    if event is :caught_up { (@refeeding_until, @expects_repeats) = (none, false) }
+    :activity(activity) = event else continue
+    @expects_repeats = @expects_repeats and is_old(activity)
+    if @expects_repeats {
+      @refeeding_until = now + refeeding_time
+      @count_afresh()
+    }
+  }
+
+  is_refeeding = @refeeding_until is some(until) and now < until
+  @expected_until = if size >= large_bytes or is_refeeding { now + pause } else { none }
+}
+
+pub fn Backlog.note_end_of_input(edit self) { @expected_until = none }
 
 // While more is expected, returns how long to wait for it, which is short enough to count in full.
 pub fn Backlog.next_wait(self, now: MonotonicTime) -> Duration? {

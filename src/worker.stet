@@ -26,10 +26,6 @@ const chunk_bytes = 65_536
 const sweep_interval = 1h
 const longest_sleep = 1m  // The clock may be set, in either direction, during a sleep.
 
-// A chunk suggests a backlog by its size, or by coming while the worker catches up.
-const backlog_bytes = 4096
-const catch_up_time = 5s
-
 type Worker {
   journal: Journal,
   dispatcher: Dispatcher,
@@ -41,11 +37,6 @@ type Worker {
   max_lines: LineLimit?,
   next_sweep: MonotonicTime,
   backlog: Backlog,
-  // After a restart, old events are fed again before any that were missed. So the worker catches up
-  // for `catch_up_time` from the restart, and from each old activity until a new one comes.
-  // That's a guess, which `caught_up` ends.
-  catch_up_until: MonotonicTime,
-  expects_repeats: Bool = false,
   is_stopping: Bool = false,
 }
 
@@ -95,13 +86,11 @@ pub fn run(options: Options, signals: SignalQueue) -> Bool {
     max_lines: options.max_lines,
     next_sweep: Clock.monotonic() + sweep_interval,
     backlog: Backlog(Clock.monotonic()),
-    catch_up_until: Clock.monotonic(),
   }
 
   if has_waiting_digests {
     worker.commit([:restarted], Clock.now())
-    worker.catch_up_until = Clock.monotonic() + catch_up_time
-    worker.expects_repeats = true
+    worker.backlog.note_restart(Clock.monotonic())
   }
 
   while not worker.is_done() {
@@ -213,23 +202,17 @@ fn Worker.take_input(edit self, take reading: Stdin.read) {
     :malformed => fail error.other("can't read the input")
   }
 
-  is_large = chunk is some(bytes) and bytes.size >= backlog_bytes
-  was_awaiting_feeder = @is_awaiting_feeder()
-  arrived = @input.accept(chunk)
-  is_fed_again = @note_repeats(arrived)
-  @unsaved.append(arrived)
-
   // What was held back until now, however overdue it is, still gets its wait for a backlog.
-  if is_fed_again or was_awaiting_feeder {
-    @catch_up_until = Clock.monotonic() + catch_up_time
-    @backlog.count_afresh()
-  }
+  if @is_awaiting_feeder() { @backlog.count_afresh() }
 
-  is_catching_up = not @input.has_caught_up and Clock.monotonic() < @catch_up_until
-  @backlog.note_chunk(not @input.has_ended and (is_large or is_catching_up), Clock.monotonic())
+  size = chunk?.size else 0
+  arrived = @input.accept(chunk)
+  @backlog.note_chunk(size, arrived, Clock.monotonic(), each => @dispatcher.room.knows(each))
+  @unsaved.append(arrived)
 
   // Otherwise the worker could stay up all night for activity that will never be sent.
   if @input.has_ended {
+    @backlog.note_end_of_input()
     @save_input()
     @sweep()
   }
@@ -238,20 +221,6 @@ fn Worker.take_input(edit self, take reading: Stdin.read) {
 fn Worker.save_input(edit self) {
   arrived = replace(edit @unsaved, [])
   @commit(arrived.map(event => Change.received(event)), Clock.now())
-}
-
-// Returns whether any of these is an old activity, with neither a new one nor `caught_up` before it
-// since the restart.
-fn Worker.note_repeats(edit self, arrived: [Event]) -> Bool {
-  var has_repeat = false
-  for event in arrived {
-    if event is :caught_up { @expects_repeats = false }
-    :activity(activity) = event else continue
-    @expects_repeats = @expects_repeats and @dispatcher.room.knows(activity)
-    if @expects_repeats { has_repeat = true }
-  }
-
-  has_repeat
 }
 
 // Any other work takes time, in which a retraction could come. So none is done between the look at
@@ -304,7 +273,7 @@ fn Worker.read_ahead(edit self) -> Bool {
       old @input.has_caught_up or events.parse returned :caught_up
     }
 
-    if size >= backlog_bytes { return false }
+    if size >= backlog.large_bytes { return false }
     reading = read_without_waiting()
     if reading is :canceled { return @backlog.next_wait(Clock.monotonic()) is none }
     if reading is :ok(bytes) { size += bytes.size }

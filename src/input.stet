@@ -1,8 +1,26 @@
-// Turns the chunks of standard input into events. A bad line is logged and skipped, so that one
-// faulty event doesn't stop everyone's digests.
+// Reads standard input, and turns its chunks into events. A bad line is logged and skipped, so that
+// one faulty event doesn't stop everyone's digests.
 import streams { LineReader }
 import system
+import tasks
 import ./events { Event }
+
+const chunk_bytes = 65_536
+
+// This is for a side of a race. If no input is wanted, it waits until another side wins.
+pub fn read_if(wants_input: Bool) -> Stdin.read {
+  if wants_input { return Stdin.read(chunk_bytes) }
+  _ = tasks.sleep(forever)
+  :canceled
+}
+
+// Returns `:canceled` if nothing is waiting. A race's last side starts first, and runs until it has
+// to wait, when the empty side cancels it. So this relies on a read of input that's already there
+// never having to wait. If it did, the input would seem empty, and a digest could miss a
+// retraction. That holds for pipes and files on Linux, and test/busy_input.sh tries it with a pipe.
+pub fn read_without_waiting() -> Stdin.read {
+  tasks.race(() => {}, () => Stdin.read(chunk_bytes)).1
+}
 
 pub type Input {
   lines: LineReader,

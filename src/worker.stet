@@ -2,6 +2,7 @@
 import error
 import sockets { SignalQueue }
 import tasks
+import unix { SignalKind }
 import ./activity { PersonId }
 import ./backlog { Backlog }
 import ./digest { LineLimit }
@@ -22,8 +23,7 @@ pub data Options {
   senders: senders.Options,
 }
 
-const chunk_bytes = 65_536
-const sweep_interval = 1h
+const forgetting_interval = 1h
 const longest_sleep = 1m  // The clock may be set, in either direction, during a sleep.
 
 type Worker {
@@ -35,7 +35,7 @@ type Worker {
   remember: Duration,
   awaits_caught_up: Bool,
   max_lines: LineLimit?,
-  next_sweep: MonotonicTime,
+  next_forgetting: MonotonicTime,
   backlog: Backlog,
   is_stopping: Bool = false,
 }
@@ -84,7 +84,7 @@ pub fn run(options: Options, signals: SignalQueue) -> Bool {
     remember: options.remember,
     awaits_caught_up: options.awaits_caught_up,
     max_lines: options.max_lines,
-    next_sweep: Clock.monotonic() + sweep_interval,
+    next_forgetting: Clock.monotonic() + forgetting_interval,
     backlog: Backlog(Clock.monotonic()),
   }
 
@@ -98,7 +98,13 @@ pub fn run(options: Options, signals: SignalQueue) -> Bool {
     invariant Dispatcher.next_digest.calls.size <= Worker.take_input.calls.size
     invariant not worker.is_stopping or SignalQueue.next returned some(_)
 
-    worker.handle_next_events(signals)
+    nap = worker.plan_nap()
+    (reading, signal) = worker.wait(nap, signals)
+    worker.receive(reading)
+    worker.finish_deliveries()
+    worker.forget_if_due()
+    worker.journal.compact_if_due(worker.dispatcher.room)
+    worker.stop_if_asked(signal, signals)
     worker.start_due_digest()
   }
 
@@ -133,34 +139,51 @@ fn Worker.has_outwaited_flood(self) -> Bool {
 
 fn on_wall_clock(at: MonotonicTime) -> Moment { Clock.now() + (at - Clock.monotonic()) }
 
-fn Worker.handle_next_events(edit self, signals: SignalQueue) {
+// Notices if the clock has been set back, and returns how long the worker may sleep.
+fn Worker.plan_nap(edit self) -> Duration {
   // It never plans a sleep while an arrival lies in the future.
   claim before Worker.next_wake(asked, now) { asked.dispatcher.room.has_arrived_by(now) }
 
   now = Clock.now()
   @dispatcher.set_clock(now)
   if now < @dispatcher.all_arrived_by { @commit([:clock_set_back], now) }
-  nap = (@next_wake(now) - Clock.now()).clamp(0s, longest_sleep)
+  (@next_wake(now) - Clock.now()).clamp(0s, longest_sleep)
+}
 
+fn Worker.next_wake(self, now: Moment) -> Moment {
+  var times: List<Moment> = [on_wall_clock(@next_forgetting)]
+  backlog_wait = if @is_awaiting_feeder() { none } else { @backlog.next_wait(Clock.monotonic()) }
+  if backlog_wait is some(wait) { times.push(now + wait) }
+  is_held_up = backlog_wait is not none and not @has_outwaited_flood()
+  if not is_held_up and @next_start() is some(start) { times.push(start) }
+  times.min() else panic("there's always a next forgetting")
+}
+
+// Returns when a sender starts or ends, the nap is over, or input or a signal comes.
+fn Worker.wait(edit self, nap: Duration, signals: SignalQueue) -> (Stdin.read, SignalKind?) {
   wants_input = not @input.has_ended and not @is_stopping
-  wait_began = Clock.monotonic()
+  began = Clock.monotonic()
   (_, _, reading, signal) = tasks.race(
     () => @senders.wait(),
     () => tasks.sleep(nap),
-    () => read_if(wants_input),
+    () => input.read_if(wants_input),
     () => signals.next(),
   )
 
-  wait_ended = Clock.monotonic()
-  @backlog.count_step(wait_began, wait_ended)
+  @backlog.count_step(began, Clock.monotonic())
+  (reading, signal)
+}
+
+// What a wait has read is saved at once, since the work that follows may be slow.
+fn Worker.receive(edit self, take reading: Stdin.read) {
+  began = Clock.monotonic()
   @take_input(reading)
   @save_input()
-  @backlog.count_step(wait_ended, Clock.monotonic())
+  @backlog.count_step(began, Clock.monotonic())
+}
 
-  @finish_deliveries()
-  if Clock.monotonic() >= @next_sweep { @sweep() }
-  @journal.compact_if_due(@dispatcher.room)
-
+// Fails if the feeder that the worker awaits has died.
+fn Worker.stop_if_asked(edit self, signal: SignalKind?, signals: SignalQueue) {
   // Ctrl-C ends the feeder too, and the end of the input may be seen before the signal.
   has_feeder_died = @input.has_ended and @is_awaiting_feeder()
   if signal is not none or (has_feeder_died and signals.next(wait: 0s) is not none) {
@@ -169,26 +192,6 @@ fn Worker.handle_next_events(edit self, signals: SignalQueue) {
   } else if has_feeder_died {
     fail error.other("the input ended before caught_up, so everything is kept for the next run")
   }
-}
-
-fn Worker.next_wake(self, now: Moment) -> Moment {
-  var times: List<Moment> = [on_wall_clock(@next_sweep)]
-  backlog_wait = if @is_awaiting_feeder() { none } else { @backlog.next_wait(Clock.monotonic()) }
-  if backlog_wait is some(wait) { times.push(now + wait) }
-  is_held_up = backlog_wait is not none and not @has_outwaited_flood()
-  if not is_held_up and @next_start() is some(start) { times.push(start) }
-  times.min() else panic("there's always a next sweep")
-}
-
-fn read_if(wants_input: Bool) -> Stdin.read {
-  if wants_input { return Stdin.read(chunk_bytes) }
-  _ = tasks.sleep(forever)
-  :canceled
-}
-
-// Returns `:canceled` if nothing is waiting. A race's last side starts first.
-fn read_without_waiting() -> Stdin.read {
-  tasks.race(() => {}, () => Stdin.read(chunk_bytes)).1
 }
 
 fn Worker.take_input(edit self, take reading: Stdin.read) {
@@ -214,7 +217,7 @@ fn Worker.take_input(edit self, take reading: Stdin.read) {
   if @input.has_ended {
     @backlog.note_end_of_input()
     @save_input()
-    @sweep()
+    @forget()
   }
 }
 
@@ -261,7 +264,7 @@ fn Worker.start_due_digest(edit self) {
 // Takes in what's waiting in the input. Returns false if there's a backlog.
 fn Worker.read_ahead(edit self) -> Bool {
   claim if succeeds and result {
-    @input.has_ended or last read_without_waiting returned :canceled
+    @input.has_ended or last input.read_without_waiting returned :canceled
   }
 
   claim if @input.has_caught_up { old @input.has_caught_up or events.parse returned :caught_up }
@@ -274,7 +277,7 @@ fn Worker.read_ahead(edit self) -> Bool {
     }
 
     if size >= backlog.large_bytes { return false }
-    reading = read_without_waiting()
+    reading = input.read_without_waiting()
     if reading is :canceled { return @backlog.next_wait(Clock.monotonic()) is none }
     if reading is :ok(bytes) { size += bytes.size }
     @take_input(reading)
@@ -322,12 +325,16 @@ fn Worker.finish_deliveries(edit self) {
   }
 }
 
-fn Worker.sweep(edit self) {
+fn Worker.forget_if_due(edit self) {
+  if Clock.monotonic() >= @next_forgetting { @forget() }
+}
+
+fn Worker.forget(edit self) {
   now = Clock.now()
 
   // A feeder that hasn't caught up may yet repeat what would be forgotten.
   if not @is_awaiting_feeder() { @commit([:forget(now - @remember)], now) }
-  @next_sweep = Clock.monotonic() + sweep_interval
+  @next_forgetting = Clock.monotonic() + forgetting_interval
 }
 
 fn Worker.commit(edit self, changes: [Change], now: Moment) {

@@ -31,7 +31,9 @@ type Worker {
   dispatcher: Dispatcher,
   senders: Senders,
   input: Input,
-  unsaved: List<Event> = [],  // These have been read, but not yet acted on.
+  // Events that have been read, but not yet saved or acted on. A save takes time, in which a
+  // retraction could come. So `start_due_digest` puts it off, unless these bear on what it's doing.
+  unsaved: List<Event> = [],
   remember: Duration,
   awaits_caught_up: Bool,
   max_lines: LineLimit?,
@@ -174,26 +176,18 @@ fn Worker.wait(edit self, nap: Duration, signals: SignalQueue) -> (Stdin.read, S
   (reading, signal)
 }
 
-// What a wait has read is saved at once, since the work that follows may be slow.
+// Takes a reading in, and acts on it at once.
 fn Worker.receive(edit self, take reading: Stdin.read) {
-  began = Clock.monotonic()
+  (began, is_end) = (Clock.monotonic(), reading is :closed)
   @take_input(reading)
   @save_input()
   @backlog.count_step(began, Clock.monotonic())
+
+  // Otherwise the worker could stay up all night for activity that will never be sent.
+  if is_end { @forget() }
 }
 
-// Fails if the feeder that the worker awaits has died.
-fn Worker.stop_if_asked(edit self, signal: SignalKind?, signals: SignalQueue) {
-  // Ctrl-C ends the feeder too, and the end of the input may be seen before the signal.
-  has_feeder_died = @input.has_ended and @is_awaiting_feeder()
-  if signal is not none or (has_feeder_died and signals.next(wait: 0s) is not none) {
-    @is_stopping = true
-    Log.line("stopping after line {@input.line_number()}")
-  } else if has_feeder_died {
-    fail error.other("the input ended before caught_up, so everything is kept for the next run")
-  }
-}
-
+// Adds a reading's events to `unsaved`, and shows them to the backlog.
 fn Worker.take_input(edit self, take reading: Stdin.read) {
   claim if @input.has_caught_up { old @input.has_caught_up or events.parse returned :caught_up }
 
@@ -211,14 +205,8 @@ fn Worker.take_input(edit self, take reading: Stdin.read) {
   size = chunk?.size else 0
   arrived = @input.accept(chunk)
   @backlog.note_chunk(size, arrived, Clock.monotonic(), each => @dispatcher.room.knows(each))
+  if @input.has_ended { @backlog.note_end_of_input() }
   @unsaved.append(arrived)
-
-  // Otherwise the worker could stay up all night for activity that will never be sent.
-  if @input.has_ended {
-    @backlog.note_end_of_input()
-    @save_input()
-    @forget()
-  }
 }
 
 fn Worker.save_input(edit self) {
@@ -241,16 +229,7 @@ fn Worker.start_due_digest(edit self) {
   }
 
   if @is_stopping or @is_awaiting_feeder() { return }
-  began = Clock.monotonic()
-  is_clear =
-    @read_ahead() and not @has_news_for_first_in_line() and not @has_new_hours_for_a_recipient()
-  if is_clear {
-    @backlog.count_afresh()
-  } else {
-    @save_input()
-    @backlog.count_step(began, Clock.monotonic())
-  }
-
+  is_clear = @look_at_input()
   is_time = @next_start() is some(start) and start <= Clock.now()
   if is_time and (is_clear or @has_outwaited_flood()) {
     if take @dispatcher.next_digest(Clock.now(), @max_lines) is some(digest) {
@@ -258,7 +237,22 @@ fn Worker.start_due_digest(edit self) {
     }
   }
 
+  // What was put off mustn't stay unsaved while the worker sleeps.
   @save_input()
+}
+
+// Returns whether the input is empty, and what was in it can wait until after the next digest.
+fn Worker.look_at_input(edit self) -> Bool {
+  began = Clock.monotonic()
+  if @read_ahead() and not @has_news_for_first_in_line() and not @has_new_hours_for_a_recipient() {
+    @backlog.count_afresh()
+    return true
+  }
+
+  // These can't wait. Even a digest that has outwaited a flood allows for all that's been read.
+  @save_input()
+  @backlog.count_step(began, Clock.monotonic())
+  false
 }
 
 // Takes in what's waiting in the input. Returns false if there's a backlog.
@@ -280,7 +274,9 @@ fn Worker.read_ahead(edit self) -> Bool {
     reading = input.read_without_waiting()
     if reading is :canceled { return @backlog.next_wait(Clock.monotonic()) is none }
     if reading is :ok(bytes) { size += bytes.size }
-    @take_input(reading)
+
+    // After the end, no retraction can come during a save, so there's no reason to put one off.
+    if reading is :closed { @receive(reading) } else { @take_input(reading) }
   }
 
   true
@@ -296,7 +292,8 @@ fn Worker.has_new_hours_for_a_recipient(self) -> Bool {
 }
 
 fn Worker.start_sender(edit self, take job: Job) {
-  // Its recipient may have chosen quiet hours while it was being composed.
+  // Its recipient may have chosen quiet hours while it was being composed, and those only count
+  // once they're saved.
   _ = @read_ahead()
   if @has_new_hours_for_a_recipient() { @save_input() }
   @senders.start(job, @recipients_by_hours())
@@ -335,6 +332,18 @@ fn Worker.forget(edit self) {
   // A feeder that hasn't caught up may yet repeat what would be forgotten.
   if not @is_awaiting_feeder() { @commit([:forget(now - @remember)], now) }
   @next_forgetting = Clock.monotonic() + forgetting_interval
+}
+
+// Fails if the feeder that the worker awaits has died.
+fn Worker.stop_if_asked(edit self, signal: SignalKind?, signals: SignalQueue) {
+  // Ctrl-C ends the feeder too, and the end of the input may be seen before the signal.
+  has_feeder_died = @input.has_ended and @is_awaiting_feeder()
+  if signal is not none or (has_feeder_died and signals.next(wait: 0s) is not none) {
+    @is_stopping = true
+    Log.line("stopping after line {@input.line_number()}")
+  } else if has_feeder_died {
+    fail error.other("the input ended before caught_up, so everything is kept for the next run")
+  }
 }
 
 fn Worker.commit(edit self, changes: [Change], now: Moment) {

@@ -118,7 +118,7 @@ pub fn Inbox.hold(edit self, activity: Activity, retracted: Dismissals, now: Mom
   if @held.has(id) { return }
   @held[id] = Held { activity, arrived: now }
   @last_arrival = now
-  @guard.catch_up()  // Whatever is fed again comes before anything new.
+  @guard.expect_no_repeats()  // Whatever is fed again comes before anything new.
 }
 
 // Whether every wait has begun by this time.
@@ -188,10 +188,10 @@ pub fn Inbox.restart(edit self) {
   @guard.restart(@quiet_hours)
 }
 
-pub fn Inbox.catch_up(edit self) {
+pub fn Inbox.drop_old_hours(edit self) {
   claim identical(self, Inbox { ..old self, guard: @guard }) and not @keeps_old_hours()
 
-  @guard.catch_up()
+  @guard.expect_no_repeats()
 }
 
 pub fn Inbox.keeps_old_hours(self) -> Bool { not @guard.kept_hours.is_empty() }

@@ -200,7 +200,7 @@ pub fn Mailroom.apply(edit self, change: Change, now: Moment) {
     :received(:preference(chosen)) =>
       @inboxes.get_or_insert(chosen.person, Inbox()).set_quiet_hours(chosen.hours, now)
     :received(:pace(chosen)) => @inboxes.get_or_insert(chosen.person, Inbox()).set_pace(chosen.pace)
-    :received(:caught_up) => @catch_up()
+    :received(:caught_up) => @drop_old_hours()
     :delivered(receipt) => {
       edit inbox = @inboxes.get_or_insert(receipt.person, Inbox())
       inbox.mark_seen(receipt.ids, now)
@@ -226,7 +226,7 @@ fn Mailroom.restart(edit self) {
   }
 }
 
-fn Mailroom.catch_up(edit self) {
+fn Mailroom.drop_old_hours(edit self) {
   claim every person: PersonId { not @keeps_old_hours(person) }
   claim every person: PersonId, id: Text { @owes(person, id) == (old self).owes(person, id) }
   claim every person: PersonId { @quiet_hours(person) == (old self).quiet_hours(person) }
@@ -236,7 +236,7 @@ fn Mailroom.catch_up(edit self) {
     }
   }
 
-  for _, edit inbox in @inboxes { inbox.catch_up() }
+  for _, edit inbox in @inboxes { inbox.drop_old_hours() }
 }
 
 fn Mailroom.pull_back_arrivals(edit self, now: Moment) {

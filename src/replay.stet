@@ -1,6 +1,6 @@
 // After a crash, recent events are fed again in order. A person's settings have no ids, so an old
 // one looks like a change of mind. The quiet hours that they had at the restart are therefore kept,
-// beside whatever they seem to choose next, until their events are known to have caught up.
+// beside whatever they seem to choose next, until no more old settings are expected.
 import bytes { Bytes }
 import ./quiet { QuietHours }
 
@@ -10,7 +10,7 @@ pub type ReplayGuard {
   history: List<Setting> = [],
   // The part of the history that may still be fed again, with the newest first.
   expected: List<Setting> = [],
-  // A restart that comes before the events have caught up can add a second.
+  // A restart that comes while old settings are still expected can add a second.
   pub readonly kept_hours: List<QuietHours> = [],
 }
 
@@ -30,10 +30,10 @@ pub fn ReplayGuard.restart(edit self, current: QuietHours?) {
 pub fn ReplayGuard.note_setting(edit self, hours: QuietHours?, now: Moment) {
   @history.push(Setting { hours, arrived: now })
   @expected.truncate(@expected.find_last_where(setting => setting.hours == hours) else 0)
-  if @expected.is_empty() { @catch_up() }
+  if @expected.is_empty() { @expect_no_repeats() }
 }
 
-pub fn ReplayGuard.catch_up(edit self) {
+pub fn ReplayGuard.expect_no_repeats(edit self) {
   @expected.clear()
   @kept_hours.clear()
 }
@@ -41,5 +41,5 @@ pub fn ReplayGuard.catch_up(edit self) {
 pub fn ReplayGuard.forget(edit self, cutoff: Moment) {
   @history.retain(setting => setting.arrived >= cutoff)
   @expected.retain(setting => setting.arrived >= cutoff)
-  if @expected.is_empty() { @catch_up() }
+  if @expected.is_empty() { @expect_no_repeats() }
 }

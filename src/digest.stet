@@ -88,6 +88,9 @@ spec fn closing_line(kept: [Activity], activities: [Activity]) -> [u8] {
 // those are over the limit, the last line stands for all that have no room. Mentions come first.
 pub spec fn summarizes(lines: [Text], activities: [Activity], max_lines: LineLimit?) -> Bool {
   opaque
+
+  claim if result and max_lines is some(limit) { lines.size <= limit }
+
   any firsts: List<Activity> { lays_out(lines, firsts, activities, max_lines) }
 }
 

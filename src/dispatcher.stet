@@ -149,13 +149,7 @@ pub fn Dispatcher.next_digest(edit self, now: Moment, max_lines: LineLimit? = no
     not @room.is_quiet(sent.to, now) and not sent.lines.is_empty()
   }
 
-  claim if result is some(sent) and max_lines is some(limit) { sent.lines.size <= limit }
-
   // It tells of all that's owed, and of nothing else.
-  claim if result is some(sent) {
-    every id in sent.ids { @room.owes(sent.to, id) }
-  }
-
   claim if result is some(sent) {
     sent.ids == @room.owed(sent.to).map(activity => activity.id)
       and summarizes(sent.lines, @room.owed(sent.to), max_lines)
@@ -171,14 +165,38 @@ pub fn Dispatcher.next_digest(edit self, now: Moment, max_lines: LineLimit? = no
     }
   }
 
-  var is_first = @clock <= now  // A clock that's set back may change the order.
+  // A clock that's set back may change the order.
+  was_first = if @clock <= now { copy @first_in_line() } else { none }
   @set_clock(now)
-  spec before = self
+  person = try @move_line_on(now)
+  if was_first != person { return none }
+
+  digest = @room.compose(person, max_lines)
+  @sending[person] = Receipt { person, ids: digest.ids }
+  @agenda.alarms.cancel(person)
+  digest
+}
+
+// Passes over everyone whose alarm rang early, and returns who's then first if their digest is due.
+fn Dispatcher.move_line_on(edit self, now: Moment) -> PersonId? {
+  proved require @clock == now
+  claim identical(self, Dispatcher { ..old self, agenda: @agenda })
+  claim if (old self).is_first_ready(now) { result == (old self).first_in_line() }
+  claim every person: PersonId {
+    if is_in_calendar(now) and (old self).is_ready(person, now) { result is not none }
+  }
+
+  claim if result is some(person) {
+    @first_in_line() == person
+      and @is_first_ready(now)
+      and not @room.is_quiet(person, now)
+      and any id: Text { @room.owes(person, id) }
+  }
+
   while @first_in_line() is some(person) and @agenda.alarms.has_rung(person, now) {
-    invariant is_first or old @clock > now or not (old self).is_first_ready(now)
-    invariant if is_first { identical(@agenda, old @agenda) }
+    invariant if (old self).is_first_ready(now) { identical(@agenda, old @agenda) }
     invariant every other: PersonId {
-      if before.is_ready(other, now) { @is_ready(other, now) }
+      if (old self).is_ready(other, now) { @is_ready(other, now) }
     }
 
     invariant every other: PersonId, at: Moment {
@@ -193,13 +211,12 @@ pub fn Dispatcher.next_digest(edit self, now: Moment, max_lines: LineLimit? = no
       }
     }
 
-    may_compose = replace(edit is_first, false)
     if @sending.has(person) {
       @agenda.alarms.cancel(person)  // The end of that delivery sets another alarm.
       continue
     }
 
-    match @room.decide(person, @waits, now, max_lines, may_compose) {
+    match @room.decide(person, @waits, now) {
       :nothing_owed => {
         @agenda.alarms.cancel(person)
         @agenda.retries.swap_remove(person)
@@ -208,12 +225,7 @@ pub fn Dispatcher.next_digest(edit self, now: Moment, max_lines: LineLimit? = no
         @agenda.alarms.cancel(person)
         @agenda.alarms.ring_by(person, later)
       }
-      :due => return none
-      :send(digest) => {
-        @agenda.alarms.cancel(person)
-        @sending[person] = Receipt { person, ids: digest.ids }
-        return digest
-      }
+      :due => return person
     }
   }
 

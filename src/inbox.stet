@@ -30,10 +30,12 @@ pub fn forget_before(cutoff: Moment, edit ids: Dismissals, now: Moment) {
   for _, edit at in ids { at = min(at, now) }
 }
 
-// `:due` takes the place of `:send` for a caller that doesn't want the digest composed yet.
-pub type Verdict = nothing_owed | ask_again_at(Moment) | due | send(Digest)
+pub type Verdict = nothing_owed | ask_again_at(Moment) | due
 
 data Held { activity: Activity, arrived: Moment }
+
+// All that decides when an activity is due.
+data Arrival { kind: Kind, at: Moment }
 
 // A receipt or a retraction may come before its activity. So those are only noted, and they're
 // applied to `held` when it's used.
@@ -383,17 +385,9 @@ pub proof fn only_waits_count(inbox: Inbox, retracted: Dismissals, waits: Waits,
   }
 }
 
-pub fn Inbox.decide(
-  self,
-  to: PersonId,
-  retracted: Dismissals,
-  waits: Waits,
-  now: Moment,
-  max_lines: LineLimit? = none,
-  may_compose: Bool = true,
-) -> Verdict {
-  claim (result is :send(_)) == (may_compose and @is_due(retracted, waits, now))
-  claim (result is :due) == (not may_compose and @is_due(retracted, waits, now))
+// Says whether a digest is due, and if it isn't, when to ask again.
+pub fn Inbox.decide(self, retracted: Dismissals, waits: Waits, now: Moment) -> Verdict {
+  claim (result is :due) == @is_due(retracted, waits, now)
 
   // There's no need to ask any sooner than it says.
   claim if result is :ask_again_at(later) {
@@ -403,20 +397,6 @@ pub fn Inbox.decide(
   }
 
   claim if result is :ask_again_at(later) and quiet.is_in_calendar(now) { now < later }
-  claim if result is :send(sent) { sent.to == to and not sent.lines.is_empty() }
-  claim if result is :send(sent) and max_lines is some(limit) { sent.lines.size <= limit }
-  claim if result is :send(sent) {
-    every id in sent.ids { @owes(id, retracted) }
-  }
-
-  claim if result is :send(sent) {
-    every id, item in @held {
-      if @owes(id, retracted) { sent.ids.has(item.activity.id) }
-    }
-  }
-
-  claim if result is :send(sent) { digest.summarizes(sent.lines, @owed(retracted), max_lines) }
-  claim if result is :send(sent) { sent.ids == @owed(retracted).map(activity => activity.id) }
   claim if result is :nothing_owed {
     every id, _ in @held { not @owes(id, retracted) }
   }
@@ -428,30 +408,43 @@ pub fn Inbox.decide(
     return :ask_again_at(hours.next_boundary(now))
   }
 
-  owed = @held.values().filter(item => not is_dismissed(item.activity.id, @seen, retracted))
+  owed = @held.filter_map((id, item) => if is_dismissed(id, @seen, retracted) {
+    none
+  } else {
+    Arrival { kind: item.activity.kind, at: item.arrived }
+  })
+
   due = @first_deadline(owed, waits) else return :nothing_owed
-  if now < due { return :ask_again_at(due) }
-  if not may_compose { return :due }
-  :send(digest.compose(to, owed.map(item => item.activity), max_lines))
+  if now < due { :ask_again_at(due) } else { :due }
 }
 
 // Working out a set time is slow, and nothing is due before both the oldest and the oldest mention.
-fn Inbox.first_deadline(self, owed: [Held], waits: Waits) -> Moment? {
+fn Inbox.first_deadline(self, owed: [Arrival], waits: Waits) -> Moment? {
   claim (result is none) == owed.is_empty()
   claim if result is some(due) {
     every at: Moment {
-      (due <= at) == any item in owed {
-        @has_waited(item.activity.kind, item.arrived, @last_arrival, waits, at)
-      }
+      (due <= at) == any each in owed { @has_waited(each.kind, each.at, @last_arrival, waits, at) }
     }
   }
 
-  oldest = try owed.min_by(item => item.arrived)
-  due = @deadline(oldest.activity.kind, oldest.arrived, @last_arrival, waits)
-  mentions =
-    owed.filter_map(item => if item.activity.kind is :mention { item.arrived } else { none })
+  oldest = try owed.min_by(each => each.at)
+  due = @deadline(oldest.kind, oldest.at, @last_arrival, waits)
+  mentions = owed.filter_map(each => if each.kind is :mention { each.at } else { none })
   mentioned = mentions.min() else return due
   min(due, @deadline(:mention, mentioned, @last_arrival, waits))
+}
+
+// The digest of all that's owed, whether or not it's due.
+pub fn Inbox.compose(self, to: PersonId, retracted: Dismissals, max_lines: LineLimit?) -> Digest {
+  claim result.to == to and result.ids == @owed(retracted).map(activity => activity.id)
+  claim digest.summarizes(result.lines, @owed(retracted), max_lines)
+  claim every id: Text {
+    if @owes(id, retracted) { not result.lines.is_empty() }
+  }
+
+  var owed = @held.values()
+  owed.retain(item => not is_dismissed(item.activity.id, @seen, retracted))
+  digest.compose(to, owed.map(item => item.activity), max_lines)
 }
 
 fn is_dismissed(id: Str, seen: Dismissals, retracted: Dismissals) -> Bool {

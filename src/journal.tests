@@ -70,7 +70,7 @@ test "records from before there were paces can still be read" {
   waits = Waits { settle: 2m, longest: 15m, mention: 30s }
   one = noon + 1h
   expect room.decide("ann", waits, one - 1m) == :ask_again_at(one)
-  expect room.decide("ann", waits, one) is :send(sent) and sent.ids == ["b", "c"]
+  expect room.decide("ann", waits, one) == :due and room.compose("ann").ids == ["b", "c"]
 }
 
 // How many records a restart would replay.

@@ -1,7 +1,7 @@
 // Everyone's inboxes, and every way in which they can change.
 import bytes { Bytes }
 import ./activity { Activity, PersonId }
-import ./digest { LineLimit }
+import ./digest { Digest, LineLimit }
 import ./events { Event, Receipt }
 import ./inbox { Dismissals, Inbox, Verdict, Waits, forget_before }
 import ./pace { Pace }
@@ -28,6 +28,17 @@ pub spec fn Mailroom.owes(self, person: PersonId, id: Text) -> Bool {
 pub spec fn Mailroom.owed(self, person: PersonId) -> [Activity] {
   inbox = @inboxes.get(person) else return []
   inbox.owed(@retracted)
+}
+
+// A digest's claims are about `owed`, and those of each change are about `owes`. The two agree.
+pub proof fn lists_just_what_it_owes(room: Mailroom, person: PersonId) {
+  claim every each in room.owed(person) {
+    room.owes(person, each.id) and not room.has_dismissed(person, each.id)
+  }
+
+  claim every id: Text {
+    if room.owes(person, id) { room.owed(person).any(each => each.id == id) }
+  }
 }
 
 // Whether an activity is known to be retracted, or to have reached this person.
@@ -295,19 +306,12 @@ fn Mailroom.forget(edit self, cutoff: Moment, now: Moment) {
   forget_before(cutoff, edit @retracted, now)
 }
 
-pub fn Mailroom.decide(
-  self,
-  person: PersonId,
-  waits: Waits,
-  now: Moment,
-  max_lines: LineLimit? = none,
-  may_compose: Bool = true,
-) -> Verdict {
-  claim (result is :send(_)) == (may_compose and @is_due(person, waits, now))
-  claim (result is :due) == (not may_compose and @is_due(person, waits, now))
+// Says whether a person's digest is due, and if it isn't, when to ask again.
+pub fn Mailroom.decide(self, person: PersonId, waits: Waits, now: Moment) -> Verdict {
+  claim (result is :due) == @is_due(person, waits, now)
   claim every at: Moment {
     if quiet.is_in_calendar(at) and now <= at and @is_due(person, waits, at) {
-      result is :send(_) | :due or (result is :ask_again_at(later) and later <= at)
+      result is :due or (result is :ask_again_at(later) and later <= at)
     }
   }
 
@@ -316,20 +320,24 @@ pub fn Mailroom.decide(
     every id: Text { not @owes(person, id) }
   }
 
-  claim if @is_quiet(person, now) { result is not :send(_) }
-  claim if result is :send(sent) { sent.to == person and not sent.lines.is_empty() }
-  claim if result is :send(sent) and max_lines is some(limit) { sent.lines.size <= limit }
-  claim if result is :send(sent) {
-    every id in sent.ids { @owes(person, id) and not @has_dismissed(person, id) }
-  }
-
-  claim if result is :send(sent) {
-    sent.ids == @owed(person).map(activity => activity.id)
-      and digest.summarizes(sent.lines, @owed(person), max_lines)
+  claim if result is :due {
+    not @is_quiet(person, now) and any id: Text { @owes(person, id) }
   }
 
   inbox = @inboxes.get(person) else return :nothing_owed
-  inbox.decide(person, @retracted, waits, now, max_lines, may_compose)
+  inbox.decide(@retracted, waits, now)
+}
+
+// The digest of all that a person is owed, whether or not it's due.
+pub fn Mailroom.compose(self, person: PersonId, max_lines: LineLimit? = none) -> Digest {
+  claim result.to == person and result.ids == @owed(person).map(activity => activity.id)
+  claim digest.summarizes(result.lines, @owed(person), max_lines)
+  claim every id: Text {
+    if @owes(person, id) { not result.lines.is_empty() }
+  }
+
+  inbox = @inboxes.get(person) else return digest.compose(person, [], max_lines)
+  inbox.compose(person, @retracted, max_lines)
 }
 
 // Whether an activity has waited enough, if it was the latest to arrive.

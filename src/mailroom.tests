@@ -10,7 +10,7 @@ fn after(changes: [Change]) -> Mailroom {
 
 fn Mailroom.ids_for(self, person: PersonId) -> Text {
   waits = Waits { settle: 0s, longest: 0s, mention: 0s }
-  if @decide(person, waits, noon) is :send(sent) { sent.ids.join(" ") } else { "" }
+  if @decide(person, waits, noon) is :due { @compose(person).ids.join(" ") } else { "" }
 }
 
 test "a retraction reaches every recipient, whenever it comes" {

@@ -21,7 +21,7 @@ pub type Dispatcher {
   // What each digest that's with a sender covers. A person has one at most.
   pub readonly sending: Map<PersonId, Receipt> = Map(),
   // If the clock shows less than this, it's been set back, and `:clock_set_back` should be applied.
-  pub readonly all_arrived_by: Moment,
+  pub readonly all_timers_started_by: Moment,
   waits: Waits,
   clock: Moment,
   agenda: Agenda,
@@ -42,7 +42,7 @@ pub type Dispatcher {
   claim every _, retry in @agenda.retries {
     retry.at <= @clock + retry.delay and retry.delay <= 15m
   }
-  claim @room.has_arrived_by(@all_arrived_by)
+  claim @room.timers_started_by(@all_timers_started_by)
   claim every method { @waits == old @waits }
 
 // Whether a person's digest is due, and is waiting for neither a sender nor a retry.
@@ -65,8 +65,8 @@ pub fn Dispatcher.new(take room: Mailroom, waits: Waits, now: Moment) -> Dispatc
 
   var agenda = Agenda { alarms: Alarms() }
   agenda.reset(room, now)
-  all_arrived_by = room.latest_arrival() else now
-  Dispatcher { room, all_arrived_by, waits, clock: now, agenda }
+  all_timers_started_by = room.latest_timer_start() else now
+  Dispatcher { room, all_timers_started_by, waits, clock: now, agenda }
 }
 
 // An alarm only allows for the times that were still to come when it was set.
@@ -91,7 +91,7 @@ pub fn Dispatcher.apply(edit self, change: Change, now: Moment) {
       }
   }
 
-  claim if change is :clock_set_back { @all_arrived_by == now }
+  claim if change is :clock_set_back { @all_timers_started_by == now }
 
   // The earliest alarm gets the next free job, so nobody who's waiting loses their place.
   claim every person: PersonId {
@@ -103,7 +103,12 @@ pub fn Dispatcher.apply(edit self, change: Change, now: Moment) {
   @set_clock(now)
   had_old_hours = change is :received(:activity(added)) and @room.keeps_old_hours(added.to)
   @room.apply(change, now)
-  @all_arrived_by = if change is :clock_set_back { now } else { max(@all_arrived_by, now) }
+  @all_timers_started_by = if change is :clock_set_back {
+    now
+  } else {
+    max(@all_timers_started_by, now)
+  }
+
   match change {
     // Those hours may have been all that held a digest back.
     :received(:activity(activity)) if had_old_hours and not @room.keeps_old_hours(activity.to) =>

@@ -109,12 +109,12 @@ pub fn Inbox.hold(edit self, activity: Activity, retracted: Dismissals, now: Mom
   @guard.expect_no_repeats()  // Whatever is fed again comes before anything new.
 }
 
-// Whether every wait has begun by this time.
+// Whether all that's held had arrived by this time.
 pub spec fn Inbox.has_arrived_by(self, at: Moment) -> Bool {
   every _, item in @held { item.arrived <= at and @last_arrival <= at }
 }
 
-pub fn Inbox.latest_arrival(self) -> Moment? {
+fn Inbox.latest_arrival(self) -> Moment? {
   claim every at: Moment {
     @has_arrived_by(at) == (result is none or (result is some(latest) and latest <= at))
   }
@@ -123,24 +123,20 @@ pub fn Inbox.latest_arrival(self) -> Moment? {
   max(try @held.map((_, item) => item.arrived).max(), @last_arrival)
 }
 
-// Has each arrival that lies in the future count as having come now.
-fn Inbox.pull_back_arrivals(edit self, now: Moment) {
-  claim identical(self, Inbox { ..old self, held: @held, last_arrival: @last_arrival })
-  claim @held.keys() == (old @held).keys()
-  claim every id, item in old @held {
-    @held.get(id) == Held { ..item, arrived: min(item.arrived, now) }
-  }
-
-  claim @last_arrival == if (old self).has_arrived_by(now) { old @last_arrival } else { now }
-
-  if @latest_arrival() is some(latest) and now < latest {
-    for _, edit item in @held { item.arrived = min(item.arrived, now) }
-    @last_arrival = now
-  }
+// An arrival starts the timers of the waits, and a delivery starts that of the gap.
+pub spec fn Inbox.timers_started_by(self, at: Moment) -> Bool {
+  @has_arrived_by(at) and (@last_delivery else at) <= at
 }
 
-// Does the same for the last delivery too.
-pub fn Inbox.pull_back(edit self, now: Moment) {
+pub fn Inbox.latest_timer_start(self) -> Moment? {
+  claim every at: Moment { @timers_started_by(at) == ((result else at) <= at) }
+
+  arrived = @latest_arrival() else return @last_delivery
+  max(arrived, @last_delivery else arrived)
+}
+
+// Has each arrival or delivery that lies in the future count as having come now.
+pub fn Inbox.pull_back_timers(edit self, now: Moment) {
   claim identical(self, Inbox {
     ..old self,
     held: @held,
@@ -149,7 +145,12 @@ pub fn Inbox.pull_back(edit self, now: Moment) {
   })
 
   claim @held.keys() == (old @held).keys()
-  claim @has_arrived_by(now) and @last_delivery == (old @last_delivery).map(at => min(at, now))
+  claim every id, item in old @held {
+    @held.get(id) == Held { ..item, arrived: min(item.arrived, now) }
+  }
+
+  claim @last_arrival == if (old self).has_arrived_by(now) { old @last_arrival } else { now }
+  claim @timers_started_by(now) and @last_delivery == (old @last_delivery).map(at => min(at, now))
   claim every retracted: Dismissals, waits: Waits, at: Moment {
     if @is_due(retracted, waits, at) {
       (old self).is_due(retracted, waits, at)
@@ -158,7 +159,11 @@ pub fn Inbox.pull_back(edit self, now: Moment) {
     }
   }
 
-  @pull_back_arrivals(now)
+  if @latest_arrival() is some(latest) and now < latest {
+    for _, edit item in @held { item.arrived = min(item.arrived, now) }
+    @last_arrival = now
+  }
+
   if @last_delivery is some(at) and now < at { @last_delivery = now }
 }
 
@@ -205,9 +210,6 @@ pub fn Inbox.mark_seen(edit self, ids: [ActivityId], now: Moment) {
 }
 
 pub fn Inbox.note_delivery(edit self, now: Moment) { @last_delivery = now }
-
-// Whether the gap, if there's one, has begun by this time.
-pub spec fn Inbox.was_delivered_by(self, at: Moment) -> Bool { (@last_delivery else at) <= at }
 
 // Frees the activities that will never be sent.
 pub fn Inbox.drop_dismissed(edit self, retracted: Dismissals) {

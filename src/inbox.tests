@@ -51,7 +51,7 @@ test "an arrival in the future counts as the latest, even if another came after 
   var inbox = Inbox()
   inbox.add("a", :reaction, 1h)
   inbox.add("b", :reaction, 0s)
-  inbox.pull_back_arrivals(noon + 1m)
+  inbox.pull_back_timers(noon + 1m)
   expect inbox.ask(2m) == :ask_again_at(noon + 3m)
   expect inbox.ask(3m) == :due and inbox.digest().ids == ["a", "b"]
 }

@@ -58,20 +58,18 @@ pub spec fn Mailroom.is_due(self, person: PersonId, waits: Waits, now: Moment) -
   @inboxes.get(person) is some(inbox) and inbox.is_due(@retracted, waits, now)
 }
 
-// A gap counts from a delivery as a wait does from an arrival, so these two cover both.
-pub spec fn Mailroom.has_arrived_by(self, at: Moment) -> Bool {
+// Whether every arrival, which starts a wait, and every delivery, which starts a gap, was by then.
+pub spec fn Mailroom.timers_started_by(self, at: Moment) -> Bool {
   opaque
-  every _, inbox in @inboxes { inbox.has_arrived_by(at) and inbox.was_delivered_by(at) }
+  every _, inbox in @inboxes { inbox.timers_started_by(at) }
 }
 
-pub fn Mailroom.latest_arrival(self) -> Moment? {
+pub fn Mailroom.latest_timer_start(self) -> Moment? {
   claim every at: Moment {
-    if (result else at) <= at { @has_arrived_by(at) }
+    if (result else at) <= at { @timers_started_by(at) }
   }
 
-  arrivals = @inboxes.filter_map((_, inbox) => inbox.latest_arrival())
-  deliveries = @inboxes.filter_map((_, inbox) => inbox.last_delivery)
-  (arrivals + deliveries).max()
+  @inboxes.filter_map((_, inbox) => inbox.latest_timer_start()).max()
 }
 
 pub spec fn Change.brings(self, person: PersonId, id: Text) -> Bool {
@@ -168,11 +166,10 @@ pub fn Mailroom.apply(edit self, change: Change, now: Moment) {
     cases change
   }
 
-  // No arrival is dated in the future, and none is left there once the clock is seen to be set
-  // back.
+  // No timer starts in the future, and none is left there once the clock is seen to be set back.
   claim every at: Moment {
-    if now <= at and (change is :clock_set_back or (old self).has_arrived_by(at)) {
-      @has_arrived_by(at)
+    if now <= at and (change is :clock_set_back or (old self).timers_started_by(at)) {
+      @timers_started_by(at)
     }
   } by {
     cases change
@@ -220,7 +217,7 @@ pub fn Mailroom.apply(edit self, change: Change, now: Moment) {
     }
     :forget(cutoff) => @forget(cutoff, now)
     :restarted => @restart()
-    :clock_set_back => @pull_back_arrivals(now)
+    :clock_set_back => @pull_back_timers(now)
   }
 }
 
@@ -250,9 +247,9 @@ fn Mailroom.drop_old_hours(edit self) {
   for _, edit inbox in @inboxes { inbox.drop_old_hours() }
 }
 
-fn Mailroom.pull_back_arrivals(edit self, now: Moment) {
+fn Mailroom.pull_back_timers(edit self, now: Moment) {
   claim every at: Moment {
-    if now <= at { @has_arrived_by(at) }
+    if now <= at { @timers_started_by(at) }
   }
 
   claim every person: PersonId, id: Text { @owes(person, id) == (old self).owes(person, id) }
@@ -265,7 +262,7 @@ fn Mailroom.pull_back_arrivals(edit self, now: Moment) {
     }
   }
 
-  for _, edit inbox in @inboxes { inbox.pull_back(now) }
+  for _, edit inbox in @inboxes { inbox.pull_back_timers(now) }
 }
 
 fn Mailroom.forget(edit self, cutoff: Moment, now: Moment) {
@@ -282,7 +279,7 @@ fn Mailroom.forget(edit self, cutoff: Moment, now: Moment) {
   }
 
   claim every at: Moment {
-    if (old self).has_arrived_by(at) { @has_arrived_by(at) }
+    if (old self).timers_started_by(at) { @timers_started_by(at) }
   }
 
   claim every person: PersonId, id: Text, since: Moment {

@@ -143,12 +143,12 @@ fn on_wall_clock(at: MonotonicTime) -> Moment { Clock.now() + (at - Clock.monoto
 
 // Notices if the clock has been set back, and returns how long the worker may sleep.
 fn Worker.plan_nap(edit self) -> Duration {
-  // It never plans a sleep while an arrival lies in the future.
-  claim before Worker.next_wake(asked, now) { asked.dispatcher.room.has_arrived_by(now) }
+  // It never plans a sleep while an arrival or a delivery lies in the future.
+  claim before Worker.next_wake(asked, now) { asked.dispatcher.room.timers_started_by(now) }
 
   now = Clock.now()
   @dispatcher.set_clock(now)
-  if now < @dispatcher.all_arrived_by { @commit([:clock_set_back], now) }
+  if now < @dispatcher.all_timers_started_by { @commit([:clock_set_back], now) }
   (@next_wake(now) - Clock.now()).clamp(0s, longest_sleep)
 }
 
@@ -352,7 +352,7 @@ fn Worker.commit(edit self, changes: [Change], now: Moment) {
   claim before Dispatcher.apply(_, _, at) { Journal.append(_, changes, at) returned _ }
   claim if succeeds { Dispatcher.apply.calls.size == changes.size }
   claim Journal.compact_if_due never called
-  claim if succeeds and changes == [:clock_set_back] { @dispatcher.all_arrived_by == now }
+  claim if succeeds and changes == [:clock_set_back] { @dispatcher.all_timers_started_by == now }
 
   if changes.is_empty() { return }
   @journal.append(changes, now)

@@ -4,22 +4,10 @@ part inbox/timing, inbox/timing_proofs
 import bytes { Bytes }
 import ./activity { Activity, ActivityId, Kind, PersonId }
 import ./digest { Digest, LineLimit }
+import ./dismissals { Dismissals }
 import ./pace { Gap, Pace, Rhythm, longest_gap }
 import ./quiet { QuietHours }
 import ./replay { ReplayGuard }
-
-// The ids of activities that are not to be sent, each with the time at which that became known.
-pub type Dismissals = Map<Text, Moment>
-
-// One that lies in the future counts from now, or a clock that's set back would keep it for longer.
-pub fn forget_before(cutoff: Moment, edit ids: Dismissals, now: Moment) {
-  claim every id: Text {
-    ids.get(id) == if (old ids).get(id) is some(at) and cutoff <= at { min(at, now) } else { none }
-  }
-
-  ids.retain((_, at) => at >= cutoff)
-  for _, edit at in ids { at = min(at, now) }
-}
 
 data Held { activity: Activity, arrived: Moment }
 
@@ -27,7 +15,8 @@ data Held { activity: Activity, arrived: Moment }
 // applied to `held` when it's used.
 pub type Inbox {
   held: Map<Text, Held> = Map(),
-  seen: Dismissals = Map(),
+  // What this person has read or been sent, and what came for them after it was retracted.
+  dismissed: Dismissals = Map(),
   last_arrival: Moment = Moment.epoch(),
   pub readonly quiet_hours: QuietHours? = none,
   guard: ReplayGuard = ReplayGuard(),
@@ -36,7 +25,7 @@ pub type Inbox {
 }
   claim every id, item in @held { item.activity.id == id }
 
-pub Inbox is Bytes
+pub Inbox is Bytes { dismissed as "seen" }  // State folders have it under its first name.
 
 pub fn Inbox.new() -> Inbox { Inbox {} }
 
@@ -44,37 +33,37 @@ pub fn Inbox.holds_any(self) -> Bool { not @held.is_empty() }
 
 pub fn Inbox.is_unused(self, now: Moment) -> Bool {
   if @pace is not none or (@last_delivery is some(at) and now < at + longest_gap) { return false }
-  @held.is_empty() and @seen.is_empty() and @quiet_hours is none and @guard.is_unused()
+  @held.is_empty() and @dismissed.is_empty() and @quiet_hours is none and @guard.is_unused()
 }
 
 pub fn Inbox.holds(self, id: Str) -> Bool { @held.has(id) }
 
-pub fn Inbox.has_seen(self, id: Str) -> Bool { @seen.has(id) }
+pub fn Inbox.has_dismissed(self, id: Str) -> Bool { @dismissed.has(id) }
 
-pub fn Inbox.knows(self, id: Str) -> Bool { @held.has(id) or @seen.has(id) }
+pub fn Inbox.knows(self, id: Str) -> Bool { @held.has(id) or @dismissed.has(id) }
 
-pub spec fn Inbox.has_seen_since(self, id: Text, since: Moment) -> Bool {
-  @seen.get(id) is some(at) and since <= at
+pub spec fn Inbox.has_dismissed_since(self, id: Text, since: Moment) -> Bool {
+  @dismissed.get(id) is some(at) and since <= at
 }
 
 // Whether this person still has to be told of an activity.
 pub spec fn Inbox.owes(self, id: Text, retracted: Dismissals) -> Bool {
-  @held.has(id) and not @seen.has(id) and not retracted.has(id)
+  @held.has(id) and not @dismissed.has(id) and not retracted.has(id)
 }
 
 // All that's owed, in order of arrival.
 pub spec fn Inbox.owed(self, retracted: Dismissals) -> [Activity] {
   @held.values()
-    .filter(item => not @seen.has(item.activity.id) and not retracted.has(item.activity.id))
+    .filter(item => not @dismissed.has(item.activity.id) and not retracted.has(item.activity.id))
     .map(item => item.activity)
 }
 
-// Ignores a repeat, and an activity that's already been seen or retracted.
+// Ignores a repeat, and an activity that's already been dismissed or retracted.
 pub fn Inbox.hold(edit self, activity: Activity, retracted: Dismissals, now: Moment) {
   claim every each: Text {
     @held.has(each)
       == ((old @held).has(each)
-        or (each == activity.id and not @seen.has(each) and not retracted.has(each)))
+        or (each == activity.id and not @dismissed.has(each) and not retracted.has(each)))
   }
 
   // The waits count from when an activity first arrives, and a repeat doesn't change them.
@@ -82,24 +71,24 @@ pub fn Inbox.hold(edit self, activity: Activity, retracted: Dismissals, now: Mom
   claim if not (old @held).has(activity.id) and @held.get(activity.id) is some(item) {
     item.activity == activity and item.arrived == now and @last_arrival == now
   } else {
-    identical(self, Inbox { ..old self, seen: @seen })
+    identical(self, Inbox { ..old self, dismissed: @dismissed })
   }
 
   claim every each: Text {
-    @seen.get(each)
-      == if each == activity.id and ((old @seen).has(each) or retracted.has(each)) {
+    @dismissed.get(each)
+      == if each == activity.id and ((old @dismissed).has(each) or retracted.has(each)) {
         now
       } else {
-        (old @seen).get(each)
+        (old @dismissed).get(each)
       }
   }
 
   claim if @keeps_old_hours() { identical(@guard, old @guard) }
 
   id = activity.id
-  if is_dismissed(id, @seen, retracted) {
+  if is_dismissed(id, @dismissed, retracted) {
     // This event may be fed again after the earlier one that dismissed it is forgotten.
-    @seen[id] = now
+    @dismissed[id] = now
     return
   }
 
@@ -201,12 +190,12 @@ pub spec fn Inbox.is_quiet(self, now: Moment) -> Bool {
     or any kept in @guard.kept_hours { kept.covers(now) }
 }
 
-pub fn Inbox.mark_seen(edit self, ids: [ActivityId], now: Moment) {
+pub fn Inbox.dismiss(edit self, ids: [ActivityId], now: Moment) {
   claim every id: Text {
-    @seen.get(id) == if ids.any(each => each == id) { now } else { (old @seen).get(id) }
+    @dismissed.get(id) == if ids.any(each => each == id) { now } else { (old @dismissed).get(id) }
   }
 
-  for id in ids { @seen[id] = now }
+  for id in ids { @dismissed[id] = now }
 }
 
 pub fn Inbox.note_delivery(edit self, now: Moment) { @last_delivery = now }
@@ -218,7 +207,7 @@ pub fn Inbox.drop_dismissed(edit self, retracted: Dismissals) {
     if @is_due(retracted, waits, at) { (old self).is_due(retracted, waits, at) }
   }
 
-  @held.retain((id, _) => not is_dismissed(id, @seen, retracted))
+  @held.retain((id, _) => not is_dismissed(id, @dismissed, retracted))
 }
 
 // Whether this holds just what `was` owed, with the same times and setting, and no more old hours.
@@ -229,16 +218,18 @@ pub spec fn Inbox.is_tidied(self, was: Inbox, retracted: Dismissals) -> Bool {
     and @pace == was.pace
     and @last_delivery == was.last_delivery
     and (every id: Text { @held.has(id) == was.owes(id, retracted) })
-    and (every id, item in @held { was.held.get(id) == item and not @seen.has(id) })
+    and (every id, item in @held { was.held.get(id) == item and not @dismissed.has(id) })
 }
 
-// Forgets what was seen before `cutoff`, without bringing it back.
+// Forgets what was dismissed before `cutoff`, without bringing it back. A dismissal that lies in
+// the future counts from now.
 pub fn Inbox.forget(edit self, cutoff: Moment, retracted: Dismissals, now: Moment) {
   claim @is_tidied(old self, retracted)
-  claim every id, at in old @seen { at < cutoff or @seen.get(id) == min(at, now) }
+  claim every id, at in old @dismissed { at < cutoff or @dismissed.get(id) == min(at, now) }
 
   @drop_dismissed(retracted)
-  forget_before(cutoff, edit @seen, now)
+  dismissals.forget_before(edit @dismissed, cutoff)
+  dismissals.pull_back(edit @dismissed, now)
   @guard.forget(cutoff)
 }
 
@@ -251,10 +242,10 @@ pub fn Inbox.compose(self, to: PersonId, retracted: Dismissals, max_lines: LineL
   }
 
   var owed = @held.values()
-  owed.retain(item => not is_dismissed(item.activity.id, @seen, retracted))
+  owed.retain(item => not is_dismissed(item.activity.id, @dismissed, retracted))
   digest.compose(to, owed.map(item => item.activity), max_lines)
 }
 
-fn is_dismissed(id: Str, seen: Dismissals, retracted: Dismissals) -> Bool {
-  seen.has(id) or retracted.has(id)
+fn is_dismissed(id: Str, own: Dismissals, retracted: Dismissals) -> Bool {
+  own.has(id) or retracted.has(id)
 }

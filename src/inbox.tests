@@ -58,9 +58,9 @@ test "an arrival in the future counts as the latest, even if another came after 
 
 test "nothing is sent once everything is read or retracted, even after that's forgotten" {
   var inbox = Inbox()
-  inbox.mark_seen(["early"], noon)
+  inbox.dismiss(["early"], noon)
   for id in ["early", "read", "undone"] { inbox.add(id, :comment, 0s) }
-  inbox.mark_seen(["read"], noon)
+  inbox.dismiss(["read"], noon)
   expect inbox.ask(1h, retracted: ["undone"]) == :nothing_owed
 
   inbox.forget(noon + 1h, Map.of_pairs([("undone", noon)]), noon + 2h)
@@ -80,7 +80,7 @@ test "a gap outranks the longest wait, but not a mention that's still owed" {
   expect inbox.decide(Map(), chosen, noon + 20m) == :ask_again_at(noon + 20m + at)
   expect inbox.decide(Map(), chosen, noon + 20m + at) == :due and inbox.digest().ids == ["a", "m"]
 
-  inbox.mark_seen(["m"], noon + 20m)
+  inbox.dismiss(["m"], noon + 20m)
   expect inbox.decide(Map(), chosen, noon + 40m) == :ask_again_at(noon + 1h)
 }
 

@@ -1,5 +1,6 @@
 import codec
 import system { FakeDisk, FakeLog }
+import ./activity { Activity }
 import ./events { Preference, Receipt }
 import ./inbox { Waits }
 import ./pace { Pace }
@@ -71,6 +72,7 @@ test "records from before there were paces can still be read" {
   one = noon + 1h
   expect room.decide("ann", waits, one - 1m) == :ask_again_at(one)
   expect room.decide("ann", waits, one) == :due and room.compose("ann").ids == ["b", "c"]
+  expect room.knows(Activity { id: "a", kind: :reaction, to: "ann", actor: "a", post: "Trip" })
 }
 
 // How many records a restart would replay.

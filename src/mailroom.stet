@@ -2,8 +2,9 @@
 import bytes { Bytes }
 import ./activity { Activity, PersonId }
 import ./digest { Digest, LineLimit }
+import ./dismissals { Dismissals }
 import ./events { Event, Receipt }
-import ./inbox { Dismissals, Inbox, Verdict, Waits, forget_before }
+import ./inbox { Inbox, Verdict, Waits }
 import ./pace { Pace }
 import ./quiet { QuietHours }
 
@@ -43,14 +44,14 @@ pub proof fn lists_just_what_it_owes(room: Mailroom, person: PersonId) {
 
 // Whether an activity is known to be retracted, or to have reached this person.
 pub spec fn Mailroom.has_dismissed(self, person: PersonId, id: Text) -> Bool {
-  @retracted.has(id) or (@inboxes.get(person) is some(inbox) and inbox.has_seen(id))
+  @retracted.has(id) or (@inboxes.get(person) is some(inbox) and inbox.has_dismissed(id))
 }
 
 // Whether an activity is owed, or is dismissed for as long as no cutoff passes `since`.
 spec fn Mailroom.remembers(self, person: PersonId, id: Text, since: Moment) -> Bool {
   @owes(person, id)
     or (@retracted.get(id) is some(at) and since <= at)
-    or (@inboxes.get(person) is some(inbox) and inbox.has_seen_since(id, since))
+    or (@inboxes.get(person) is some(inbox) and inbox.has_dismissed_since(id, since))
 }
 
 pub spec fn Mailroom.is_due(self, person: PersonId, waits: Waits, now: Moment) -> Bool {
@@ -204,14 +205,14 @@ pub fn Mailroom.apply(edit self, change: Change, now: Moment) {
       @inboxes.get_or_insert(activity.to, Inbox()).hold(activity, @retracted, now)
     :received(:retraction(retraction)) => @retracted[retraction.id] = now
     :received(:receipt(receipt)) =>
-      @inboxes.get_or_insert(receipt.person, Inbox()).mark_seen(receipt.ids, now)
+      @inboxes.get_or_insert(receipt.person, Inbox()).dismiss(receipt.ids, now)
     :received(:preference(chosen)) =>
       @inboxes.get_or_insert(chosen.person, Inbox()).set_quiet_hours(chosen.hours, now)
     :received(:pace(chosen)) => @inboxes.get_or_insert(chosen.person, Inbox()).set_pace(chosen.pace)
     :received(:caught_up) => @drop_old_hours()
     :delivered(receipt) => {
       edit inbox = @inboxes.get_or_insert(receipt.person, Inbox())
-      inbox.mark_seen(receipt.ids, now)
+      inbox.dismiss(receipt.ids, now)
       inbox.drop_dismissed(@retracted)
       inbox.note_delivery(now)
     }
@@ -300,7 +301,17 @@ fn Mailroom.forget(edit self, cutoff: Moment, now: Moment) {
     (old @inboxes).get(person) is some(was) and inbox.is_tidied(was, @retracted)
   }
 
-  forget_before(cutoff, edit @retracted, now)
+  dismissals.forget_before(edit @retracted, cutoff)
+  dismissals.pull_back(edit @retracted, now)
+
+  // Without this step, the claim about when a digest is due takes a long search.
+  prove every person, inbox in @inboxes {
+    (old @inboxes).get(person) is some(was) and every waits: Waits, at: Moment {
+      if inbox.is_due(@retracted, waits, at) {
+        was.is_due(old @retracted, waits, at) or was.keeps_old_hours()
+      }
+    }
+  }
 }
 
 // Says whether a person's digest is due, and if it isn't, when to ask again.

@@ -103,7 +103,7 @@ pub fn Inbox.decide(self, retracted: Dismissals, waits: Waits, now: Moment) -> V
     return :ask_again_at(hours.next_boundary(now))
   }
 
-  owed = @held.filter_map((id, item) => if is_dismissed(id, @seen, retracted) {
+  owed = @held.filter_map((id, item) => if is_dismissed(id, @dismissed, retracted) {
     none
   } else {
     Arrival { kind: item.activity.kind, at: item.arrived }

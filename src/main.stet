@@ -1,13 +1,13 @@
 import cli
 import io
-import queue { Queue }
 import sockets
-import system
 import ./digest { LineLimit }
 import ./dispatcher
 import ./inbox { Wait, Waits }
 import ./pace { Gap }
-import ./senders
+import ./sender_queues { Job }
+import ./supervisor
+import ./threads
 import ./worker
 
 // Reads events as lines of JSON, and hands each person's digest to a sender.
@@ -31,7 +31,7 @@ type Jobs = Int where it >= 1
 type Timeout = Duration where it > 0s, "must be more than 0s"
 
 // The dispatcher's claims cover all that's sent, since no sender is started with anything else.
-claim before senders.Job.new(digest) {
+claim before Job.new(digest) {
   last dispatcher.Dispatcher.next_digest returned chosen and chosen == some(digest)
 }
 
@@ -48,7 +48,7 @@ fn main() -> u8 {
     remember: given.remember,
     awaits_caught_up: given.await_caught_up,
     max_lines: given.max_lines,
-    senders: senders.Options {
+    senders: supervisor.Options {
       program: given.sender,
       max_running: given.jobs,
       time_limit: given.timeout,
@@ -57,17 +57,10 @@ fn main() -> u8 {
 
   accepted_every_line = sockets.receive_signals(
     [:term, :int],
-    signals => run(options, signals),
+    signals => threads.run(options, signals),
   ) catch e {
     return io.report(3, "digests: {e}")
   }
 
   if accepted_every_line { 0 } else { 1 }
-}
-
-fn run(options: worker.Options, signals: sockets.SignalQueue) -> Bool {
-  with senders.Orders = Queue<senders.Order>.new(system.no_limit),
-      senders.Reports = Queue<senders.Report>.new(system.no_limit) {
-    senders.with_supervisor(options.senders, () => worker.run(options, signals))
-  }
 }

@@ -12,7 +12,9 @@ import ./inbox { Waits }
 import ./input { Input }
 import ./journal { Journal }
 import ./mailroom { Change }
-import ./senders { Job, RecipientsByHours, Senders }
+import ./sender_queues { Job, RecipientsByHours }
+import ./senders { Senders }
+import ./supervisor
 
 pub data Options {
   state: Path,
@@ -20,7 +22,7 @@ pub data Options {
   remember: Duration,
   awaits_caught_up: Bool,
   max_lines: LineLimit?,
-  senders: senders.Options,
+  senders: supervisor.Options,
 }
 
 const forgetting_interval = 1h

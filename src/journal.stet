@@ -74,13 +74,24 @@ fn Journal.snapshot_if_grown(edit self, room: Mailroom) -> Bool {
   has_begun
 }
 
-// The log only goes by its growth, so this pads it, and the snapshot then frees the padding. If
-// tripling it isn't enough, the disk is failing, and the next try comes after as many passes again.
+// Padding adds at most this many times the log's size, which triples it. If no snapshot has begun
+// by then, the disk is failing, and the next try comes after `max_passes` more passes.
+const most_padding_factor = 2
+
+// It's added in this many pieces, so that little more is written than is needed.
+const padding_pieces = 8
+
+// Each piece has this much more, so that even a tiny log grows.
+const least_piece_bytes = 1024
+
+// The log only takes a snapshot once it has grown by the size of the last one. So this pads it
+// until it has, and the snapshot then frees the padding.
 fn Journal.force_snapshot(edit self, room: Mailroom) {
   @tally.passes = 0
   @log.set_checkpoint_size(1)
-  padding = bytes.encode(Record.padding(List.filled(@tally.size / 4 + 1024, 0)))
-  for _ in 0..8 {
+  piece_bytes = @tally.size * most_padding_factor / padding_pieces + least_piece_bytes
+  padding = bytes.encode(Record.padding(List.filled(piece_bytes, 0)))
+  for _ in 0..padding_pieces {
     if @snapshot_if_grown(room) { break }
     @log.append(padding) catch e {
       Log.line("can't take a snapshot: {e}")

@@ -3,11 +3,11 @@
 import backoff
 import ./activity { PersonId }
 import ./alarms { Alarms }
+import ./calendar { is_in_calendar }
 import ./digest { Digest, LineLimit, summarizes }
 import ./events { Receipt }
 import ./inbox { Waits }
 import ./mailroom { Change, Mailroom }
-import ./quiet { is_in_calendar }
 
 const first_retry = 10s
 const longest_retry = 15m

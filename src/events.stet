@@ -3,8 +3,9 @@ import error
 import json { Json }
 import time
 import ./activity { Activity, ActivityId, Kind, Label, PersonId, PostId }
+import ./calendar { ZoneName }
 import ./pace { Gap, Pace, Rhythm }
-import ./quiet { QuietHours, ZoneName }
+import ./quiet { QuietHours }
 import ./set_times { Day, Days, SetTimes, Times }
 
 pub type Event =

@@ -1,9 +1,10 @@
 import time { TimeOfDay }
 import ./activity { Activity, ActivityId, PersonId }
+import ./calendar { ZoneName }
 import ./events { PaceChoice, Preference, Receipt, Retraction }
 import ./mailroom { Change }
 import ./pace { Pace }
-import ./quiet { QuietHours, ZoneName }
+import ./quiet { QuietHours }
 import ./set_times { Day, SetTimes }
 
 pub fn utc(text: Str) -> Moment { time.parse("{text}Z") else panic("not a time") }

@@ -3,6 +3,7 @@ part inbox/timing, inbox/timing_proofs
 
 import bytes { Bytes }
 import ./activity { Activity, ActivityId, Kind, PersonId }
+import ./calendar { is_in_calendar }
 import ./digest { Digest, LineLimit }
 import ./dismissals { Dismissals }
 import ./pace { Gap, Pace, Rhythm, longest_gap }

@@ -1,6 +1,7 @@
 // Everyone's inboxes, and every way in which they can change.
 import bytes { Bytes }
 import ./activity { Activity, PersonId }
+import ./calendar { is_in_calendar }
 import ./digest { Digest, LineLimit }
 import ./dismissals { Dismissals }
 import ./events { Event, Receipt }
@@ -318,12 +319,12 @@ fn Mailroom.forget(edit self, cutoff: Moment, now: Moment) {
 pub fn Mailroom.decide(self, person: PersonId, waits: Waits, now: Moment) -> Verdict {
   claim (result is :due) == @is_due(person, waits, now)
   claim every at: Moment {
-    if quiet.is_in_calendar(at) and now <= at and @is_due(person, waits, at) {
+    if is_in_calendar(at) and now <= at and @is_due(person, waits, at) {
       result is :due or (result is :ask_again_at(later) and later <= at)
     }
   }
 
-  claim if result is :ask_again_at(later) and quiet.is_in_calendar(now) { now < later }
+  claim if result is :ask_again_at(later) and is_in_calendar(now) { now < later }
   claim if result is :nothing_owed {
     every id: Text { not @owes(person, id) }
   }

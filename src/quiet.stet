@@ -1,24 +1,13 @@
 // The part of each day in which a person wants to be left alone.
 import json { Json }
 import time { TimeOfDay }
-import tzdata
-import zone { Zone }
-
-// A restart tests each saved name, and finding it in `zones` is far quicker.
-pub type ZoneName = Text
-  where zones.has(it) or tzdata.tzif(it) is not none, "isn't a known time zone"
+import ./calendar { ZoneName, is_in_calendar, load_zone, ms_per_day }
 
 // It's quiet whenever the clocks in `zone` show `from` or later, but don't yet show `until`.
 pub data QuietHours { from: TimeOfDay, until: TimeOfDay, zone: ZoneName }
   where from != until, "quiet hours can't end when they begin"
 
 pub QuietHours is Json
-
-// These are parsed at build time, since each activity of someone with set times needs one.
-const zones: Map<Text, Zone> =
-  Map.of(tzdata.names(), name => (name, tzdata.load(name) else panic("it's in the database")))
-
-const ms_per_day = 86_400_000
 
 pub fn QuietHours.covers(self, now: Moment) -> Bool {
   @covers_time_of_day(load_zone(@zone).to_local(now).time)
@@ -32,9 +21,6 @@ fn QuietHours.covers_time_of_day(self, shown: TimeOfDay) -> Bool {
   (from, until) = (@from.ms_since_midnight(), @until.ms_since_midnight())
   if from < until { from <= at < until } else { at >= from or at < until }
 }
-
-// From 1970 until near the end of the year 9999, where local time stops.
-pub spec fn is_in_calendar(at: Moment) -> Bool { 0 <= at.ms() <= time.max_millis - 7 * ms_per_day }
 
 // Returns the next moment at which `covers` may give another answer than it does now. A change of
 // the zone's clocks is one, since it can jump into or out of the quiet hours.
@@ -50,12 +36,6 @@ pub fn QuietHours.next_boundary(self, now: Moment) -> Moment {
   edge = if @covers_time_of_day(shown) { @until } else { @from }
   at_edge = now.round_down(1ms) + Duration.from_ms(ms_forward(shown, edge))
   if place.next_change(now) is some(change) { min(change, at_edge) } else { at_edge }
-}
-
-pub fn find_zone(name: ZoneName) -> read Zone? { zones.get(name) }
-
-pub fn load_zone(name: ZoneName) -> read Zone {
-  find_zone(name) else panic("a ZoneName is in the database")
 }
 
 // How far a clock has to move on from `start` to show `end`.

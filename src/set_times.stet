@@ -1,7 +1,7 @@
 // The times of the week at which a person wants to hear.
 import time { Date, DayNumber, TimeOfDay }
 import zone { Zone }
-import ./quiet { ZoneName, find_zone, load_zone }
+import ./calendar { ZoneName, find_zone, load_zone, ms_per_day }
 
 pub type Day = mon | tue | wed | thu | fri | sat | sun
 
@@ -17,7 +17,7 @@ type Reading = Moment
 // No zone's clocks are this far from UTC.
 const beyond_any_offset = 192h
 
-const last_day: DayNumber = time.max_millis / 86_400_000
+const last_day: DayNumber = time.max_millis / ms_per_day
 
 pub fn SetTimes.new(times: Times, days: Days, zone: ZoneName) -> SetTimes {
   claim every each: TimeOfDay { result.times.has(each) == times.has(each) }
@@ -97,7 +97,7 @@ fn SetTimes.is_on(self, day: DayNumber) -> Bool {
 }
 
 fn reading_for(day: DayNumber, shown: TimeOfDay) -> Reading {
-  Moment.from_ms(day * 86_400_000 + shown.ms_since_midnight())
+  Moment.from_ms(day * ms_per_day + shown.ms_since_midnight())
 }
 
 fn reading_at(place: Zone, at: Moment) -> Reading { at + 1s * place.offset_at(at).seconds }

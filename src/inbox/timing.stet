@@ -87,11 +87,11 @@ pub fn Inbox.decide(self, retracted: Dismissals, waits: Waits, now: Moment) -> V
   // There's no need to ask any sooner than it says.
   claim if result is :ask_again_at(later) {
     every at: Moment {
-      if quiet.is_in_calendar(at) and now <= at < later { not @is_due(retracted, waits, at) }
+      if is_in_calendar(at) and now <= at < later { not @is_due(retracted, waits, at) }
     }
   }
 
-  claim if result is :ask_again_at(later) and quiet.is_in_calendar(now) { now < later }
+  claim if result is :ask_again_at(later) and is_in_calendar(now) { now < later }
   claim if result is :nothing_owed {
     every id, _ in @held { not @owes(id, retracted) }
   }

@@ -2,7 +2,7 @@
 
 ## Rules that must always hold
 1. Nothing is sent to me during my quiet hours, not even a mention, however busy the worker is. New quiet hours count from when the worker has read and saved them.
-2. A digest never tells me of something that I had read, or that was retracted, before it was composed, however busy the worker is. Once the feeder has caught up, a flood is the only exception.
+2. A digest never tells me of something that I had read, or that was retracted, before it was composed, however busy the worker is. Once it has caught up, a flood is the only exception.
 3. I never get an empty digest.
 4. A count is of distinct people, however many times each one acted.
 5. My digest is held while activity goes on, but no longer than the longest wait, or the shorter one if I was mentioned. My pace or `--gap` comes before that, even across restarts, and holds it for just as long as it says. Only a mention that I let through gets ahead of it. Rules 1 and 7 come before this one.
@@ -28,7 +28,7 @@ These are the ones that neither SPEC.md nor README.md gives.
 
 ### Timing
 - Waits count from an activity's arrival, by the wall clock, and go on while the worker is down. Activity that's been read or retracted no longer counts toward the longest wait or a mention's, but its arrival still counts toward settling.
-- An arrival or a delivery that the worker has moved back from the future keeps its new time through a restart. Other arrivals keep their times, and the order of lines and ids stays.
+- The worker notices within a minute if the clock is set, either way. An arrival or a delivery that it has moved back from the future keeps its new time through a restart. Other arrivals keep their times, and the order of lines and ids stays.
 - A gap counts from when the worker recorded my last delivery. A sender whose success was lost in a crash starts none, so that digest is repeated at once.
 - A set time counts even if I chose it after the activity arrived, and belongs to the day that it was set for.
 - Settling doesn't let a mention through my pace any sooner.

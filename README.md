@@ -116,14 +116,14 @@ Stet's compiler proves the rules below for every input. The proofs are about the
 |-|-|-|
 | Quiet hours | No digest is composed during the quiet hours that its recipient chose last. From `caught_up` until a restart, no earlier hours hold one back. | A sender is stopped when quiet hours begin. Earlier hours are kept while old settings are fed again. |
 | Undone or seen | A digest covers nothing that's recorded as read, retracted or delivered, whichever event came first. The worker finds its input empty before it composes, unless it takes there to be a flood. | A flood is timed rightly, and each event that's read is acted on. |
-| Lines | A digest is never empty. It has one line for each kind of activity on each post, with mentions first. Each line names one person and counts the distinct others, in the right words. | The three verbs are right, names and titles are tidied, and comments come before reactions. |
-| Long digests | No sender is given more lines than the limit, and the closing line counts just what was left out. The limit changes no other line, no `ids` and no digest's time. | The limit is that of the run which composes the digest. |
+| Lines | A digest is never empty. If it fits, it has one line for each kind of activity on each post, with mentions first. Each line names one person and counts the distinct others, in the right words. | The three verbs are right, names and titles are tidied, and comments come before reactions. |
+| Long digests | No sender is given more lines than the limit, and the closing line counts just what was left out. The limit changes no other line, no `ids` and no digest's time. | An earlier run's limit doesn't outlast it. |
 | Timing | A digest is due just when the three waits, the pace and quiet hours say, and is never composed sooner. The worker's next alarm is never too late, and nobody who's waiting for a job loses their place. | The worker does wake at its alarm. Events that aren't new activity never push the waits back. |
 | Paces | Only a mention that's let through gets ahead of a pace. Only a person's own event changes their pace, and only a delivery starts a gap, which is remembered for 168 hours. | A pace and a gap outlast a restart. |
 | Losing nothing | A digest covers all that's waiting for its recipient. Each change goes to the journal before it's acted on. A retry is never more than 15 minutes away, and only a signal or an error ends the worker while anything is waiting. | Each activity is told of only once, and the delay between retries doubles. |
 | Forgetting | It never brings back or loses an activity that's held. Unless the clock is set back, a repeat isn't taken for new until its id is forgotten. | It comes each hour, and goes by `--remember`. |
 | `--await-caught-up` | No digest is composed until this run has read `caught_up`. Without that event or a signal, the worker never ends as if all were well. | Digests do go once it has come. Meanwhile events are saved and no id is forgotten. |
-| A clock that's set back | Before the worker sleeps, any arrival or delivery in the future is moved to the present. So nothing waits longer than if it had just arrived, and no retry longer than its own delay. | The worker notices within a minute, and the wait for a backlog doesn't grow. |
+| A clock that's set back | Before the worker sleeps, any arrival or delivery in the future is moved to the present. So, outside quiet hours, nothing waits longer than if it had just arrived, and no retry longer than its own delay. | The worker notices within a minute, and the wait for a backlog doesn't grow. |
 | Restarts | Nothing is proved of these. | What was saved comes back after a crash, a power cut or a failing disk. How much a restart replays depends on what the worker holds, and not on how long it has run. |
 
 The proofs also rely on three jobs that are only tested:

@@ -276,6 +276,13 @@ fn Mailroom.forget(edit self, cutoff: Moment, now: Moment) {
     }
   }
 
+  claim every person: PersonId { @pace(person) == (old self).pace(person) }
+  claim every person: PersonId {
+    earlier = (old self).last_delivery(person)
+    @last_delivery(person) == earlier
+      or (@last_delivery(person) is none and earlier is some(at) and at + 168h <= now)
+  }
+
   claim every person: PersonId {
     if @keeps_old_hours(person) { (old self).keeps_old_hours(person) }
   }

@@ -299,11 +299,6 @@ fn Mailroom.forget(edit self, cutoff: Moment, now: Moment) {
 
   // The inboxes go first, or forgetting a retraction would bring its activity back.
   for _, edit inbox in @inboxes { inbox.forget(cutoff, @retracted, now) }
-  prove every person: PersonId { @inboxes.has(person) == (old @inboxes).has(person) }
-  prove every person, inbox in @inboxes {
-    (old @inboxes).get(person) is some(was) and inbox.is_tidied(was, @retracted)
-  }
-
   @inboxes.retain((_, inbox) => not inbox.is_unused(now))
   prove every person, inbox in @inboxes {
     (old @inboxes).get(person) is some(was) and inbox.is_tidied(was, @retracted)

@@ -254,6 +254,10 @@ fn Mailroom.pull_back_timers(edit self, now: Moment) {
     if now <= at { @timers_started_by(at) }
   }
 
+  claim every person: PersonId {
+    @last_delivery(person) == (old self).last_delivery(person).map(at => min(at, now))
+  }
+
   claim every person: PersonId, id: Text { @owes(person, id) == (old self).owes(person, id) }
   claim every person: PersonId { @quiet_hours(person) == (old self).quiet_hours(person) }
   claim every person: PersonId, waits: Waits, at: Moment {
